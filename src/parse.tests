@@ -1,0 +1,97 @@
+fn mistake_in(file: [u8]) -> Text {
+  _ = parse(file) catch mistake { return "{mistake.line}: {mistake.message}" }
+  "no mistake"
+}
+
+// The mistake in a file that has these lines after a pool.
+fn mistake_after_pool(text: Str) -> Text { mistake_in("pool 10\n{text}") }
+
+test "nested rules are read into a tree" {
+  read_rules = parse("""
+    # Spring term
+    pool 1,500
+    faculty science cap 900 weight 3 \{
+      group physics\{
+        project lattice request 700  # a comment
+      }
+    }
+
+    project müller request 20 weight 0
+    """)
+  lattice = Recipient { name: "lattice", kind: :project(700) }
+  physics = Recipient { name: "physics", kind: :group, members: [lattice] }
+  expect read_rules.credits == 1500
+  expect read_rules.top.members == [
+    Recipient { name: "science", kind: :faculty, weight: 3, cap: 900, members: [physics] },
+    Recipient { name: "müller", kind: :project(20), weight: 0 },
+  ]
+}
+
+test "a byte-order mark, tabs and CR LF are accepted" {
+  expect parse("\u{feff}pool 5\r\n\tproject a\trequest 1\r\n")
+    == parse("pool 5\nproject a request 1")
+}
+
+test "there's one pool, and it comes first" {
+  expect mistake_in("# nothing") == "1: the rules are empty. Begin with `pool CREDITS`"
+  expect mistake_in("\nproject a request 1") == "2: the rules begin with `pool CREDITS`"
+  expect mistake_in("pool") == "1: `pool` needs a number of credits"
+  expect mistake_after_pool("pool 5") == "2: there's only one pool"
+}
+
+test "a number is whole, and its commas are in the right places" {
+  word = each("-1", "+1", "1.5", "1e3", "1,5", "1,", ",", ",100", "1000,000", "ten")
+  expect mistake_in("pool {word}")
+    == "1: expected a whole number such as 1500 or 1,500, but found `{word}`"
+}
+
+test "numbers and their totals are limited" {
+  largest = "1,000,000,000,000,000,000"
+  expect parse("pool {largest}").credits == max_credits
+  word = each("1000000000000000001", "99999999999999999999999")
+  expect mistake_in("pool {word}") == "1: {word} is above the largest number, {largest}"
+  expect mistake_after_pool("project a request {largest}\nproject b request 1")
+    == "3: the requests add up to more than {largest}"
+  expect mistake_after_pool("project a request 1 weight {largest}\nproject b request 1")
+    == "3: the weights add up to more than {largest}"
+}
+
+test "settings are checked" {
+  expect mistake_after_pool("project a")
+    == "2: a project needs a name and a request, as in `project NAME request 500`"
+  expect mistake_after_pool("project a request") == "2: `request` needs a value"
+  expect mistake_after_pool("project a request 1 cap 1 cap 2") == "2: `cap` is given twice"
+  expect mistake_after_pool("group g request 1 \{\n}")
+    == "2: `request` isn't a setting of `group`, which has weight, cap"
+  expect mistake_after_pool("projet a")
+    == "2: expected faculty, group or project, but found `projet`"
+}
+
+test "names are unique and safe to print" {
+  expect mistake_after_pool("group a \{\nproject a request 1\n}")
+    == "3: `a` is already declared on line 2"
+  expect mistake_after_pool("project pool request 1") == "2: `pool` is the name of the pool itself"
+  expect mistake_after_pool("group \{\n}") == "2: `group` needs a name"
+  expect mistake_after_pool("project a\u{1b}[2J request 1")
+    == "2: this line has a control character"
+  expect mistake_in(concat(["pool 1\n", [0xff]])) == "2: this line isn't UTF-8"
+}
+
+test "braces have to match" {
+  expect mistake_after_pool("group g \{\nproject a request 1") == "2: this `\{` is never closed"
+  expect mistake_after_pool("}") == "2: this `}` closes nothing"
+  expect mistake_after_pool("group g") == "2: expected `\{`, and then g's members"
+  expect mistake_after_pool("project a request 1 \{") == "2: `project` doesn't take a `\{`"
+  expect mistake_after_pool("\{") == "2: `\{` goes at the end of the line that it belongs to"
+  expect mistake_after_pool("group g \{\nproject a request 1 }")
+    == "3: `}` goes on a line of its own"
+}
+
+fn nested(depth: Size) -> Text {
+  List.filled_by(depth, level => "group g{level} \{\n").join("") + "}\n".repeat(depth)
+}
+
+test "nesting is limited" {
+  expect mistake_after_pool(nested(100)) == "no mistake"
+  expect mistake_after_pool(nested(101)) == "102: groups can only nest 100 deep"
+}

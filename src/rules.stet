@@ -1,0 +1,16 @@
+// What the committee wrote.
+import ./divide { Credits, Weight }
+
+pub type Kind = pool | faculty | group | project(request: Credits)
+
+// A project has no members. Everyone else's award is the sum of their members' awards.
+pub data Recipient {
+  name: Text,
+  kind: Kind,
+  weight: Weight = 1,
+  cap: Credits? = none,
+  members: List<Recipient> = [],
+}
+
+// The top of the tree is the pool itself, whose members are those that aren't inside anything else.
+pub data Rules { credits: Credits, top: Recipient }
