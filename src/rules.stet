@@ -14,3 +14,8 @@ pub data Recipient {
 
 // The top of the tree is the pool itself, whose members are those that aren't inside anything else.
 pub data Rules { credits: Credits, top: Recipient }
+
+// What a project asks for, or what all the projects inside a group do.
+pub fn Recipient.request(self) -> Credits {
+  if @kind is :project(request) { request } else { @members.sum(member => member.request()) }
+}

@@ -1,0 +1,38 @@
+// What each recipient has been awarded so far, and the rules that those awards have to obey.
+import ./divide { Credits, max_credits }
+import ./rules { Recipient }
+
+// Accounts form a tree of the same shape as the recipients'.
+pub data Account { award: Credits = 0, members: List<Account> }
+
+// No project is above its request, nobody is above their cap, and a group's award is all that its
+// members have, wherever they got it.
+pub spec fn obeys(recipient: Recipient, account: Account) -> Bool {
+  account.members.size == recipient.members.size
+    and (if recipient.cap is some(cap) { account.award <= cap })
+    and (match recipient.kind {
+      :project(request) => account.award <= request
+      else => account.award == account.members.sum(member => member.award)
+    })
+    and every i in 0..recipient.members.size { obeys(recipient.members[i], account.members[i]) }
+}
+
+pub fn Account.new(recipient: Recipient) -> Account {
+  claim obeys(recipient, result) and result.award == 0
+
+  var members = List<Account>()
+  for i, member in recipient.members {
+    invariant members.size == i and members.sum(each => each.award) == 0
+    invariant every j in 0..i { obeys(recipient.members[j], members[j]) }
+
+    members.push(Account.new(member))
+  }
+
+  Account { members }
+}
+
+// How much more the recipient's own request and cap allow.
+pub fn headroom(recipient: Recipient, account: Account) -> Credits {
+  request = if recipient.kind is :project(credits) { credits } else { max_credits }
+  min(request, recipient.cap else max_credits) - account.award
+}

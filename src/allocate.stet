@@ -1,0 +1,16 @@
+// Works out a term's awards.
+import ./account { Account, obeys }
+import ./divide { Credits }
+import ./pour { pour }
+import ./rules { Rules }
+
+pub data Allocation { top: Account, unspent: Credits }
+
+pub fn allocate(rules: Rules) -> Allocation {
+  claim result.top.award + result.unspent == rules.credits
+  claim obeys(rules.top, result.top)
+
+  var top = Account.new(rules.top)
+  unspent = pour(rules.top, edit top, rules.credits)
+  Allocation { top, unspent }
+}
