@@ -3,6 +3,13 @@ import ./divide { Credits, Weight }
 
 pub type Kind = pool | faculty | group | project(request: Credits)
 
+pub table Kind.keyword(self) -> Str {
+  :pool       => "pool"
+  :faculty    => "faculty"
+  :group      => "group"
+  :project(_) => "project"
+}
+
 // A project has no members. Everyone else's award is the sum of their members' awards.
 pub data Recipient {
   name: Text,

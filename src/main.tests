@@ -1,0 +1,35 @@
+// These tests run the real main on a simulated machine.
+import server/scenarios { CommandResult, run_command, start_command }
+
+const term = "pool 1,000\nproject a request 1,200 cap 900\n"
+
+fn with_tool(scene: fn()) {
+  scenarios.run(main, autostart: false, files: [("term.rules", term)], scene)
+}
+
+test "the rules come from a file or from standard input" with scenarios {
+  with_tool(() => {
+    from_file = run_command("term.rules")
+    expect from_file.exit_code == 0 and from_file.stderr == ""
+    expect from_file.stdout.contains("900 awarded + 100 unspent = 1,000 in the pool\n")
+    expect run_command("-", input: term) == from_file
+  })
+}
+
+test "bad input exits with 2, and awards nothing" with scenarios {
+  with_tool(() => {
+    expect run_command("-", input: "pool 5\n}")
+      == CommandResult { exit_code: 2, stderr: "downhill: line 2: this `}` closes nothing\n" }
+    expect run_command("x")
+      == CommandResult { exit_code: 2, stderr: "downhill: \"x\": no such file or folder\n" }
+    expect run_command("").exit_code == 2
+  })
+}
+
+test "lost output exits with 3" with scenarios {
+  with_tool(() => {
+    process = start_command("term.rules")
+    process.close_output()
+    expect process.wait_for_exit(1m) == 3
+  })
+}

@@ -1,0 +1,31 @@
+// Lays out an allocation for the committee to read.
+import unicode
+import ./account { Account }
+import ./allocate { Allocation }
+import ./rules { Recipient, Rules }
+
+pub fn report(rules: Rules, allocation: Allocation) -> Text {
+  section("Awards", awards(rules, allocation))
+}
+
+fn section(title: Str, body: Str) -> Text { "{title}\n{"=".repeat(title.size)}\n{body}" }
+
+fn awards(rules: Rules, allocation: Allocation) -> Text {
+  var rows: List<List<Text>> = [["recipient", "request", "cap", "award"]]
+  add_member_rows(edit rows, rules.top, allocation.top, "")
+  unicode.format_table(rows, [:left, :right, :right, :right])
+    + "\n{allocation.top.award.with_commas()} awarded + {allocation.unspent.with_commas()} unspent"
+    + " = {rules.credits.with_commas()} in the pool\n"
+}
+
+fn add_member_rows(edit rows: List<List<Text>>, group: Recipient, account: Account, indent: Str) {
+  for i, member in group.members {
+    rows.push([
+      "{indent}{member.kind.keyword()} {member.name}",
+      member.request().with_commas(),
+      member.cap.map(cap => cap.with_commas()) else "-",
+      account.members[i].award.with_commas(),
+    ])
+    add_member_rows(edit rows, member, account.members[i], "{indent}  ")
+  }
+}
