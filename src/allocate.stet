@@ -1,16 +1,17 @@
 // Works out a term's awards.
 import ./account { Account, obeys }
 import ./divide { Credits }
+import ./history { History }
 import ./pour { pour }
 import ./rules { Rules }
 
-pub data Allocation { top: Account, unspent: Credits }
+pub data Allocation { top: Account, unspent: Credits, history: History }
 
 pub fn allocate(rules: Rules) -> Allocation {
   claim result.top.award + result.unspent == rules.credits
   claim obeys(rules.top, result.top)
 
-  var top = Account.new(rules.top)
-  unspent = pour(rules.top, edit top, rules.credits)
-  Allocation { top, unspent }
+  var top = Account.new(rules.top), history = History.new()
+  unspent = pour(rules.top, edit top, rules.credits, edit history)
+  Allocation { top, unspent, history }
 }

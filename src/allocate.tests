@@ -8,43 +8,79 @@ fn list_awards(recipient: Recipient, account: Account) -> List<Text> {
     .flat_map(awards => awards)
 }
 
-// Each project's award, and the remainder. To keep cases short, `;` ends a line.
+// Each project's award, and the remainder.
 fn awards(text: Str) -> Text {
-  parsed = parse.parse(text.replace(";", "\n"))
+  parsed = parse.parse(text)
   allocation = allocate(parsed)
   (list_awards(parsed.top, allocation.top) + ["unspent={allocation.unspent}"]).join(" ")
 }
 
 test "each level shares by weight" {
-  expect awards(
-    `pool 900; group g weight 2 {; project a request 999; project b request 999 weight 2; }; project c request 999`
-  ) == "a=200 b=400 c=300 unspent=0"
+  text = `
+    pool 900
+    group g weight 2 {
+      project a request 999
+      project b request 999 weight 2
+    }
+    project c request 999
+    `
+  expect awards(text) == "a=200 b=400 c=300 unspent=0"
 }
 
 test "unused credits stay in the group while someone there has room" {
-  expect awards(
-    `pool 100; group g {; project a request 10; project b request 99; }; project c request 99`
-  ) == "a=10 b=40 c=50 unspent=0"
+  text = `
+    pool 100
+    group g {
+      project a request 10
+      project b request 99
+    }
+    project c request 99
+    `
+  expect awards(text) == "a=10 b=40 c=50 unspent=0"
 }
 
 test "a full group's credits go to its neighbors" {
-  expect awards(
-    `pool 100; group g {; project a request 10; project b request 99 cap 5; }; project c request 99`
-  ) == "a=10 b=5 c=85 unspent=0"
+  text = `
+    pool 100
+    group g {
+      project a request 10
+      project b request 99 cap 5
+    }
+    project c request 99
+    `
+  expect awards(text) == "a=10 b=5 c=85 unspent=0"
 }
 
 test "a group's cap limits its members together" {
-  expect awards(`pool 100; group g cap 31 {; project a request 99; project b request 99; }`)
-    == "a=16 b=15 unspent=69"
+  text = `
+    pool 100
+    group g cap 31 {
+      project a request 99
+      project b request 99
+    }
+    `
+  expect awards(text) == "a=16 b=15 unspent=69"
 }
 
 test "a weight of 0 takes no share, and draws none to its group" {
-  expect awards(`pool 100; group g {; project a request 99 weight 0; }; project b request 80`)
-    == "a=0 b=80 unspent=20"
+  text = `
+    pool 100
+    group g {
+      project a request 99 weight 0
+    }
+    project b request 80
+    `
+  expect awards(text) == "a=0 b=80 unspent=20"
 }
 
 test "an empty pool, an empty group and no recipients at all" {
-  expect awards("pool 0; project a request 5") == "a=0 unspent=0"
-  expect awards(`pool 9; group g {; }; project a request 50`) == "a=9 unspent=0"
+  expect awards("pool 0\nproject a request 5") == "a=0 unspent=0"
+  text = `
+    pool 9
+    group g {
+    }
+    project a request 50
+    `
+  expect awards(text) == "a=9 unspent=0"
   expect awards("pool 9") == "unspent=9"
 }

@@ -1,10 +1,16 @@
 // Pours credits into one recipient, and on down to the projects inside it.
 import ./account { Account, headroom, obeys }
-import ./divide { Bid, Credits, divide }
+import ./divide { Bid, Credits }
+import ./history { Bidder, Brim, History }
 import ./rules { Recipient }
 
 // Returns the credits that the recipient couldn't use.
-pub fn pour(recipient: Recipient, edit account: Account, offered: Credits) -> Credits {
+pub fn pour(
+  recipient: Recipient,
+  edit account: Account,
+  offered: Credits,
+  edit history: History,
+) -> Credits {
   proved require obeys(recipient, account)
   claim obeys(recipient, account) and account.award >= old account.award
   claim account.award + result == old account.award + offered
@@ -15,14 +21,14 @@ pub fn pour(recipient: Recipient, edit account: Account, offered: Credits) -> Cr
     return offered - let_in
   }
 
-  shares = divide(let_in, bids(recipient, account)).shares
+  shares = history.share(recipient.name, let_in, bidders(recipient, account))
   var unused = offered
   for i, member in recipient.members {
     invariant obeys(recipient, account)
     invariant old account.award <= account.award <= old account.award + shares[..i].sum()
     invariant account.award + unused == old account.award + offered
 
-    used = shares[i] - pour(member, edit account.members[i], shares[i])
+    used = shares[i] - pour(member, edit account.members[i], shares[i], edit history)
     account.award += used
     unused -= used
   }
@@ -30,11 +36,22 @@ pub fn pour(recipient: Recipient, edit account: Account, offered: Credits) -> Cr
   unused
 }
 
-fn bids(group: Recipient, account: Account) -> List<Bid> {
-  List.filled_by(group.members.size, i => Bid {
-    weight: group.members[i].weight,
-    limit: room(group.members[i], account.members[i]),
-  })
+fn bidders(group: Recipient, account: Account) -> List<Bidder> {
+  List.filled_by(group.members.size, i => bidder(group.members[i], account.members[i]))
+}
+
+fn bidder(recipient: Recipient, account: Account) -> Bidder {
+  limit = room(recipient, account)
+  Bidder {
+    name: recipient.name,
+    bid: Bid { weight: recipient.weight, limit },
+    brim: brim_at(recipient, account.award + limit),
+  }
+}
+
+fn brim_at(recipient: Recipient, award: Int) -> Brim {
+  if recipient.kind is :project(request) and award == request { return :request }
+  if recipient.cap is some(cap) and award == cap { :cap } else { :members_full }
 }
 
 // The most that a pour into this recipient would use. Knowing that in advance lets each group
@@ -44,8 +61,8 @@ fn room(recipient: Recipient, account: Account) -> Credits {
   if recipient.kind is :project(_) { return own }
 
   var total: Credits = 0
-  for bid in bids(recipient, account) {
-    if bid.weight > 0 { total = min(total + bid.limit, own) }
+  for i, member in recipient.members {
+    if member.weight > 0 { total = min(total + room(member, account.members[i]), own) }
   }
 
   total

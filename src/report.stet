@@ -2,10 +2,15 @@
 import unicode
 import ./account { Account }
 import ./allocate { Allocation }
+import ./rounds
 import ./rules { Recipient, Rules }
 
 pub fn report(rules: Rules, allocation: Allocation) -> Text {
-  section("Awards", awards(rules, allocation))
+  sections: List<Text> = [
+    section("Awards", awards(rules, allocation)),
+    section("Rounds", rounds.describe(allocation.history)),
+  ]
+  sections.join("\n")
 }
 
 fn section(title: Str, body: Str) -> Text { "{title}\n{"=".repeat(title.size)}\n{body}" }

@@ -1,8 +1,8 @@
 import ./parse
 
-// Returns the body of one section of the report. To keep cases short, `;` ends a line of the rules.
+// Returns the body of one section of the report.
 fn section_of(title: Str, text: Str) -> Text {
-  parsed = parse.parse(text.replace(";", "\n"))
+  parsed = parse.parse(text)
   whole = report(parsed, allocate.allocate(parsed))
   (_, some(rest)) = whole.cut_text(section(title, "")) else return "no such section"
   (before_rule, some(_)) = rest.cut_text("\n=") else return rest.trim_end()
@@ -10,10 +10,15 @@ fn section_of(title: Str, text: Str) -> Text {
 }
 
 test "the awards are laid out as the rules nest" {
-  expect section_of(
-    "Awards",
-    `pool 5,000; faculty f cap 1,500 {; project a request 900; project b request 900; }; project c request 7`,
-  ) == """
+  text = `
+    pool 5,000
+    faculty f cap 1,500 {
+      project a request 900
+      project b request 900
+    }
+    project c request 7
+    `
+  expect section_of("Awards", text) == """
     recipient    request    cap  award
     faculty f      1,800  1,500  1,500
       project a      900      -    750
@@ -22,4 +27,56 @@ test "the awards are laid out as the rules nest" {
 
     1,507 awarded + 3,493 unspent = 5,000 in the pool
     """
+}
+
+test "each round shows its exact offers, who filled up and how fractions were settled" {
+  text = `
+    pool 100
+    project a request 10
+    group g {
+      project b request 99 cap 14
+      project c request 99
+      project d request 99
+    }
+    project e request 99
+    `
+  expect section_of("Rounds", text) == """
+    pool shares 100 by weight
+      round 1: 100 over a total weight of 3
+        a  weight 1  offered 33 1/3  takes 10 and reaches its request, freeing 23 1/3
+        g  weight 1  offered 33 1/3  has room for more
+        e  weight 1  offered 33 1/3  has room for more
+      round 2: 90 over a total weight of 2
+        g  weight 1  offered 45  takes 45
+        e  weight 1  offered 45  takes 45
+
+    g shares 45 by weight
+      round 1: 45 over a total weight of 3
+        b  weight 1  offered 15  takes 14 and reaches its cap, freeing 1
+        c  weight 1  offered 15  has room for more
+        d  weight 1  offered 15  has room for more
+      round 2: 31 over a total weight of 2
+        c  weight 1  offered 15 1/2  takes 16, rounded up
+        d  weight 1  offered 15 1/2  takes 15, rounded down
+    """
+}
+
+test "credits that nobody can take are shown as left over" {
+  text = `
+    pool 10
+    group g {
+      project a request 4
+    }
+    `
+  expect section_of("Rounds", text) == """
+    pool shares 10 by weight
+      round 1: 10 over a total weight of 1
+        g  weight 1  offered 10  takes 4 and fills up, freeing 6
+      6 left over
+
+    g shares 4 by weight
+      round 1: 4 over a total weight of 1
+        a  weight 1  offered 4  takes 4 and reaches its request
+    """
+  expect section_of("Rounds", "pool 0") == "There's nothing to share."
 }

@@ -1,0 +1,31 @@
+// A record of each step of an allocation, for the report to explain.
+import ./divide { Bid, Credits, Division, divide }
+
+// What it means when a bidder reaches its limit.
+pub type Brim = request | cap | members_full
+
+pub data Bidder { name: Text, bid: Bid, brim: Brim }
+
+pub data Sharing { sharer: Text, credits: Credits, bidders: List<Bidder>, division: Division }
+
+pub type History { pub readonly sharings: List<Sharing> = [] }
+
+pub fn History.new() -> History { History {} }
+
+// Divides the credits, records the rounds and returns each bidder's share.
+pub fn History.share(
+  edit self,
+  sharer: Str,
+  credits: Credits,
+  take bidders: List<Bidder>,
+) -> List<Credits> {
+  claim result.size == (old bidders).size and result.sum() <= credits
+
+  division = divide(credits, bidders.map(bidder => bidder.bid))
+  shares = copy division.shares
+  if credits > 0 {
+    @sharings.push(Sharing { sharer, credits, bidders, division })
+  }
+
+  shares
+}

@@ -1,0 +1,76 @@
+// Puts the history of an allocation into words.
+import unicode
+import ./divide { Offer, Round }
+import ./history { Brim, History, Sharing }
+
+pub fn describe(history: History) -> Text {
+  if history.sharings.is_empty() { return "There's nothing to share.\n" }
+  history.sharings.map(describe_sharing).join("\n")
+}
+
+fn describe_sharing(sharing: Sharing) -> Text {
+  var text = "{sharing.sharer} shares {sharing.credits.with_commas()} by weight\n"
+  for index, round in sharing.division.rounds {
+    text += "  round {index + 1}: {round.credits.with_commas()}"
+    text += " over a total weight of {round.total_weight.with_commas()}\n"
+    is_last = index + 1 == sharing.division.rounds.size
+    text += unicode.format_table(offer_rows(sharing, round, is_last), [])
+  }
+
+  left_over = sharing.credits - sharing.division.shares.sum()
+  if left_over > 0 { text += "  {left_over.with_commas()} left over\n" }
+  text
+}
+
+fn offer_rows(sharing: Sharing, round: Round, is_last: Bool) -> List<List<Text>> {
+  var rows = List<List<Text>>()
+  for i, bidder in sharing.bidders {
+    if round.weights[i] == 0 { continue }
+    offer = round.offer(i)
+    share = sharing.division.shares[i]
+    outcome = if round.fills(i, bidder.bid) {
+      "takes {share.with_commas()} and {brim_text(bidder.brim)}{freeing(offer, share, round)}"
+    } else if is_last {
+      "takes {share.with_commas()}{rounding(offer, share)}"
+    } else {
+      "has room for more"
+    }
+
+    rows.push([
+      "    {bidder.name}",
+      "weight {bidder.bid.weight.with_commas()}",
+      "offered {exact(offer, round)}",
+      outcome,
+    ])
+  }
+
+  rows
+}
+
+table brim_text(brim: Brim) -> Str {
+  :request      => "reaches its request"
+  :cap          => "reaches its cap"
+  :members_full => "fills up"
+}
+
+fn freeing(offer: Offer, share: Int, round: Round) -> Text {
+  freed = Offer { ..offer, whole: offer.whole - share }
+  if freed.whole == 0 and freed.remainder == 0 { "" } else { ", freeing {exact(freed, round)}" }
+}
+
+fn rounding(offer: Offer, share: Int) -> Str {
+  if offer.remainder == 0 {
+    ""
+  } else if share > offer.whole {
+    ", rounded up"
+  } else {
+    ", rounded down"
+  }
+}
+
+// A round's fractions all keep the same denominator, so that a reader can see which are largest.
+fn exact(offer: Offer, round: Round) -> Text {
+  if offer.remainder == 0 { return offer.whole.with_commas() }
+  fraction = "{offer.remainder.with_commas()}/{round.total_weight.with_commas()}"
+  if offer.whole == 0 { fraction } else { "{offer.whole.with_commas()} {fraction}" }
+}
