@@ -1,6 +1,7 @@
 // Works out a term's awards.
 import ./account { Account, obeys }
 import ./divide { Credits }
+import ./floors { pay_floors }
 import ./history { History }
 import ./pour { pour }
 import ./rules { Rules }
@@ -12,6 +13,7 @@ pub fn allocate(rules: Rules) -> Allocation {
   claim obeys(rules.top, result.top)
 
   var top = Account.new(rules.top), history = History.new()
-  unspent = pour(rules.top, edit top, rules.credits, edit history)
+  after_floors = pay_floors(rules.top, edit top, rules.credits, edit history)
+  unspent = pour(rules.top, edit top, after_floors, :pool, edit history)
   Allocation { top, unspent, history }
 }

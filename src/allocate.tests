@@ -84,3 +84,70 @@ test "an empty pool, an empty group and no recipients at all" {
   expect awards(text) == "a=9 unspent=0"
   expect awards("pool 9") == "unspent=9"
 }
+
+test "floors come off the top, and the rest is shared by weight" {
+  text = `
+    pool 100
+    group g {
+      project a request 99 floor 20
+    }
+    project b request 99
+    `
+  expect awards(text) == "a=60 b=40 unspent=0"
+}
+
+test "a floor never lifts a project above its request or cap" {
+  text = `
+    pool 100
+    project a request 5 floor 20
+    project b request 99 floor 20 cap 7
+    `
+  expect awards(text) == "a=5 b=7 unspent=88"
+}
+
+test "members' floors count toward their group's" {
+  text = `
+    pool 50
+    group g floor 40 weight 0 {
+      project a request 99 floor 10
+      project b request 99
+    }
+    project c request 99
+    `
+  expect awards(text) == "a=25 b=15 c=10 unspent=0"
+}
+
+test "members of weight 0 get only the part of a group's floor that the others can't take" {
+  text = `
+    pool 50
+    group g floor 40 {
+      group h {
+        project a request 99 weight 0
+      }
+      project b request 30
+    }
+    `
+  expect awards(text) == "a=10 b=30 unspent=10"
+}
+
+test "a small pool cuts guarantees in proportion, whatever the weights" {
+  text = `
+    pool 30
+    project a request 99 floor 20 weight 9
+    project b request 99 floor 40
+    project c request 99
+    `
+  expect awards(text) == "a=10 b=20 c=0 unspent=0"
+}
+
+test "a tight cap cuts only the guarantees inside it" {
+  text = `
+    pool 60
+    group g cap 30 {
+      project a request 99 floor 20
+      project b request 99 floor 40
+    }
+    project c request 99 floor 30
+    `
+  expect awards(text) == "a=10 b=20 c=30 unspent=0"
+}

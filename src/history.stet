@@ -2,11 +2,25 @@
 import ./divide { Bid, Credits, Division, divide }
 
 // What it means when a bidder reaches its limit.
-pub type Brim = request | cap | members_full
+pub type Brim = guarantee | request | cap | members_full
 
 pub data Bidder { name: Text, bid: Bid, brim: Brim }
 
-pub data Sharing { sharer: Text, credits: Credits, bidders: List<Bidder>, division: Division }
+// Where poured credits come from.
+pub type Source =
+  | floor(owner: Text)
+  | rest_of_floor(owner: Text)  // what a group's weighted members had no room for
+  | pool
+
+pub type Purpose = guarantees | pouring(Source)
+
+pub data Sharing {
+  sharer: Text,
+  purpose: Purpose,
+  credits: Credits,
+  bidders: List<Bidder>,
+  division: Division,
+}
 
 pub type History { pub readonly sharings: List<Sharing> = [] }
 
@@ -16,6 +30,7 @@ pub fn History.new() -> History { History {} }
 pub fn History.share(
   edit self,
   sharer: Str,
+  take purpose: Purpose,
   credits: Credits,
   take bidders: List<Bidder>,
 ) -> List<Credits> {
@@ -24,7 +39,7 @@ pub fn History.share(
   division = divide(credits, bidders.map(bidder => bidder.bid))
   shares = copy division.shares
   if credits > 0 {
-    @sharings.push(Sharing { sharer, credits, bidders, division })
+    @sharings.push(Sharing { sharer, purpose, credits, bidders, division })
   }
 
   shares

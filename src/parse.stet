@@ -57,7 +57,7 @@ fn Parser.read_statement(edit self, line: Line, edit parent: Recipient, depth: I
 fn Parser.read_group(edit self, line: Line, depth: Int) -> Recipient {
   if depth > max_nesting { fail line.mistake("groups can only nest {max_nesting} deep") }
   kind: rules.Kind = if line.keyword() == "faculty" { :faculty } else { :group }
-  var group = @read_recipient(line, kind, line.settings(["weight", "cap"]))
+  var group = @read_recipient(line, kind, line.settings(["weight", "floor", "cap"]))
   if not line.opens_block {
     fail line.mistake("expected `\{`, and then {group.name}'s members")
   }
@@ -68,7 +68,7 @@ fn Parser.read_group(edit self, line: Line, depth: Int) -> Recipient {
 
 fn Parser.read_project(edit self, line: Line) -> Recipient {
   refuse_block(line)
-  settings = line.settings(["request", "weight", "cap"])
+  settings = line.settings(["request", "weight", "floor", "cap"])
   request = settings.number("request")
     else fail line.mistake("a project needs a name and a request, as in `project NAME request 500`")
   add_to_total(edit @total_requests, request, "requests", line)
@@ -80,6 +80,7 @@ fn Parser.read_recipient(edit self, line: Line, kind: rules.Kind, settings: Sett
     name: @declare(line),
     kind,
     weight: @read_weight(line, settings),
+    floor: settings.number("floor") else 0,
     cap: settings.number("cap"),
   }
 }

@@ -12,13 +12,13 @@ test "nested rules are read into a tree" {
     pool 1,500
     faculty science cap 900 weight 3 \{
       group physics\{
-        project lattice request 700  # a comment
+        project lattice request 700 floor 50  # a comment
       }
     }
 
     project müller request 20 weight 0
     """)
-  lattice = Recipient { name: "lattice", kind: :project(700) }
+  lattice = Recipient { name: "lattice", kind: :project(700), floor: 50 }
   physics = Recipient { name: "physics", kind: :group, members: [lattice] }
   expect read_rules.credits == 1500
   expect read_rules.top.members == [
@@ -62,7 +62,7 @@ test "settings are checked" {
   expect mistake_after_pool("project a request") == "2: `request` needs a value"
   expect mistake_after_pool("project a request 1 cap 1 cap 2") == "2: `cap` is given twice"
   expect mistake_after_pool("group g request 1 \{\n}")
-    == "2: `request` isn't a setting of `group`, which has weight, cap"
+    == "2: `request` isn't a setting of `group`, which has weight, floor, cap"
   expect mistake_after_pool("projet a")
     == "2: expected faculty, group or project, but found `projet`"
 }

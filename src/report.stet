@@ -16,9 +16,9 @@ pub fn report(rules: Rules, allocation: Allocation) -> Text {
 fn section(title: Str, body: Str) -> Text { "{title}\n{"=".repeat(title.size)}\n{body}" }
 
 fn awards(rules: Rules, allocation: Allocation) -> Text {
-  var rows: List<List<Text>> = [["recipient", "request", "cap", "award"]]
+  var rows: List<List<Text>> = [["recipient", "request", "floor", "cap", "award"]]
   add_member_rows(edit rows, rules.top, allocation.top, "")
-  unicode.format_table(rows, [:left, :right, :right, :right])
+  unicode.format_table(rows, [:left, :right, :right, :right, :right])
     + "\n{allocation.top.award.with_commas()} awarded + {allocation.unspent.with_commas()} unspent"
     + " = {rules.credits.with_commas()} in the pool\n"
 }
@@ -28,6 +28,7 @@ fn add_member_rows(edit rows: List<List<Text>>, group: Recipient, account: Accou
     rows.push([
       "{indent}{member.kind.keyword()} {member.name}",
       member.request().with_commas(),
+      if member.floor > 0 { member.floor.with_commas() } else { "-" },
       member.cap.map(cap => cap.with_commas()) else "-",
       account.members[i].award.with_commas(),
     ])

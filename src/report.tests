@@ -13,17 +13,17 @@ test "the awards are laid out as the rules nest" {
   text = `
     pool 5,000
     faculty f cap 1,500 {
-      project a request 900
+      project a request 900 floor 100
       project b request 900
     }
     project c request 7
     `
   expect section_of("Awards", text) == """
-    recipient    request    cap  award
-    faculty f      1,800  1,500  1,500
-      project a      900      -    750
-      project b      900      -    750
-    project c          7      -      7
+    recipient    request  floor    cap  award
+    faculty f      1,800      -  1,500  1,500
+      project a      900    100      -    800
+      project b      900      -      -    700
+    project c          7      -      -      7
 
     1,507 awarded + 3,493 unspent = 5,000 in the pool
     """
@@ -79,4 +79,44 @@ test "credits that nobody can take are shown as left over" {
         a  weight 1  offered 4  takes 4 and reaches its request
     """
   expect section_of("Rounds", "pool 0") == "There's nothing to share."
+}
+
+test "guarantees are set aside first, and a group's floor is poured into it" {
+  text = `
+    pool 30
+    group g floor 30 {
+      project a request 15 floor 10
+      project b request 99 weight 0
+    }
+    `
+  expect section_of("Rounds", text) == """
+    pool sets aside 30 for guarantees
+        g  30
+
+    g sets aside 10 for guarantees
+        a  10
+
+    g shares 20 by weight, toward the floor of g
+      round 1: 20 over a total weight of 1
+        a  weight 1  offered 20  takes 5 and reaches its request, freeing 15
+      15 left over
+
+    g shares 15 equally, to complete the floor of g
+      round 1: 15 over a total weight of 1
+        b  weight 1  offered 15  takes 15
+    """
+}
+
+test "guarantees that are cut show the division" {
+  text = `
+    pool 10
+    project a request 99 floor 10
+    project b request 99 floor 20
+    `
+  expect section_of("Rounds", text) == """
+    pool shares 10 in proportion to guarantees of 30
+      round 1: 10 over a total weight of 30
+        a  weight 10  offered 3 10/30  takes 3, rounded down
+        b  weight 20  offered 6 20/30  takes 7, rounded up
+    """
 }

@@ -1,7 +1,7 @@
 // Puts the history of an allocation into words.
 import unicode
 import ./divide { Offer, Round }
-import ./history { Brim, History, Sharing }
+import ./history { Bidder, Brim, History, Sharing }
 
 pub fn describe(history: History) -> Text {
   if history.sharings.is_empty() { return "There's nothing to share.\n" }
@@ -9,7 +9,11 @@ pub fn describe(history: History) -> Text {
 }
 
 fn describe_sharing(sharing: Sharing) -> Text {
-  var text = "{sharing.sharer} shares {sharing.credits.with_commas()} by weight\n"
+  if sharing.purpose is :guarantees and sharing.credits == total_limits(sharing) {
+    return describe_met_guarantees(sharing)
+  }
+
+  var text = "{sharing.sharer} shares {sharing.credits.with_commas()} {purpose_text(sharing)}\n"
   for index, round in sharing.division.rounds {
     text += "  round {index + 1}: {round.credits.with_commas()}"
     text += " over a total weight of {round.total_weight.with_commas()}\n"
@@ -20,6 +24,28 @@ fn describe_sharing(sharing: Sharing) -> Text {
   left_over = sharing.credits - sharing.division.shares.sum()
   if left_over > 0 { text += "  {left_over.with_commas()} left over\n" }
   text
+}
+
+fn total_limits(sharing: Sharing) -> Int { sharing.bidders.sum(bidder => bidder.bid.limit) }
+
+// With enough for everyone, there's no division to show.
+fn describe_met_guarantees(sharing: Sharing) -> Text {
+  rows = sharing.bidders.filter(bidder => bidder.bid.limit > 0).map(guarantee_row)
+  "{sharing.sharer} sets aside {sharing.credits.with_commas()} for guarantees\n"
+    + unicode.format_table(rows, [:left, :right])
+}
+
+fn guarantee_row(bidder: Bidder) -> List<Text> {
+  ["    {bidder.name}", bidder.bid.limit.with_commas()]
+}
+
+fn purpose_text(sharing: Sharing) -> Text {
+  match sharing.purpose {
+    :guarantees => "in proportion to guarantees of {total_limits(sharing).with_commas()}"
+    :pouring(:floor(owner)) => "by weight, toward the floor of {owner}"
+    :pouring(:rest_of_floor(owner)) => "equally, to complete the floor of {owner}"
+    :pouring(:pool) => "by weight"
+  }
 }
 
 fn offer_rows(sharing: Sharing, round: Round, is_last: Bool) -> List<List<Text>> {
@@ -48,6 +74,7 @@ fn offer_rows(sharing: Sharing, round: Round, is_last: Bool) -> List<List<Text>>
 }
 
 table brim_text(brim: Brim) -> Str {
+  :guarantee    => "reaches its guarantee"
   :request      => "reaches its request"
   :cap          => "reaches its cap"
   :members_full => "fills up"

@@ -15,6 +15,7 @@ pub data Recipient {
   name: Text,
   kind: Kind,
   weight: Weight = 1,
+  floor: Credits = 0,
   cap: Credits? = none,
   members: List<Recipient> = [],
 }

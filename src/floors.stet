@@ -1,0 +1,62 @@
+// Pays the guarantees, before anything is shared by weight.
+import ./account { Account, headroom, obeys }
+import ./divide { Bid, Credits }
+import ./history { Bidder, History }
+import ./pour { pour }
+import ./rules { Recipient }
+
+// The most that the requests and caps at or inside this recipient let it have.
+pub fn capacity(recipient: Recipient) -> Credits {
+  wanted = if recipient.kind is :project(request) {
+    request
+  } else {
+    recipient.members.sum(member => capacity(member))
+  }
+
+  min(wanted, recipient.cap else wanted)
+}
+
+// What it takes to meet the floors at or inside this recipient, as far as its capacity allows.
+fn need(recipient: Recipient) -> Credits {
+  min(max(recipient.floor, recipient.members.sum(member => need(member))), capacity(recipient))
+}
+
+// Pays the floors at or inside a recipient that has nothing yet, and returns the unused credits.
+// If there's too little, the members' needs are cut in proportion.
+pub fn pay_floors(
+  recipient: Recipient,
+  edit account: Account,
+  offered: Credits,
+  edit history: History,
+) -> Credits {
+  proved require obeys(recipient, account)
+  claim obeys(recipient, account) and account.award >= old account.award
+  claim account.award + result == old account.award + offered
+
+  budget = min(offered, min(need(recipient), headroom(recipient, account)))
+  var unpaid = budget
+  if recipient.kind is not :project(_) {
+    bidders = recipient.members.map(member => need_bidder(member))
+    for_members = min(budget, bidders.sum(bidder => bidder.bid.limit))
+    shares = history.share(recipient.name, :guarantees, for_members, bidders)
+    for i, member in recipient.members {
+      invariant obeys(recipient, account)
+      invariant old account.award <= account.award <= old account.award + shares[..i].sum()
+      invariant account.award + unpaid == old account.award + budget
+
+      paid = shares[i] - pay_floors(member, edit account.members[i], shares[i], edit history)
+      account.award += paid
+      unpaid -= paid
+    }
+  }
+
+  // What the members' floors don't cover of the recipient's own.
+  unpaid = pour(recipient, edit account, unpaid, :floor(recipient.name), edit history)
+  unpaid = pour(recipient, edit account, unpaid, :rest_of_floor(recipient.name), edit history)
+  offered - budget + unpaid
+}
+
+fn need_bidder(member: Recipient) -> Bidder {
+  needed = need(member)
+  Bidder { name: member.name, bid: Bid { weight: needed, limit: needed }, brim: :guarantee }
+}
