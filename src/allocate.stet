@@ -5,8 +5,14 @@ import ./floors { pay_floors }
 import ./history { History }
 import ./pour { pour }
 import ./rules { Rules }
+import ./shortfalls { Shortfall, shortfalls }
 
-pub data Allocation { top: Account, unspent: Credits, history: History }
+pub data Allocation {
+  top: Account,
+  unspent: Credits,
+  shortfalls: List<Shortfall>,
+  history: History,
+}
 
 pub fn allocate(rules: Rules) -> Allocation {
   claim result.top.award + result.unspent == rules.credits
@@ -15,5 +21,5 @@ pub fn allocate(rules: Rules) -> Allocation {
   var top = Account.new(rules.top), history = History.new()
   after_floors = pay_floors(rules.top, edit top, rules.credits, edit history)
   unspent = pour(rules.top, edit top, after_floors, :pool, edit history)
-  Allocation { top, unspent, history }
+  Allocation { shortfalls: shortfalls(rules.top, top), top, unspent, history }
 }

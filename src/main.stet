@@ -12,6 +12,7 @@ data Options {
 
 Options is cli.Cli { rules as "RULES" }
 
+const unmet_guarantees: u8 = 1
 const bad_input: u8 = 2
 const lost_output: u8 = 3
 
@@ -34,5 +35,7 @@ fn main() -> u8 {
     return complain(lost_output, "the report is incomplete: {e}")
   }
 
-  0
+  unmet = allocation.shortfalls.size
+  if unmet == 0 { return 0 }
+  complain(unmet_guarantees, "{unmet.with_noun("guarantee", "guarantees")} can't be met")
 }

@@ -16,6 +16,14 @@ test "the rules come from a file or from standard input" with scenarios {
   })
 }
 
+test "an unmet guarantee exits with 1, after the whole report" with scenarios {
+  with_tool(() => {
+    run = run_command("-", input: "pool 5\nproject a request 9 floor 6")
+    expect run.exit_code == 1 and run.stderr == "downhill: 1 guarantee can't be met\n"
+    expect run.stdout.contains("5 awarded + 0 unspent") and run.stdout.contains("Rounds")
+  })
+}
+
 test "bad input exits with 2, and awards nothing" with scenarios {
   with_tool(() => {
     expect run_command("-", input: "pool 5\n}")

@@ -4,12 +4,15 @@ import ./account { Account }
 import ./allocate { Allocation }
 import ./rounds
 import ./rules { Recipient, Rules }
+import ./shortfalls { Cause, Shortfall }
 
 pub fn report(rules: Rules, allocation: Allocation) -> Text {
-  sections: List<Text> = [
-    section("Awards", awards(rules, allocation)),
-    section("Rounds", rounds.describe(allocation.history)),
-  ]
+  var sections: List<Text> = [section("Awards", awards(rules, allocation))]
+  if not allocation.shortfalls.is_empty() {
+    sections.push(section("Unmet guarantees", unmet_guarantees(allocation.shortfalls)))
+  }
+
+  sections.push(section("Rounds", rounds.describe(allocation.history)))
   sections.join("\n")
 }
 
@@ -33,5 +36,28 @@ fn add_member_rows(edit rows: List<List<Text>>, group: Recipient, account: Accou
       account.members[i].award.with_commas(),
     ])
     add_member_rows(edit rows, member, account.members[i], "{indent}  ")
+  }
+}
+
+fn unmet_guarantees(unmet: [Shortfall]) -> Text {
+  var rows: List<List<Text>> = [["recipient", "guarantee", "award", "short by", "because of"]]
+  for shortfall in unmet {
+    rows.push([
+      shortfall.name,
+      shortfall.guarantee.with_commas(),
+      shortfall.award.with_commas(),
+      (shortfall.guarantee - shortfall.award).with_commas(),
+      cause_text(shortfall.cause),
+    ])
+  }
+
+  unicode.format_table(rows, [:left, :right, :right, :right])
+}
+
+fn cause_text(cause: Cause) -> Text {
+  match cause {
+    :cap(owner, credits) => "the cap of {credits.with_commas()} on {owner}"
+    :caps_inside => "the caps inside it"
+    :small_pool => "too small a pool"
   }
 }

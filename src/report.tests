@@ -120,3 +120,40 @@ test "guarantees that are cut show the division" {
         b  weight 20  offered 6 20/30  takes 7, rounded up
     """
 }
+
+test "each unmet guarantee is reported with its cause" {
+  text = `
+    pool 999
+    project own request 99 floor 20 cap 15
+    group tight cap 30 {
+      group middle {
+        project a request 99 floor 20
+      }
+      project b request 99 floor 40
+    }
+    group hollow floor 50 {
+      project c request 99 cap 8
+    }
+    `
+  expect section_of("Unmet guarantees", text) == """
+    recipient  guarantee  award  short by  because of
+    own               20     15         5  the cap of 15 on own
+    a                 20     10        10  the cap of 30 on tight
+    b                 40     20        20  the cap of 30 on tight
+    hollow            50      8        42  the caps inside it
+    """
+  expect section_of("Unmet guarantees", "pool 5\nproject a request 7 floor 9") == """
+    recipient  guarantee  award  short by  because of
+    a                  7      5         2  too small a pool
+    """
+}
+
+test "a floor is met by giving all that was asked for" {
+  text = `
+    pool 7
+    group g floor 50 {
+      project a request 7 floor 9
+    }
+    `
+  expect section_of("Unmet guarantees", text) == "no such section"
+}
