@@ -12,7 +12,9 @@ fn list_awards(recipient: Recipient, account: Account) -> List<Text> {
 fn awards(text: Str) -> Text {
   parsed = parse.parse(text)
   allocation = allocate(parsed)
-  (list_awards(parsed.top, allocation.top) + ["unspent={allocation.unspent}"]).join(" ")
+  (
+    list_awards(parsed.top, allocation.top) + ["unspent={allocation.books.unspent.values().sum()}"]
+  ).join(" ")
 }
 
 test "each level shares by weight" {
@@ -150,4 +152,52 @@ test "a tight cap cuts only the guarantees inside it" {
     project c request 99 floor 30
     `
   expect awards(text) == "a=10 b=20 c=30 unspent=0"
+}
+
+test "an overflow route takes unused credits away from the neighbors" {
+  text = `
+    pool 100
+    group g overflow reserve {
+      project a request 10
+    }
+    project b request 99
+    fund reserve
+    `
+  expect awards(text) == "a=10 b=50 unspent=40"
+}
+
+test "a member with a route keeps its place in later rounds" {
+  text = `
+    pool 90
+    project a request 5 overflow reserve
+    project b request 10
+    project c request 99
+    fund reserve
+    `
+  expect awards(text) == "a=5 b=10 c=40 unspent=35"
+}
+
+test "a group lets in no more than its cap, even if some of that overflows" {
+  text = `
+    pool 100
+    group g cap 40 {
+      project a request 5 overflow reserve
+      project b request 99
+    }
+    project c request 99
+    fund reserve
+    `
+  expect awards(text) == "a=5 b=20 c=60 unspent=15"
+}
+
+test "a group's floor doesn't drain away through a member's route" {
+  text = `
+    pool 40
+    group g floor 40 {
+      project a request 5 overflow reserve
+      project b request 99
+    }
+    fund reserve
+    `
+  expect awards(text) == "a=5 b=35 unspent=0"
 }

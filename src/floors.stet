@@ -1,7 +1,8 @@
 // Pays the guarantees, before anything is shared by weight.
 import ./account { Account, headroom, obeys }
+import ./books { Books, is_accounted_for }
 import ./divide { Bid, Credits }
-import ./history { Bidder, History }
+import ./history { Bidder }
 import ./pour { pour }
 import ./rules { Recipient }
 
@@ -27,32 +28,31 @@ pub fn pay_floors(
   recipient: Recipient,
   edit account: Account,
   offered: Credits,
-  edit history: History,
+  edit books: Books,
 ) -> Credits {
   proved require obeys(recipient, account)
-  claim obeys(recipient, account) and account.award >= old account.award
-  claim account.award + result == old account.award + offered
+  claim obeys(recipient, account)
+  claim is_accounted_for(offered - result, old account, account, old books, books)
 
   budget = min(offered, min(need(recipient), headroom(recipient, account)))
   var unpaid = budget
   if recipient.kind is not :project(_) {
     bidders = recipient.members.map(member => need_bidder(member))
     for_members = min(budget, bidders.sum(bidder => bidder.bid.limit))
-    shares = history.share(recipient.name, :guarantees, for_members, bidders)
+    shares = books.history.share(recipient.name, :guarantees, for_members, bidders)
     for i, member in recipient.members {
-      invariant obeys(recipient, account)
-      invariant old account.award <= account.award <= old account.award + shares[..i].sum()
-      invariant account.award + unpaid == old account.award + budget
+      invariant obeys(recipient, account) and unpaid >= budget - shares[..i].sum()
+      invariant is_accounted_for(budget - unpaid, old account, account, old books, books)
 
-      paid = shares[i] - pay_floors(member, edit account.members[i], shares[i], edit history)
-      account.award += paid
-      unpaid -= paid
+      before = account.members[i].award
+      unpaid -= shares[i] - pay_floors(member, edit account.members[i], shares[i], edit books)
+      account.award += account.members[i].award - before
     }
   }
 
   // What the members' floors don't cover of the recipient's own.
-  unpaid = pour(recipient, edit account, unpaid, :floor(recipient.name), edit history)
-  unpaid = pour(recipient, edit account, unpaid, :rest_of_floor(recipient.name), edit history)
+  unpaid = pour(recipient, edit account, unpaid, :floor(recipient.name), edit books)
+  unpaid = pour(recipient, edit account, unpaid, :rest_of_floor(recipient.name), edit books)
   offered - budget + unpaid
 }
 

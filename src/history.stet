@@ -22,7 +22,11 @@ pub data Sharing {
   division: Division,
 }
 
-pub type History { pub readonly sharings: List<Sharing> = [] }
+pub data Overflow { from: Text, fund: Text, credits: Credits }
+
+pub type Step = sharing(Sharing) | overflow(Overflow)
+
+pub type History { pub readonly steps: List<Step> = [] }
 
 pub fn History.new() -> History { History {} }
 
@@ -39,8 +43,12 @@ pub fn History.share(
   division = divide(credits, bidders.map(bidder => bidder.bid))
   shares = copy division.shares
   if credits > 0 {
-    @sharings.push(Sharing { sharer, purpose, credits, bidders, division })
+    @steps.push(:sharing(Sharing { sharer, purpose, credits, bidders, division }))
   }
 
   shares
+}
+
+pub fn History.note_overflow(edit self, take overflow: Overflow) {
+  @steps.push(:overflow(overflow))
 }

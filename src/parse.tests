@@ -62,9 +62,9 @@ test "settings are checked" {
   expect mistake_after_pool("project a request") == "2: `request` needs a value"
   expect mistake_after_pool("project a request 1 cap 1 cap 2") == "2: `cap` is given twice"
   expect mistake_after_pool("group g request 1 \{\n}")
-    == "2: `request` isn't a setting of `group`, which has weight, floor, cap"
+    == "2: `request` isn't a setting of `group`, which has weight, floor, cap, overflow"
   expect mistake_after_pool("projet a")
-    == "2: expected faculty, group or project, but found `projet`"
+    == "2: expected faculty, group, project or fund, but found `projet`"
 }
 
 test "names are unique and safe to print" {
@@ -94,4 +94,11 @@ fn nested(depth: Size) -> Text {
 test "nesting is limited" {
   expect mistake_after_pool(nested(100)) == "no mistake"
   expect mistake_after_pool(nested(101)) == "102: groups can only nest 100 deep"
+}
+
+test "an overflow route leads to a fund, which is declared outside any group" {
+  expect mistake_in("pool 1 overflow common") == "1: there's no fund named `common`"
+  expect mistake_after_pool("project a request 1 overflow a") == "2: there's no fund named `a`"
+  expect mistake_after_pool("group g \{\nfund common\n}") == "3: a fund can't be inside g"
+  expect mistake_after_pool("project a request 1\nfund a") == "3: `a` is already declared on line 2"
 }

@@ -1,42 +1,66 @@
 // Pours credits into one recipient, and on down to the projects inside it.
 import ./account { Account, headroom, obeys }
-import ./divide { Bid, Credits, Weight }
-import ./history { Bidder, Brim, History, Source }
+import ./books { Books, is_accounted_for }
+import ./divide { Bid, Credits, Weight, max_credits }
+import ./history { Bidder, Brim, Source }
 import ./rules { Recipient }
 
-// Returns the credits that the recipient couldn't use.
+// Returns the credits that the recipient neither used nor sent along an overflow route.
 pub fn pour(
   recipient: Recipient,
   edit account: Account,
   offered: Credits,
   source: Source,
-  edit history: History,
+  edit books: Books,
 ) -> Credits {
   proved require obeys(recipient, account)
-  claim obeys(recipient, account) and account.award >= old account.award
-  claim account.award + result == old account.award + offered
+  claim obeys(recipient, account)
+  claim is_accounted_for(offered - result, old account, account, old books, books)
 
   if offered == 0 { return 0 }
   let_in = min(offered, headroom(recipient, account))
+  var unused = offered - let_in
   if recipient.kind is :project(_) {
     account.award += let_in
-    return offered - let_in
+  } else {
+    unused += pour_into_members(recipient, edit account, let_in, source, edit books)
   }
 
-  shares =
-    history.share(recipient.name, :pouring(source), let_in, bidders(recipient, account, source))
-  var unused = offered
-  for i, member in recipient.members {
-    invariant obeys(recipient, account)
-    invariant old account.award <= account.award <= old account.award + shares[..i].sum()
-    invariant account.award + unused == old account.award + offered
+  fund = open_route(recipient, source) else return unused
+  books.overflow(recipient.name, fund, unused)
+  0
+}
 
-    used = shares[i] - pour(member, edit account.members[i], shares[i], source, edit history)
-    account.award += used
-    unused -= used
+fn pour_into_members(
+  group: Recipient,
+  edit account: Account,
+  offered: Credits,
+  source: Source,
+  edit books: Books,
+) -> Credits {
+  proved require obeys(group, account) and group.kind is not :project(_)
+  proved require offered <= headroom(group, account)
+  claim obeys(group, account)
+  claim is_accounted_for(offered - result, old account, account, old books, books)
+
+  shares =
+    books.history.share(group.name, :pouring(source), offered, bidders(group, account, source))
+  var unused = offered
+  for i, member in group.members {
+    invariant obeys(group, account) and unused >= offered - shares[..i].sum()
+    invariant is_accounted_for(offered - unused, old account, account, old books, books)
+
+    before = account.members[i].award
+    unused -= shares[i] - pour(member, edit account.members[i], shares[i], source, edit books)
+    account.award += account.members[i].award - before
   }
 
   unused
+}
+
+// Routes only carry weighted shares of the pool. A guarantee has to stay where it's paid.
+fn open_route(recipient: Recipient, source: Source) -> Str? {
+  if source is :pool { recipient.overflow } else { none }
 }
 
 fn bidders(group: Recipient, account: Account, source: Source) -> List<Bidder> {
@@ -62,9 +86,10 @@ fn brim_at(recipient: Recipient, award: Int) -> Brim {
   if recipient.cap is some(cap) and award == cap { :cap } else { :members_full }
 }
 
-// The most that a pour into this recipient would use. Knowing that in advance lets each group
-// divide its credits just once, with nothing handed back from further down.
+// The most that a pour into this recipient would use or send on. Knowing that in advance lets each
+// group divide its credits just once, with nothing handed back from further down.
 fn room(recipient: Recipient, account: Account, source: Source) -> Credits {
+  if open_route(recipient, source) is not none { return max_credits }
   own = headroom(recipient, account)
   if recipient.kind is :project(_) { return own }
 

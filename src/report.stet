@@ -12,7 +12,7 @@ pub fn report(rules: Rules, allocation: Allocation) -> Text {
     sections.push(section("Unmet guarantees", unmet_guarantees(allocation.shortfalls)))
   }
 
-  sections.push(section("Rounds", rounds.describe(allocation.history)))
+  sections.push(section("Rounds", rounds.describe(allocation.books.history)))
   sections.join("\n")
 }
 
@@ -22,8 +22,22 @@ fn awards(rules: Rules, allocation: Allocation) -> Text {
   var rows: List<List<Text>> = [["recipient", "request", "floor", "cap", "award"]]
   add_member_rows(edit rows, rules.top, allocation.top, "")
   unicode.format_table(rows, [:left, :right, :right, :right, :right])
-    + "\n{allocation.top.award.with_commas()} awarded + {allocation.unspent.with_commas()} unspent"
-    + " = {rules.credits.with_commas()} in the pool\n"
+    + "\n"
+    + totals(rules, allocation)
+}
+
+fn totals(rules: Rules, allocation: Allocation) -> Text {
+  unspent = allocation.books.unspent
+  var text = "{allocation.top.award.with_commas()} awarded"
+  text += " + {unspent.values().sum().with_commas()} unspent"
+  text += " = {rules.credits.with_commas()} in the pool\n"
+  for fund in rules.funds {
+    if unspent.get(fund.name) is some(credits) and credits > 0 {
+      text += "{credits.with_commas()} of the unspent credits stayed in {fund.name}\n"
+    }
+  }
+
+  text
 }
 
 fn add_member_rows(edit rows: List<List<Text>>, group: Recipient, account: Account, indent: Str) {

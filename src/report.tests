@@ -157,3 +157,22 @@ test "a floor is met by giving all that was asked for" {
     `
   expect section_of("Unmet guarantees", text) == "no such section"
 }
+
+test "overflow is shown where it happens, and where it ends up" {
+  text = `
+    pool 10
+    project a request 4 overflow reserve
+    fund reserve
+    `
+  expect section_of("Rounds", text) == """
+    pool shares 10 by weight
+      round 1: 10 over a total weight of 1
+        a  weight 1  offered 10  takes 10
+
+    a overflows 6 into reserve
+    """
+  expect section_of("Awards", text).ends_with("""
+    4 awarded + 6 unspent = 10 in the pool
+    6 of the unspent credits stayed in reserve
+    """)
+}

@@ -1,11 +1,18 @@
 // Puts the history of an allocation into words.
 import unicode
 import ./divide { Offer, Round }
-import ./history { Bidder, Brim, History, Sharing }
+import ./history { Bidder, Brim, History, Sharing, Step }
 
 pub fn describe(history: History) -> Text {
-  if history.sharings.is_empty() { return "There's nothing to share.\n" }
-  history.sharings.map(describe_sharing).join("\n")
+  if history.steps.is_empty() { return "There's nothing to share.\n" }
+  history.steps.map(describe_step).join("\n")
+}
+
+fn describe_step(step: Step) -> Text {
+  match step {
+    :sharing(sharing) => describe_sharing(sharing)
+    :overflow(sent) => "{sent.from} overflows {sent.credits.with_commas()} into {sent.fund}\n"
+  }
 }
 
 fn describe_sharing(sharing: Sharing) -> Text {

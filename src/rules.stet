@@ -17,11 +17,14 @@ pub data Recipient {
   weight: Weight = 1,
   floor: Credits = 0,
   cap: Credits? = none,
+  overflow: Text? = none,  // the fund that gets what it can't use of its weighted share
   members: List<Recipient> = [],
 }
 
+pub data Fund { name: Text }
+
 // The top of the tree is the pool itself, whose members are those that aren't inside anything else.
-pub data Rules { credits: Credits, top: Recipient }
+pub data Rules { credits: Credits, top: Recipient, funds: List<Fund> }
 
 // What a project asks for, or what all the projects inside a group do.
 pub fn Recipient.request(self) -> Credits {
