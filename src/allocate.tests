@@ -201,3 +201,108 @@ test "a group's floor doesn't drain away through a member's route" {
     `
   expect awards(text) == "a=5 b=35 unspent=0"
 }
+
+test "a fund shares by its own weights, and redistributes too" {
+  text = `
+    pool 100
+    project idle request 0 overflow common
+    project a request 10 weight 0
+    project b request 99 weight 0
+    project c request 99 weight 0
+    fund common {
+      to a
+      to b
+      to c weight 2
+    }
+    `
+  expect awards(text) == "idle=0 a=10 b=30 c=60 unspent=0"
+}
+
+test "a request or cap holds across several routes" {
+  text = `
+    pool 90
+    project idle request 0 overflow first
+    project a request 35
+    project b request 99 cap 32
+    fund first overflow second {
+      to a
+      to b
+    }
+    fund second {
+      to a
+      to b
+    }
+    `
+  expect awards(text) == "idle=0 a=35 b=32 unspent=23"
+}
+
+test "a group's cap covers what a fund gives straight to its projects" {
+  text = `
+    pool 100
+    project idle request 0 overflow common
+    group g weight 0 cap 30 {
+      project a request 99
+      project b request 99
+    }
+    project c request 99 weight 0
+    fund common {
+      to a
+      to b weight 2
+      to c
+    }
+    `
+  expect awards(text) == "idle=0 a=10 b=20 c=70 unspent=0"
+}
+
+test "a fund's credits never take a recipient's route, so they can't loop" {
+  text = `
+    pool 100
+    project idle request 0 overflow common
+    project a request 60 weight 0 overflow common
+    fund common {
+      to a
+      to idle
+    }
+    `
+  expect awards(text) == "idle=0 a=60 unspent=40"
+}
+
+test "a fund can pour into the whole tree again" {
+  text = `
+    pool 90
+    project idle request 0 overflow common
+    group g {
+      project a request 99
+    }
+    project b request 35
+    fund common {
+      to pool
+    }
+    `
+  expect awards(text) == "idle=0 a=55 b=35 unspent=0"
+}
+
+test "the pool's own remainder can overflow" {
+  text = `
+    pool 50 overflow common
+    project a request 10
+    project b request 99 weight 0
+    fund common {
+      to b
+    }
+    `
+  expect awards(text) == "a=10 b=40 unspent=0"
+}
+
+test "a tie in a fund goes to whoever is declared first, not listed first" {
+  text = `
+    pool 1 overflow common
+    project a request 9 weight 0
+    project b request 9 weight 0
+    fund common {
+      to b
+      to a
+    }
+    `
+  expect awards(text) == "a=1 b=0 unspent=0"
+}

@@ -29,6 +29,12 @@ pub fn Books.deposit(edit self, holder: Str, credits: Credits) {
   @unspent[holder] = (@unspent.get(holder) else 0) + credits
 }
 
+pub fn Books.withdraw_all(edit self, holder: Str) -> Credits {
+  claim @total_unspent() == (old self).total_unspent() - result
+
+  @unspent.swap_remove(holder) else 0
+}
+
 pub fn Books.overflow(edit self, from: Str, fund: Str, credits: Credits) {
   claim @total_unspent() == (old self).total_unspent() + credits
 

@@ -2,7 +2,7 @@
 import ./divide { Bid, Credits, Division, divide }
 
 // What it means when a bidder reaches its limit.
-pub type Brim = guarantee | request | cap | members_full
+pub type Brim = guarantee | request | cap | members_full | part_of_cap(owner: Text)
 
 pub data Bidder { name: Text, bid: Bid, brim: Brim }
 
@@ -11,8 +11,9 @@ pub type Source =
   | floor(owner: Text)
   | rest_of_floor(owner: Text)  // what a group's weighted members had no room for
   | pool
+  | fund(name: Text)
 
-pub type Purpose = guarantees | pouring(Source)
+pub type Purpose = guarantees | pouring(Source) | emptying_fund
 
 pub data Sharing {
   sharer: Text,

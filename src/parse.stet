@@ -6,15 +6,20 @@ import ./rules { Fund, Recipient, Rules }
 // Everything that walks the tree is recursive, so its depth needs a limit.
 pub const max_nesting = 100
 
-// A use of a name, which is checked at the end, since it may be declared further down.
-data Reference { line: Int, name: Text }
+const pool_name = "pool"
+
+// These uses of a name are checked at the end, since it may be declared further down.
+data Route { line: Int, fund: Text }
+data Target { line: Int, name: Text, fund: Size }
 
 type Parser {
   lines: List<Line>,
   next: Size = 0,
   declared_on: Map<Text, Int> = Map(),
+  parent_of: Map<Text, Text> = Map(),
   funds: List<Fund> = [],
-  routes: List<Reference> = [],
+  routes: List<Route> = [],
+  targets: List<Target> = [],
   total_requests: Int = 0,
   total_weights: Int = 0,
 }
@@ -28,9 +33,10 @@ pub fn parse(file: [u8]) -> Rules {
   credits = first.read_number(first.subject("a number of credits"))
   overflow = parser.read_route(first, first.settings(["overflow"]))
 
-  var top = Recipient { name: "pool", kind: :pool, overflow }
+  var top = Recipient { name: pool_name, kind: :pool, overflow }
   while parser.next_line() is some(line) { parser.read_statement(line, edit top, 0) }
   parser.check_routes()
+  for target in parser.targets { parser.check_target(target) }
   Rules { credits, top, funds: parser.funds }
 }
 
@@ -52,8 +58,8 @@ fn refuse_block(line: Line) {
 
 fn Parser.read_statement(edit self, line: Line, edit parent: Recipient, depth: Int) {
   match line.keyword() {
-    "faculty" | "group" => parent.members.push(@read_group(line, depth + 1))
-    "project" => parent.members.push(@read_project(line))
+    "faculty" | "group" => @adopt(edit parent, @read_group(line, depth + 1))
+    "project" => @adopt(edit parent, @read_project(line))
     "fund" if depth > 0 => fail line.mistake("a fund can't be inside {parent.name}")
     "fund" => @funds.push(@read_fund(line))
     "pool" => fail line.mistake("there's only one pool")
@@ -61,6 +67,11 @@ fn Parser.read_statement(edit self, line: Line, edit parent: Recipient, depth: I
     else =>
       fail line.mistake("expected faculty, group, project or fund, but found `{line.keyword()}`")
   }
+}
+
+fn Parser.adopt(edit self, edit parent: Recipient, take member: Recipient) {
+  @parent_of[member.name] = parent.name
+  parent.members.push(member)
 }
 
 fn Parser.read_group(edit self, line: Line, depth: Int) -> Recipient {
@@ -96,29 +107,64 @@ fn Parser.read_recipient(edit self, line: Line, kind: rules.Kind, settings: Sett
 }
 
 fn Parser.read_fund(edit self, line: Line) -> Fund {
+  settings = line.settings(["overflow"])
+  var fund = Fund { name: @declare(line), weights: Map(), overflow: @read_route(line, settings) }
+  if fund.overflow is some(next) and @declared_on.has(next) {
+    fail line.mistake("credits only run downhill, so `{next}` has to be a fund further down")
+  }
+
+  while line.opens_block and @next_in_block(line) is some(inner) { @read_target(inner, edit fund) }
+  fund
+}
+
+fn Parser.read_target(edit self, line: Line, edit fund: Fund) {
+  if line.keyword() != "to" {
+    fail line.mistake("expected `to NAME`, but found `{line.keyword()}`")
+  }
+
   refuse_block(line)
-  _ = line.settings([])
-  Fund { name: @declare(line) }
+  name = line.subject("a name")
+  if fund.weights.has(name) { fail line.mistake("{fund.name} already goes to `{name}`") }
+  fund.weights[name] = @read_weight(line, line.settings(["weight"]))
+  @targets.push(Target { line: line.number, name, fund: @funds.size })
 }
 
 fn Parser.read_route(edit self, line: Line, settings: Settings) -> Text? {
   fund = try settings.word("overflow")
-  @routes.push(Reference { line: line.number, name: fund })
+  @routes.push(Route { line: line.number, fund })
   fund
 }
 
 fn Parser.check_routes(self) {
   fund_names = Set.of(@funds.map(fund => fund.name))
   for route in @routes {
-    if not fund_names.has(route.name) {
-      fail Mistake { line: route.line, message: "there's no fund named `{route.name}`" }
+    if not fund_names.has(route.fund) {
+      fail Mistake { line: route.line, message: "there's no fund named `{route.fund}`" }
     }
+  }
+}
+
+fn Parser.check_target(self, target: Target) {
+  if target.name != pool_name and not @parent_of.has(target.name) {
+    message = "there's no faculty, group or project named `{target.name}`"
+    fail Mistake { line: target.line, message }
+  }
+
+  fund = @funds[target.fund]
+  var inner: Str = target.name
+  while @parent_of.get(inner) is some(outer) {
+    if fund.weights.has(outer) {
+      message = "{fund.name} already goes to `{target.name}`, through `{outer}`"
+      fail Mistake { line: target.line, message }
+    }
+
+    inner = outer
   }
 }
 
 fn Parser.declare(edit self, line: Line) -> Text {
   name = line.subject("a name")
-  if name == "pool" { fail line.mistake("`pool` is the name of the pool itself") }
+  if name == pool_name { fail line.mistake("`pool` is the name of the pool itself") }
   if @declared_on.get(name) is some(earlier) {
     fail line.mistake("`{name}` is already declared on line {earlier}")
   }

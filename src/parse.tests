@@ -102,3 +102,19 @@ test "an overflow route leads to a fund, which is declared outside any group" {
   expect mistake_after_pool("group g \{\nfund common\n}") == "3: a fund can't be inside g"
   expect mistake_after_pool("project a request 1\nfund a") == "3: `a` is already declared on line 2"
 }
+
+test "a fund overflows only into a later one" {
+  problem = "credits only run downhill, so `a` has to be a fund further down"
+  expect mistake_after_pool("fund a overflow a") == "2: {problem}"
+  expect mistake_after_pool("fund a overflow b\nfund b overflow a") == "3: {problem}"
+}
+
+test "a fund goes to recipients, and to each only once" {
+  start = "group g \{\ngroup h \{\nproject a request 1\n}\n}\nfund f \{"
+  expect mistake_after_pool("{start}\nto a\nto a\n}") == "9: f already goes to `a`"
+  expect mistake_after_pool("{start}\nto a\nto g\n}") == "8: f already goes to `a`, through `g`"
+  expect mistake_after_pool("{start}\nto f\n}")
+    == "8: there's no faculty, group or project named `f`"
+  expect mistake_after_pool("{start}\nproject b request 1\n}")
+    == "8: expected `to NAME`, but found `project`"
+}

@@ -58,20 +58,29 @@ fn pour_into_members(
   unused
 }
 
-// Routes only carry weighted shares of the pool. A guarantee has to stay where it's paid.
+// Routes only carry weighted shares of the pool. A guarantee has to stay where it's paid, and a
+// fund's credits could otherwise go around in a loop.
 fn open_route(recipient: Recipient, source: Source) -> Str? {
   if source is :pool { recipient.overflow } else { none }
 }
 
 fn bidders(group: Recipient, account: Account, source: Source) -> List<Bidder> {
-  List.filled_by(group.members.size, i => bidder(group.members[i], account.members[i], source))
+  List.filled_by(group.members.size, i => {
+    member = group.members[i]
+    bidder_for(member, account.members[i], weight_of(member, source), source)
+  })
 }
 
-fn bidder(recipient: Recipient, account: Account, source: Source) -> Bidder {
+pub fn bidder_for(
+  recipient: Recipient,
+  account: Account,
+  weight: Weight,
+  source: Source,
+) -> Bidder {
   limit = room(recipient, account, source)
   Bidder {
     name: recipient.name,
-    bid: Bid { weight: weight_of(recipient, source), limit },
+    bid: Bid { weight, limit },
     brim: brim_at(recipient, account.award + limit),
   }
 }

@@ -176,3 +176,38 @@ test "overflow is shown where it happens, and where it ends up" {
     6 of the unspent credits stayed in reserve
     """)
 }
+
+test "a fund's rounds name the cap that its recipients share" {
+  text = `
+    pool 10 overflow common
+    group g weight 0 cap 6 {
+      group h {
+        project a request 99
+      }
+      project b request 99
+    }
+    fund common overflow reserve {
+      to h
+      to b
+    }
+    fund reserve
+    `
+  expect section_of("Rounds", text) == """
+    pool shares 10 by weight
+      10 left over
+
+    pool overflows 10 into common
+
+    common shares 10 by weight
+      round 1: 10 over a total weight of 2
+        h  weight 1  offered 5  takes 3 and reaches its part of the cap on g, freeing 2
+        b  weight 1  offered 5  takes 3 and reaches its part of the cap on g, freeing 2
+      4 left over
+
+    h shares 3 by weight, from common
+      round 1: 3 over a total weight of 1
+        a  weight 1  offered 3  takes 3
+
+    common overflows 4 into reserve
+    """
+}

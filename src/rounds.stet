@@ -51,7 +51,8 @@ fn purpose_text(sharing: Sharing) -> Text {
     :guarantees => "in proportion to guarantees of {total_limits(sharing).with_commas()}"
     :pouring(:floor(owner)) => "by weight, toward the floor of {owner}"
     :pouring(:rest_of_floor(owner)) => "equally, to complete the floor of {owner}"
-    :pouring(:pool) => "by weight"
+    :pouring(:fund(name)) => "by weight, from {name}"
+    :pouring(:pool) | :emptying_fund => "by weight"
   }
 }
 
@@ -80,11 +81,12 @@ fn offer_rows(sharing: Sharing, round: Round, is_last: Bool) -> List<List<Text>>
   rows
 }
 
-table brim_text(brim: Brim) -> Str {
-  :guarantee    => "reaches its guarantee"
-  :request      => "reaches its request"
-  :cap          => "reaches its cap"
-  :members_full => "fills up"
+table brim_text(brim: Brim) -> Text {
+  :guarantee          => "reaches its guarantee"
+  :request            => "reaches its request"
+  :cap                => "reaches its cap"
+  :members_full       => "fills up"
+  :part_of_cap(owner) => "reaches its part of the cap on {owner}"
 }
 
 fn freeing(offer: Offer, share: Int, round: Round) -> Text {

@@ -21,7 +21,9 @@ pub data Recipient {
   members: List<Recipient> = [],
 }
 
-pub data Fund { name: Text }
+// A common pool. None of the recipients in `weights` is inside another of them, and `overflow`
+// names a later fund.
+pub data Fund { name: Text, weights: Map<Text, Weight>, overflow: Text? }
 
 // The top of the tree is the pool itself, whose members are those that aren't inside anything else.
 pub data Rules { credits: Credits, top: Recipient, funds: List<Fund> }
