@@ -3,7 +3,11 @@ import ./divide { Credits, max_credits }
 import ./rules { Recipient }
 
 // Accounts form a tree of the same shape as the recipients'.
-pub data Account { award: Credits = 0, members: List<Account> }
+pub data Account {
+  award: Credits = 0,
+  took_in_its_cap: Bool = false,  // from the pool, counting what its members then overflowed
+  members: List<Account>,
+}
 
 // No project is above its request, nobody is above their cap, and a group's award is all that its
 // members have, wherever they got it.

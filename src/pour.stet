@@ -19,6 +19,7 @@ pub fn pour(
 
   if offered == 0 { return 0 }
   let_in = min(offered, headroom(recipient, account))
+  if source is :pool and recipient.cap == account.award + let_in { account.took_in_its_cap = true }
   var unused = offered - let_in
   if recipient.kind is :project(_) {
     account.award += let_in

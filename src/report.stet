@@ -2,6 +2,7 @@
 import unicode
 import ./account { Account }
 import ./allocate { Allocation }
+import ./limits { Limit, limits }
 import ./rounds
 import ./rules { Recipient, Rules }
 import ./shortfalls { Cause, Shortfall }
@@ -19,8 +20,8 @@ pub fn report(rules: Rules, allocation: Allocation) -> Text {
 fn section(title: Str, body: Str) -> Text { "{title}\n{"=".repeat(title.size)}\n{body}" }
 
 fn awards(rules: Rules, allocation: Allocation) -> Text {
-  var rows: List<List<Text>> = [["recipient", "request", "floor", "cap", "award"]]
-  add_member_rows(edit rows, rules.top, allocation.top, "")
+  var rows: List<List<Text>> = [["recipient", "request", "floor", "cap", "award", "held back by"]]
+  add_member_rows(edit rows, rules.top, allocation.top, limits(rules, allocation.top), "")
   unicode.format_table(rows, [:left, :right, :right, :right, :right])
     + "\n"
     + totals(rules, allocation)
@@ -40,18 +41,40 @@ fn totals(rules: Rules, allocation: Allocation) -> Text {
   text
 }
 
-fn add_member_rows(edit rows: List<List<Text>>, group: Recipient, account: Account, indent: Str) {
+fn add_member_rows(
+  edit rows: List<List<Text>>,
+  group: Recipient,
+  account: Account,
+  limit_of: Map<Text, Limit>,
+  indent: Str,
+) {
   for i, member in group.members {
-    rows.push([
+    var row: List<Text> = [
       "{indent}{member.kind.keyword()} {member.name}",
       member.request().with_commas(),
       if member.floor > 0 { member.floor.with_commas() } else { "-" },
       member.cap.map(cap => cap.with_commas()) else "-",
       account.members[i].award.with_commas(),
-    ])
-    add_member_rows(edit rows, member, account.members[i], "{indent}  ")
+    ]
+    if member.kind is :project(_) {
+      row.push(limit_of.get(member.name).map(limit_text) else "nothing")
+    }
+
+    rows.push(row)
+    add_member_rows(edit rows, member, account.members[i], limit_of, "{indent}  ")
   }
 }
+
+fn limit_text(limit: Limit) -> Text {
+  match limit {
+    :cap(owner, credits) => cap_text(owner, credits)
+    :cap_with_overflow(owner, credits) => "{cap_text(owner, credits)}, part of which overflowed"
+    :no_weight(owner) => "the weight of 0 on {owner}"
+    :share_of(sources) => "its share of {sources.join(" and ")}"
+  }
+}
+
+fn cap_text(owner: Str, credits: Int) -> Text { "the cap of {credits.with_commas()} on {owner}" }
 
 fn unmet_guarantees(unmet: [Shortfall]) -> Text {
   var rows: List<List<Text>> = [["recipient", "guarantee", "award", "short by", "because of"]]
@@ -70,7 +93,7 @@ fn unmet_guarantees(unmet: [Shortfall]) -> Text {
 
 fn cause_text(cause: Cause) -> Text {
   match cause {
-    :cap(owner, credits) => "the cap of {credits.with_commas()} on {owner}"
+    :cap(owner, credits) => cap_text(owner, credits)
     :caps_inside => "the caps inside it"
     :small_pool => "too small a pool"
   }

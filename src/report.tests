@@ -19,11 +19,11 @@ test "the awards are laid out as the rules nest" {
     project c request 7
     `
   expect section_of("Awards", text) == """
-    recipient    request  floor    cap  award
+    recipient    request  floor    cap  award  held back by
     faculty f      1,800      -  1,500  1,500
-      project a      900    100      -    800
-      project b      900      -      -    700
-    project c          7      -      -      7
+      project a      900    100      -    800  the cap of 1,500 on f
+      project b      900      -      -    700  the cap of 1,500 on f
+    project c          7      -      -      7  nothing
 
     1,507 awarded + 3,493 unspent = 5,000 in the pool
     """
@@ -209,5 +209,38 @@ test "a fund's rounds name the cap that its recipients share" {
         a  weight 1  offered 3  takes 3
 
     common overflows 4 into reserve
+    """
+}
+
+test "each kind of limit is named" {
+  text = `
+    pool 100
+    group g cap 20 {
+      project a request 2 overflow common
+      project b request 99
+    }
+    group z weight 0 {
+      project c request 99
+      project d request 99
+    }
+    project e request 99 cap 5
+    project f request 99
+    fund common {
+      to d
+      to f
+    }
+    `
+  expect section_of("Awards", text) == """
+    recipient    request  floor  cap  award  held back by
+    group g          101      -   20     12
+      project a        2      -    -      2  nothing
+      project b       99      -    -     10  the cap of 20 on g, part of which overflowed
+    group z          198      -    -      4
+      project c       99      -    -      0  the weight of 0 on z
+      project d       99      -    -      4  its share of common
+    project e         99      -    5      5  the cap of 5 on e
+    project f         99      -    -     79  its share of pool and common
+
+    100 awarded + 0 unspent = 100 in the pool
     """
 }
