@@ -1,21 +1,26 @@
 // What each recipient has been awarded so far, and the rules that those awards have to obey.
 import ./divide { Credits, max_credits }
+import ./history { Source }
 import ./rules { Recipient }
+
+pub data Receipt { source: Source, credits: Credits }
 
 // Accounts form a tree of the same shape as the recipients'.
 pub data Account {
   award: Credits = 0,
+  receipts: List<Receipt> = [],   // only a project has any
   took_in_its_cap: Bool = false,  // from the pool, counting what its members then overflowed
   members: List<Account>,
 }
 
-// No project is above its request, nobody is above their cap, and a group's award is all that its
-// members have, wherever they got it.
+// No project is above its request, and nobody is above their cap. A project's award is the sum of
+// its receipts, and a group's is all that its members have, wherever they got it.
 pub spec fn obeys(recipient: Recipient, account: Account) -> Bool {
   account.members.size == recipient.members.size
     and (if recipient.cap is some(cap) { account.award <= cap })
     and (match recipient.kind {
       :project(request) => account.award <= request
+        and account.award == account.receipts.sum(receipt => receipt.credits)
       else => account.award == account.members.sum(member => member.award)
     })
     and every i in 0..recipient.members.size { obeys(recipient.members[i], account.members[i]) }

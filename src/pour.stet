@@ -1,5 +1,5 @@
 // Pours credits into one recipient, and on down to the projects inside it.
-import ./account { Account, headroom, obeys }
+import ./account { Account, Receipt, headroom, obeys }
 import ./books { Books, is_accounted_for }
 import ./divide { Bid, Credits, Weight, max_credits }
 import ./history { Bidder, Brim, Source }
@@ -23,6 +23,7 @@ pub fn pour(
   var unused = offered - let_in
   if recipient.kind is :project(_) {
     account.award += let_in
+    if let_in > 0 { account.receipts.push(Receipt { source, credits: let_in }) }
   } else {
     unused += pour_into_members(recipient, edit account, let_in, source, edit books)
   }

@@ -6,6 +6,7 @@ import ./limits { Limit, limits }
 import ./rounds
 import ./rules { Recipient, Rules }
 import ./shortfalls { Cause, Shortfall }
+import ./sources
 
 pub fn report(rules: Rules, allocation: Allocation) -> Text {
   var sections: List<Text> = [section("Awards", awards(rules, allocation))]
@@ -14,6 +15,7 @@ pub fn report(rules: Rules, allocation: Allocation) -> Text {
   }
 
   sections.push(section("Rounds", rounds.describe(allocation.books.history)))
+  sections.push(section("Sources", sources.describe(rules, allocation)))
   sections.join("\n")
 }
 
@@ -70,7 +72,7 @@ fn limit_text(limit: Limit) -> Text {
     :cap(owner, credits) => cap_text(owner, credits)
     :cap_with_overflow(owner, credits) => "{cap_text(owner, credits)}, part of which overflowed"
     :no_weight(owner) => "the weight of 0 on {owner}"
-    :share_of(sources) => "its share of {sources.join(" and ")}"
+    :share_of(names) => "its share of {names.join(" and ")}"
   }
 }
 

@@ -244,3 +244,33 @@ test "each kind of limit is named" {
     100 awarded + 0 unspent = 100 in the pool
     """
 }
+
+test "each award is traced to floors, the pool and funds, and each fund to what overflowed" {
+  text = `
+    pool 130
+    faculty f floor 30 {
+      group g {
+        project a request 999 floor 10
+      }
+    }
+    project b request 10 overflow common
+    project c request 0
+    fund common {
+      to g
+    }
+    fund spare
+    `
+  expect section_of("Sources", text) == """
+    project a gets 120
+      10  from its own floor
+      20  from the floor of f > g > a
+      50  from pool > f > g > a
+      40  from common > g > a
+    project b gets 10
+      10  from pool > b
+    project c gets 0
+    fund common collects 40
+      40  from the overflow of b
+    fund spare collects 0
+    """
+}
