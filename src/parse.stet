@@ -12,6 +12,9 @@ const pool_name = "pool"
 data Route { line: Int, fund: Text }
 data Target { line: Int, name: Text, fund: Size }
 
+// A line such as `floor 300 for newcomer`.
+data TagFloor { line: Int, tag: Text, credits: Credits }
+
 type Parser {
   lines: List<Line>,
   next: Size = 0,
@@ -34,7 +37,9 @@ pub fn parse(file: [u8]) -> Rules {
   overflow = parser.read_route(first, first.settings(["overflow"]))
 
   var top = Recipient { name: pool_name, kind: :pool, overflow }
-  while parser.next_line() is some(line) { parser.read_statement(line, edit top, 0) }
+  var floors = List<TagFloor>()
+  while parser.next_line() is some(line) { parser.read_statement(line, edit top, edit floors, 0) }
+  apply_floors(floors, edit top)
   parser.check_routes()
   for target in parser.targets { parser.check_target(target) }
   Rules { credits, top, funds: parser.funds }
@@ -56,16 +61,24 @@ fn refuse_block(line: Line) {
   if line.opens_block { fail line.mistake("`{line.keyword()}` doesn't take a `\{`") }
 }
 
-fn Parser.read_statement(edit self, line: Line, edit parent: Recipient, depth: Int) {
+fn Parser.read_statement(
+  edit self,
+  line: Line,
+  edit parent: Recipient,
+  edit floors: List<TagFloor>,
+  depth: Int,
+) {
   match line.keyword() {
     "faculty" | "group" => @adopt(edit parent, @read_group(line, depth + 1))
     "project" => @adopt(edit parent, @read_project(line))
+    "floor" => floors.push(read_tag_floor(line))
     "fund" if depth > 0 => fail line.mistake("a fund can't be inside {parent.name}")
     "fund" => @funds.push(@read_fund(line))
     "pool" => fail line.mistake("there's only one pool")
     "}" => fail line.mistake("this `}` closes nothing")
-    else =>
-      fail line.mistake("expected faculty, group, project or fund, but found `{line.keyword()}`")
+    else => fail line.mistake(
+      "expected faculty, group, project, floor or fund, but found `{line.keyword()}`"
+    )
   }
 }
 
@@ -82,13 +95,18 @@ fn Parser.read_group(edit self, line: Line, depth: Int) -> Recipient {
     fail line.mistake("expected `\{`, and then {group.name}'s members")
   }
 
-  while @next_in_block(line) is some(inner) { @read_statement(inner, edit group, depth) }
+  var floors = List<TagFloor>()
+  while @next_in_block(line) is some(inner) {
+    @read_statement(inner, edit group, edit floors, depth)
+  }
+
+  apply_floors(floors, edit group)
   group
 }
 
 fn Parser.read_project(edit self, line: Line) -> Recipient {
   refuse_block(line)
-  settings = line.settings(["request", "weight", "floor", "cap", "overflow"])
+  settings = line.settings(["request", "weight", "floor", "cap", "overflow", "tag"])
   request = settings.number("request")
     else fail line.mistake("a project needs a name and a request, as in `project NAME request 500`")
   add_to_total(edit @total_requests, request, "requests", line)
@@ -103,7 +121,38 @@ fn Parser.read_recipient(edit self, line: Line, kind: rules.Kind, settings: Sett
     floor: settings.number("floor") else 0,
     cap: settings.number("cap"),
     overflow: @read_route(line, settings),
+    tags: settings.all("tag"),
   }
+}
+
+fn read_tag_floor(line: Line) -> TagFloor {
+  refuse_block(line)
+  [_, credits, "for", tag] = line.words else fail line.mistake("expected `floor CREDITS for TAG`")
+  TagFloor { line: line.number, tag, credits: line.read_number(credits) }
+}
+
+// A floor that covers nobody is refused, since a misspelled tag would silently drop a guarantee.
+fn apply_floors(floors: [TagFloor], edit group: Recipient) {
+  for floor in floors {
+    if raise_floors(floor, edit group) == 0 {
+      fail Mistake {
+        line: floor.line,
+        message: "no project in {group.name} has the tag `{floor.tag}`",
+      }
+    }
+  }
+}
+
+// Returns how many projects have the tag.
+fn raise_floors(floor: TagFloor, edit recipient: Recipient) -> Int {
+  var covered = 0
+  if recipient.tags.has(floor.tag) {
+    recipient.floor = max(recipient.floor, floor.credits)
+    covered += 1
+  }
+
+  for edit member in recipient.members { covered += raise_floors(floor, edit member) }
+  covered
 }
 
 fn Parser.read_fund(edit self, line: Line) -> Fund {

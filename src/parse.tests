@@ -64,7 +64,7 @@ test "settings are checked" {
   expect mistake_after_pool("group g request 1 \{\n}")
     == "2: `request` isn't a setting of `group`, which has weight, floor, cap, overflow"
   expect mistake_after_pool("projet a")
-    == "2: expected faculty, group, project or fund, but found `projet`"
+    == "2: expected faculty, group, project, floor or fund, but found `projet`"
 }
 
 test "names are unique and safe to print" {
@@ -117,4 +117,27 @@ test "a fund goes to recipients, and to each only once" {
     == "8: there's no faculty, group or project named `f`"
   expect mistake_after_pool("{start}\nproject b request 1\n}")
     == "8: expected `to NAME`, but found `project`"
+}
+
+test "a floor for a tag covers the block that it's in, and the highest floor counts" {
+  text = `
+    pool 999
+    floor 10 for newcomer
+    group g {
+      project a request 99 tag student tag newcomer
+      project b request 99 tag newcomer floor 50
+      project c request 99
+      floor 20 for newcomer
+    }
+    project d request 99 tag newcomer
+    `
+  [group, outside] = parse(text).top.members else panic("the pool has two members")
+  expect group.members.map(project => project.floor) == [20, 50, 0]
+  expect group.floor == 0 and outside.floor == 10
+}
+
+test "a floor for a tag has to cover someone" {
+  expect mistake_after_pool("floor 5 for newcomers\nproject a request 9 tag newcomer")
+    == "2: no project in pool has the tag `newcomers`"
+  expect mistake_after_pool("floor 5") == "2: expected `floor CREDITS for TAG`"
 }

@@ -18,6 +18,7 @@ pub data Recipient {
   floor: Credits = 0,
   cap: Credits? = none,
   overflow: Text? = none,  // the fund that gets what it can't use of its weighted share
+  tags: List<Text> = [],
   members: List<Recipient> = [],
 }
 
