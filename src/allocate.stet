@@ -3,6 +3,9 @@ import ./account { Account, obeys }
 import ./books { Books }
 import ./floors { pay_floors }
 import ./funds { empty_fund }
+import ./guarantees {
+  any_solution_costs_least, guarantees_fit, least, meets_guarantees, unmet_guarantees,
+}
 import ./pour { pour }
 import ./rules { Rules }
 import ./shortfalls { Shortfall, shortfalls }
@@ -13,10 +16,40 @@ pub fn allocate(rules: Rules) -> Allocation {
   claim result.top.award + result.books.total_unspent() == rules.credits
   claim obeys(rules.top, result.top)
 
+  // If there's any way at all to meet every guarantee, they're all met.
+  claim every other: Account {
+    if obeys(rules.top, other)
+        and other.award <= rules.credits
+        and meets_guarantees(rules.top, other) {
+      meets_guarantees(rules.top, result.top)
+    }
+  }
+
+  claim result.shortfalls.is_empty() == meets_guarantees(rules.top, result.top)
+  claim result.shortfalls.map(shortfall => shortfall.name)
+    == unmet_guarantees(rules.top, result.top)
+
+  prove every other: Account {
+    if obeys(rules.top, other) and meets_guarantees(rules.top, other) {
+      guarantees_fit(rules.top) and least(rules.top) <= other.award
+    }
+  } by {
+    if obeys(rules.top, other) and meets_guarantees(rules.top, other) {
+      any_solution_costs_least(rules.top, other)
+    }
+  }
+
   var top = Account.new(rules.top), books = Books.new()
   after_floors = pay_floors(rules.top, edit top, rules.credits, edit books)
   after_weights = pour(rules.top, edit top, after_floors, :pool, edit books)
   books.deposit(rules.top.name, after_weights)
-  for fund in rules.funds { empty_fund(fund, rules.top, edit top, edit books) }
+  for fund in rules.funds {
+    invariant if guarantees_fit(rules.top) and least(rules.top) <= rules.credits {
+      meets_guarantees(rules.top, top)
+    }
+
+    empty_fund(fund, rules.top, edit top, edit books)
+  }
+
   Allocation { shortfalls: shortfalls(rules.top, top), top, books }
 }

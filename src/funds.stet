@@ -2,6 +2,7 @@
 import ./account { Account, headroom, obeys }
 import ./books { Books, is_accounted_for }
 import ./divide { Credits, divide }
+import ./guarantees { meets_guarantees, members_only_gain }
 import ./history { Bidder }
 import ./pour { bidder_for, pour }
 import ./rules { Fund, Recipient }
@@ -11,6 +12,7 @@ pub fn empty_fund(fund: Fund, top: Recipient, edit account: Account, edit books:
   proved require obeys(top, account)
   claim obeys(top, account) and account.award >= old account.award
   claim account.award + books.total_unspent() == old account.award + (old books).total_unspent()
+  claim if meets_guarantees(top, old account) { meets_guarantees(top, account) }
 
   var credits = books.withdraw_all(fund.name)
   if credits > 0 and not fund.weights.is_empty() {
@@ -30,6 +32,8 @@ pub fn empty_fund(fund: Fund, top: Recipient, edit account: Account, edit books:
 
 // The fund's recipients at or inside this one, in the order that they're declared.
 fn bidders_within(recipient: Recipient, account: Account, fund: Fund) -> List<Bidder> {
+  proved require obeys(recipient, account)
+
   if fund.weights.get(recipient.name) is some(weight) {
     return [bidder_for(recipient, account, weight, :fund(fund.name))]
   }
@@ -67,6 +71,7 @@ fn deliver(
   proved require obeys(recipient, account)
   claim obeys(recipient, account)
   claim is_accounted_for(credits - result, old account, account, old books, books)
+  claim if meets_guarantees(recipient, old account) { meets_guarantees(recipient, account) }
 
   if share_of.get(recipient.name) is some(share) {
     offered = min(share, credits)
@@ -77,7 +82,7 @@ fn deliver(
   let_in = min(credits, headroom(recipient, account))
   var unused = let_in
   for i, member in recipient.members {
-    invariant obeys(recipient, account)
+    invariant obeys(recipient, account) and members_only_gain(recipient, old account, account)
     invariant is_accounted_for(let_in - unused, old account, account, old books, books)
 
     before = account.members[i].award

@@ -40,6 +40,10 @@ pub fn History.share(
   take bidders: List<Bidder>,
 ) -> List<Credits> {
   claim result.size == (old bidders).size and result.sum() <= credits
+  claim every i, bidder in old bidders { result[i] <= bidder.bid.limit }
+  claim if result.sum() < credits {
+    every i, bidder in old bidders { bidder.bid.weight == 0 or result[i] == bidder.bid.limit }
+  }
 
   division = divide(credits, bidders.map(bidder => bidder.bid))
   shares = copy division.shares

@@ -2,6 +2,7 @@
 import ./account { Account, Receipt, headroom, obeys }
 import ./books { Books, is_accounted_for }
 import ./divide { Bid, Credits, Weight, max_credits }
+import ./guarantees { meets_guarantees, members_only_gain, most }
 import ./history { Bidder, Brim, Source }
 import ./rules { Recipient }
 
@@ -16,6 +17,13 @@ pub fn pour(
   proved require obeys(recipient, account)
   claim obeys(recipient, account)
   claim is_accounted_for(offered - result, old account, account, old books, books)
+  claim if meets_guarantees(recipient, old account) { meets_guarantees(recipient, account) }
+  claim if source is not :pool { account.award == old account.award + offered - result }
+  claim if source is :rest_of_floor(_) and old account.award + offered <= most(recipient) {
+    result == 0
+  }
+
+  claim members_only_gain(recipient, old account, account)
 
   if offered == 0 { return 0 }
   let_in = min(offered, headroom(recipient, account))
@@ -44,11 +52,26 @@ fn pour_into_members(
   proved require offered <= headroom(group, account)
   claim obeys(group, account)
   claim is_accounted_for(offered - result, old account, account, old books, books)
+  claim if meets_guarantees(group, old account) { meets_guarantees(group, account) }
+  claim if source is not :pool { account.award == old account.award + offered - result }
+  claim if source is :rest_of_floor(_) and old account.award + offered <= most(group) {
+    result == 0
+  }
+
+  claim members_only_gain(group, old account, account)
 
   shares =
     books.history.share(group.name, :pouring(source), offered, bidders(group, account, source))
   var unused = offered
+  prove if source is :rest_of_floor(_) and account.award + offered <= most(group) {
+    shares.sum() == offered
+  }
+
   for i, member in group.members {
+    invariant members_only_gain(group, old account, account)
+    invariant every j in i..group.members.size { account.members[j] == (old account).members[j] }
+    invariant if source is not :pool { account.award == old account.award + offered - unused }
+    invariant if source is :rest_of_floor(_) { unused == offered - shares[..i].sum() }
     invariant obeys(group, account) and unused >= offered - shares[..i].sum()
     invariant is_accounted_for(offered - unused, old account, account, old books, books)
 
@@ -67,6 +90,15 @@ fn open_route(recipient: Recipient, source: Source) -> Str? {
 }
 
 fn bidders(group: Recipient, account: Account, source: Source) -> List<Bidder> {
+  proved require obeys(group, account)
+  claim result.size == group.members.size
+  claim if source is :rest_of_floor(_) {
+    every i, bidder in result {
+      bidder.bid.weight == 1
+        and bidder.bid.limit == most(group.members[i]) - account.members[i].award
+    }
+  }
+
   List.filled_by(group.members.size, i => {
     member = group.members[i]
     bidder_for(member, account.members[i], weight_of(member, source), source)
@@ -79,6 +111,10 @@ pub fn bidder_for(
   weight: Weight,
   source: Source,
 ) -> Bidder {
+  proved require obeys(recipient, account)
+  claim result.bid.weight == weight
+  claim if source is :rest_of_floor(_) { result.bid.limit == most(recipient) - account.award }
+
   limit = room(recipient, account, source)
   Bidder {
     name: recipient.name,
@@ -100,12 +136,23 @@ fn brim_at(recipient: Recipient, award: Int) -> Brim {
 // The most that a pour into this recipient would use or send on. Knowing that in advance lets each
 // group divide its credits just once, with nothing handed back from further down.
 fn room(recipient: Recipient, account: Account, source: Source) -> Credits {
+  proved require obeys(recipient, account)
+  claim if source is :rest_of_floor(_) { result == most(recipient) - account.award }
+
   if open_route(recipient, source) is not none { return max_credits }
   own = headroom(recipient, account)
   if recipient.kind is :project(_) { return own }
 
   var total: Credits = 0
   for i, member in recipient.members {
+    invariant if source is :rest_of_floor(_) {
+      total == min(
+        own,
+        recipient.members[..i].sum(each => most(each))
+          - account.members[..i].sum(each => each.award),
+      )
+    }
+
     if weight_of(member, source) > 0 {
       total = min(total + room(member, account.members[i], source), own)
     }

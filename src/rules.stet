@@ -20,7 +20,7 @@ pub data Recipient {
   overflow: Text? = none,  // the fund that gets what it can't use of its weighted share
   tags: List<Text> = [],
   members: List<Recipient> = [],
-}
+} where kind is not :project(_) or members.is_empty()
 
 // A common pool. None of the recipients in `weights` is inside another of them, and `overflow`
 // names a later fund.
@@ -31,5 +31,17 @@ pub data Rules { credits: Credits, top: Recipient, funds: List<Fund> }
 
 // What a project asks for, or what all the projects inside a group do.
 pub fn Recipient.request(self) -> Credits {
+  claim result == asked_for(self)
+
   if @kind is :project(request) { request } else { @members.sum(member => member.request()) }
+}
+
+pub spec fn asked_for(recipient: Recipient) -> Int {
+  claim result >= 0
+
+  if recipient.kind is :project(request) {
+    request
+  } else {
+    recipient.members.sum(member => asked_for(member))
+  }
 }

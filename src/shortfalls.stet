@@ -1,7 +1,8 @@
 // Finds the guarantees that the awards don't meet.
-import ./account { Account }
+import ./account { Account, obeys }
 import ./divide { Credits }
 import ./floors { capacity }
+import ./guarantees { meets_guarantees, unmet_before, unmet_guarantees }
 import ./rules { Recipient }
 
 pub type Cause = cap(owner: Text, credits: Credits) | caps_inside | small_pool
@@ -17,6 +18,10 @@ pub fn shortfalls(
   account: Account,
   outer_cause: Cause = :small_pool,
 ) -> List<Shortfall> {
+  proved require obeys(recipient, account)
+  claim result.is_empty() == meets_guarantees(recipient, account)
+  claim result.map(shortfall => shortfall.name) == unmet_guarantees(recipient, account)
+
   cause: Cause = if recipient.cap is some(cap) and account.award == cap {
     :cap(recipient.name, cap)
   } else {
@@ -34,6 +39,14 @@ pub fn shortfalls(
     })
   }
 
-  for i, member in recipient.members { found.append(shortfalls(member, account.members[i], cause)) }
+  for i, member in recipient.members {
+    invariant found.is_empty()
+      == (account.award >= guarantee(recipient)
+        and every j in 0..i { meets_guarantees(recipient.members[j], account.members[j]) })
+    invariant found.map(shortfall => shortfall.name) == unmet_before(recipient, account, i)
+
+    found.append(shortfalls(member, account.members[i], cause))
+  }
+
   found
 }
