@@ -1,3 +1,4 @@
+import ./model { random_term }
 import ./parse
 import ./rules { Recipient }
 
@@ -305,4 +306,15 @@ test "a tie in a fund goes to whoever is declared first, not listed first" {
     }
     `
   expect awards(text) == "a=1 b=0 unspent=0"
+}
+
+test "the awards and remainders match a slow model's" (seed: u64) {
+  term = random_term(seed)
+  expected = term.outcome()
+  parsed = parse.parse(term.text())
+  allocation = allocate(parsed)
+  projects = term.indexes().filter(i => term.nodes[i].request is not none)
+  expect list_awards(parsed.top, allocation.top) == projects.map(i => "n{i}={expected.awards[i]}")
+  expect ["pool", "f0", "f1"].map(name => Int(allocation.books.unspent.get(name) else 0))
+    == [expected.left_in_pool, expected.funds[0], expected.funds[1]]
 }

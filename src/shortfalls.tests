@@ -1,0 +1,29 @@
+import ./allocate { allocate }
+import ./model { name_of, random_term }
+import ./parse { parse }
+
+test "each shortfall has the right figures and a real cause" (seed: u64) {
+  term = random_term(seed)
+  outcome = term.outcome()
+  for shortfall in allocate(parse(term.text())).shortfalls {
+    node = term.indexes().first_where(i => name_of(i) == shortfall.name) else panic("it's a node")
+    inside = term.indexes().filter(i => term.path(i).has(node))
+    asked = inside.sum(i => term.nodes[i].request else 0)
+    expect shortfall.guarantee == min(term.nodes[node].floor, asked)
+    expect shortfall.award == term.total(outcome, node)
+
+    is_at_cap = term.indexes().map(i => term.nodes[i].cap == term.total(outcome, i))
+    match shortfall.cause {
+      :cap(owner, _) => expect term.path(node).any(i => name_of(i) == owner and is_at_cap[i])
+      :caps_inside => for i in inside {
+        is_short = outcome.awards[i] < (term.nodes[i].request else 0)
+        if is_short { expect term.path(i).any(j => j > node and is_at_cap[j]) }
+      }
+      :small_pool => {
+        larger = model.Term { ..term, pool: 100_000 }
+        expect term.total(outcome, 0) == term.pool
+        expect larger.total(larger.outcome(), 0) > term.pool
+      }
+    }
+  }
+}
