@@ -274,3 +274,42 @@ test "each award is traced to floors, the pool and funds, and each fund to what 
     fund spare collects 0
     """
 }
+
+const spring: [u8] = embed "../examples/spring.rules"
+const spring_report: [u8] = embed "../examples/spring.txt"
+
+fn report_on(file: [u8]) -> Text {
+  parsed = parse.parse(file)
+  report(parsed, allocate.allocate(parsed))
+}
+
+test "the example's report is up to date" { expect report_on(spring) == spring_report.utf8_lossy() }
+
+test "a damaged file is either refused or allocated" (position: u16, new_byte: u8?) {
+  var file = copy spring
+  index = Int(position) % file.size
+  if new_byte is some(byte) { file[index] = byte } else { file.truncate(index) }
+  text = report_on(file) catch mistake {
+    expect 1 <= mistake.line <= file.count(byte => byte == '\n') + 1
+    return
+  }
+
+  expect text.contains(" in the pool\n")
+}
+
+test "the largest numbers pass through floors, routes and funds" {
+  text = `
+    pool 1,000,000,000,000,000,000 overflow common
+    group g weight 999,999,999,999,999,990 {
+      project a request 1 overflow common
+      project b request 2 overflow common
+    }
+    project c request 999,999,999,999,999,997 floor 333,333,333,333,333,333
+    fund common {
+      to c weight 7
+    }
+    `
+  expect section_of("Awards", text).ends_with(
+    "1,000,000,000,000,000,000 awarded + 0 unspent = 1,000,000,000,000,000,000 in the pool"
+  )
+}
