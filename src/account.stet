@@ -30,12 +30,7 @@ pub fn Account.new(recipient: Recipient) -> Account {
   claim obeys(recipient, result) and result.award == 0
 
   var members = List<Account>()
-  for i, member in recipient.members {
-    invariant members.size == i and members.sum(each => each.award) == 0
-    invariant every j in 0..i { obeys(recipient.members[j], members[j]) }
-
-    members.push(Account.new(member))
-  }
+  for member in recipient.members { members.push(Account.new(member)) }
 
   Account { members }
 }

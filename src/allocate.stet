@@ -13,6 +13,7 @@ import ./shortfalls { Shortfall, shortfalls }
 pub data Allocation { top: Account, books: Books, shortfalls: List<Shortfall> }
 
 pub fn allocate(rules: Rules) -> Allocation {
+  claim terminates
   claim result.top.award + result.books.total_unspent() == rules.credits
   claim obeys(rules.top, result.top)
 
@@ -43,13 +44,7 @@ pub fn allocate(rules: Rules) -> Allocation {
   after_floors = pay_floors(rules.top, edit top, rules.credits, edit books)
   after_weights = pour(rules.top, edit top, after_floors, :pool, edit books)
   books.deposit(rules.top.name, after_weights)
-  for fund in rules.funds {
-    invariant if guarantees_fit(rules.top) and least(rules.top) <= rules.credits {
-      meets_guarantees(rules.top, top)
-    }
-
-    empty_fund(fund, rules.top, edit top, edit books)
-  }
+  for fund in rules.funds { empty_fund(fund, rules.top, edit top, edit books) }
 
   Allocation { shortfalls: shortfalls(rules.top, top), top, books }
 }

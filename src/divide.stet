@@ -30,7 +30,7 @@ pub fn Round.fills(self, bidder: Size, bid: Bid) -> Bool {
   @weights[bidder] > 0 and @offer(bidder).whole >= bid.limit
 }
 
-// Neither bidder is ahead of the other, weight for weight, by more than the rounding of each share.
+// Weight for weight, the first share is ahead of the other by no more than the rounding of each.
 spec fn is_no_further_ahead(share: Int, weight: Int, other_share: Int, other_weight: Int) -> Bool {
   (share - 1) * other_weight < (other_share + 1) * weight
 }
@@ -62,6 +62,7 @@ pub fn divide(amount: Credits, bids: [Bid]) -> Division {
   while left > 0 and weights.sum() > 0 {
     invariant are_in_step(bids, weights, shares) and shares.sum() + left == amount
     invariant every j, bid in bids { shares[j] * weights.sum() <= left * bid.weight }
+    decreases weights.sum()
 
     round = Round { credits: left, weights: copy weights, total_weight: weights.sum() }
     rounds.push(copy round)
@@ -72,6 +73,9 @@ pub fn divide(amount: Credits, bids: [Bid]) -> Division {
     for i, bid in bids {
       invariant are_in_step(bids, weights, shares) and shares.sum() + left == amount
       invariant every j in i..bids.size { weights[j] == round.weights[j] }
+      invariant weights.sum() <= round.total_weight
+      invariant weights.sum() < round.total_weight
+        or every j in 0..i { not round.fills(j, bids[j]) }
       invariant round.credits * weights.sum() <= left * round.total_weight
       invariant every j in 0..bids.size {
         shares[j] * round.total_weight <= round.credits * bids[j].weight

@@ -2,7 +2,7 @@
 import ./account { Account, headroom, obeys }
 import ./books { Books, is_accounted_for }
 import ./divide { Credits, divide }
-import ./guarantees { meets_guarantees, members_only_gain }
+import ./guarantees { meets_guarantees }
 import ./history { Bidder }
 import ./pour { bidder_for, pour }
 import ./rules { Fund, Recipient }
@@ -82,7 +82,6 @@ fn deliver(
   let_in = min(credits, headroom(recipient, account))
   var unused = let_in
   for i, member in recipient.members {
-    invariant obeys(recipient, account) and members_only_gain(recipient, old account, account)
     invariant is_accounted_for(let_in - unused, old account, account, old books, books)
 
     before = account.members[i].award

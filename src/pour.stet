@@ -18,6 +18,8 @@ pub fn pour(
   claim obeys(recipient, account)
   claim is_accounted_for(offered - result, old account, account, old books, books)
   claim if meets_guarantees(recipient, old account) { meets_guarantees(recipient, account) }
+
+  // A floor loses nothing to overflow, and its last pour finds any room that there is.
   claim if source is not :pool { account.award == old account.award + offered - result }
   claim if source is :rest_of_floor(_) and old account.award + offered <= most(recipient) {
     result == 0
@@ -68,8 +70,6 @@ fn pour_into_members(
   }
 
   for i, member in group.members {
-    invariant members_only_gain(group, old account, account)
-    invariant every j in i..group.members.size { account.members[j] == (old account).members[j] }
     invariant if source is not :pool { account.award == old account.award + offered - unused }
     invariant if source is :rest_of_floor(_) { unused == offered - shares[..i].sum() }
     invariant obeys(group, account) and unused >= offered - shares[..i].sum()
