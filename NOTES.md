@@ -10,6 +10,11 @@ SPEC.md is a short brief. These are the choices that the owner is likeliest to w
   the rest. So a faculty's newcomers don't come out of that faculty's weighted share.
 - **Who goes short when the guarantees can't all be met?** Here everyone who competes for the
   missing credits is cut in proportion, the awards are still made, and each shortfall is reported.
+- **Does someone with an overflow route share in later rounds once they're full?** Here they do, so
+  part of what their neighbors free also ends up in the fund. Otherwise asking for one more credit
+  could change everyone else's award by thousands.
+- **Does overflow from inside a capped group use up its cap?** Here it does while the pool is poured,
+  since the group let those credits in. A fund can still fill the group up to its cap afterward.
 
 ## What must always hold
 1. The awards and the unspent remainder add up to the pool exactly, in whole credits.
@@ -21,3 +26,19 @@ SPEC.md is a short brief. These are the choices that the owner is likeliest to w
 5. No credit is left unspent while a project that it could reach has room for it.
 6. The explanation is true: a project's sources add up to its award, and the limit that's named is
    one that held it back.
+
+## Other rules that a user would notice
+- A recipient's overflow route only carries its weighted share of the pool. What it can't use of a
+  floor's or a fund's credits goes to its neighbors.
+- If several floors apply to a project, the highest counts.
+- A floor above a cap isn't a mistake in the rules. The cap wins, and the guarantee is reported.
+- When the pool is too small, a floor that a cap already cuts is weighed at the capped amount.
+- If several limits hold a project back, the first of these is named: its own cap, a weight of 0 that
+  cuts it off from every source, the nearest full cap above it, the nearest cap that overflow used up,
+  and its share.
+- A fund can't go to both a group and something inside it, or to anyone twice.
+- A `floor … for` that covers no project is refused, since its tag is probably misspelled.
+- Only the first mistake in a file is reported, and then nothing is awarded.
+- Names are case-sensitive, can't contain braces, `#` or control characters, and can't be `pool`.
+- A number can be up to 10^18, as can the total of the requests and of the weights. Groups can nest 100
+  deep.
