@@ -315,6 +315,7 @@ test "the awards and remainders match a slow model's" (seed: u64) {
   allocation = allocate(parsed)
   projects = term.indexes().filter(i => term.nodes[i].request is not none)
   expect list_awards(parsed.top, allocation.top) == projects.map(i => "n{i}={expected.awards[i]}")
-  expect ["pool", "f0", "f1"].map(name => Int(allocation.books.unspent.get(name) else 0))
-    == [expected.left_in_pool, expected.funds[0], expected.funds[1]]
+  unspent = allocation.books.unspent
+  expect (unspent.get("pool") else 0) == expected.left_in_pool
+  expect term.funds().map(fund => Int(unspent.get("f{fund}") else 0)) == expected.funds
 }

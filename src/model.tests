@@ -1,7 +1,13 @@
 // Generated terms, and a slow model of the README's rules that calls none of the program's code.
 import random
 
-// Node 0 is the pool, and each other is named n and its index. There are two funds, f0 and f1.
+// The largest number that the rules may have.
+pub const largest = 1_000_000_000_000_000_000
+
+pub data TagFloor { tag: Int, credits: Int }
+
+// Node 0 is the pool, and each other is named n and its index. Funds are f0, f1 and so on, and tags
+// are t0, t1 and t2.
 pub data Node {
   parent: Int,
   request: Int?,
@@ -9,41 +15,100 @@ pub data Node {
   floor: Int = 0,
   cap: Int? = none,
   route: Int?,
-  fund_weights: [Int?; 2] = [none, none],
+  fund_weights: List<Int?> = [],
+  tags: List<Int> = [],
+  tag_floors: List<TagFloor> = [],
 }
 
-pub data Term { pool: Int, funds_chain: Bool, nodes: List<Node> }
+// `fund_routes` has an entry for each fund.
+pub data Term { pool: Int, fund_routes: List<Int?>, nodes: List<Node> }
 
-// One time in `odds`, a number below `limit`.
-fn sometimes(edit rng: random.Rng, odds: Int, limit: Int) -> Int? {
-  require odds > 0 and limit > 0
+// A term's numbers are small multiples of its two units, so that at any size floors, caps, requests
+// and ties all interact.
+type Dice { rng: random.Rng, credit_unit: Int, weight_unit: Int }
 
-  if rng.below(odds) == 0 { rng.below(limit) } else { none }
+fn Dice.new(seed: u64) -> Dice {
+  // The last is as large as keeps the totals of the requests and of the weights within the limit.
+  units = [1, 1, 1, 100, 1_000_000_007, 900_000_000_000_000]
+  var rng = random.new(seed)
+  credit_unit = units[rng.below(units.size)]
+  weight_unit = units[rng.below(units.size)]
+  Dice { rng, credit_unit, weight_unit }
 }
 
-// The numbers are small and close together, so that floors, caps, requests and ties all interact.
+fn Dice.one_in(edit self, odds: Int) -> Bool { @rng.below(odds) == 0 }
+
+fn Dice.number(edit self, units: Int, unit: Int) -> Int {
+  if @one_in(3) { @rng.below(units * unit) } else { @rng.below(units) * unit }
+}
+
+fn Dice.credits(edit self, units: Int) -> Int { @number(units, @credit_unit) }
+
+fn Dice.credits_or_largest(edit self, units: Int) -> Int {
+  if @one_in(30) { largest } else { @credits(units) }
+}
+
+fn Dice.weight(edit self, units: Int) -> Int { @number(units, @weight_unit) }
+
+// One time in `odds`, a fund from `first` on.
+fn Dice.route(edit self, odds: Int, first: Int, funds: Int) -> Int? {
+  if first < funds and @one_in(odds) { @rng.between(first, funds - 1) } else { none }
+}
+
+// Those with a route often ask for little, and often sit inside a cap, since overflow that uses up
+// a cap would otherwise be rare.
+fn Dice.node(edit self, term: Term, parent: Int) -> Node {
+  is_group = @one_in(3)
+  route = @route(if term.nodes[parent].cap is none { 4 } else { 2 }, 0, term.fund_routes.size)
+  appetite = if route is not none and not @one_in(4) { 8 } else { 80 }
+  var node = Node {
+    parent,
+    request: if is_group { none } else { @credits(appetite) },
+    weight: @weight(5),
+    floor: if @one_in(4) { @credits_or_largest(50) } else { 0 },
+    cap: if @one_in(if is_group { 2 } else { 3 }) { @credits_or_largest(90) } else { none },
+    route,
+  }
+
+  for tag in 0..3 {
+    if node.request is not none and @one_in(4) { node.tags.push(tag) }
+  }
+
+  node
+}
+
+// Adds a node, perhaps with funds that go to it, and floors for its tags in the blocks around it.
+fn Term.add(edit self, take node: Node, edit dice: Dice) {
+  around = @path(node.parent)
+  for fund in @funds() {
+    is_covered = around.any(above => @nodes[above].fund_weights[fund] is not none)
+    is_chosen = not is_covered and dice.one_in(if around.is_empty() { 6 } else { 2 })
+    node.fund_weights.push(if is_chosen { dice.weight(4) } else { none })
+  }
+
+  for tag in node.tags {
+    for above in around {
+      if dice.one_in(6) {
+        @nodes[above].tag_floors.push(TagFloor { tag, credits: dice.credits(30) })
+      }
+    }
+  }
+
+  @nodes.push(node)
+}
+
 pub fn random_term(seed: u64) -> Term {
-  var rng = random.new(seed), open = 0
-  top = Node { parent: -1, request: none, route: sometimes(edit rng, 2, 2) }
-  var term = Term { pool: rng.below(300), funds_chain: rng.below(2) == 0, nodes: [top] }
-  for _ in 0..rng.below(14) {
-    while open > 0 and rng.below(4) == 0 { open = term.nodes[open].parent }
-    var node = Node {
-      parent: open,
-      request: if rng.below(3) == 0 { none } else { rng.below(80) },
-      weight: rng.below(5),
-      floor: sometimes(edit rng, 4, 50) else 0,
-      cap: sometimes(edit rng, 3, 90),
-      route: sometimes(edit rng, 4, 2),
-    }
-
-    for fund in 0..2 {
-      is_covered = term.path(open).any(above => term.nodes[above].fund_weights[fund] is not none)
-      if not is_covered { node.fund_weights[fund] = sometimes(edit rng, 2, 4) }
-    }
-
-    term.nodes.push(node)
-    if node.request is none { open = term.nodes.size - 1 }
+  var dice = Dice.new(seed), open = 0
+  var term = Term { pool: dice.credits_or_largest(300), fund_routes: [], nodes: [] }
+  funds = dice.rng.below(6)
+  for fund in 0..funds { term.fund_routes.push(dice.route(2, fund + 1, funds)) }
+  top = Node { parent: -1, request: none, route: dice.route(2, 0, funds) }
+  term.add(top, edit dice)
+  for _ in 0..dice.rng.below(14) {
+    while open > 0 and dice.one_in(4) { open = term.nodes[open].parent }
+    node = dice.node(term, open)
+    if node.request is none { open = term.nodes.size }
+    term.add(node, edit dice)
   }
 
   term
@@ -54,6 +119,8 @@ pub fn name_of(node: Int) -> Text {
 }
 
 pub fn Term.indexes(self) -> List<Int> { List.filled_by(@nodes.size, i => i) }
+
+pub fn Term.funds(self) -> List<Int> { List.filled_by(@fund_routes.size, fund => fund) }
 
 // A node, and then all that it's inside.
 pub fn Term.path(self, node: Int) -> List<Int> {
@@ -68,30 +135,55 @@ pub fn Term.path(self, node: Int) -> List<Int> {
 
 fn Term.members(self, node: Int) -> List<Int> { @indexes().filter(i => @nodes[i].parent == node) }
 
-fn setting(key: Str, value: Int?) -> Text { value.map(n => " {key} {n}") else "" }
+pub fn Term.keyword(self, node: Int) -> Str {
+  if @nodes[node].request is not none { return "project" }
+  if node % 3 == 0 { "faculty" } else { "group" }
+}
+
+// Only even numbers get commas, so that both spellings are read.
+fn spelled(n: Int) -> Text {
+  if n % 2 == 0 { n.with_commas() } else { "{n}" }
+}
+
+fn setting(key: Str, value: Int?) -> Text { value.map(n => " {key} {spelled(n)}") else "" }
+
+// Every other node leaves out a setting that has its default value.
+fn setting_with_default(node: Int, key: Str, value: Int, usual: Int) -> Text {
+  if value == usual and node % 2 == 0 { "" } else { setting(key, value) }
+}
 
 fn route_setting(route: Int?) -> Text { route.map(fund => " overflow f{fund}") else "" }
 
-fn Term.members_text(self, group: Int) -> Text {
-  @members(group)
-    .map(i => {
-      node = @nodes[i]
-      settings = "n{i} weight {node.weight} floor {node.floor}{setting("cap", node.cap)}{route_setting(node.route)}"
-      if node.request is some(request) {
-        "project {settings} request {request}\n"
-      } else {
-        "group {settings} \{\n{@members_text(i)}}\n"
-      }
-    })
-    .join("")
+fn Term.node_text(self, i: Int) -> Text {
+  node = @nodes[i]
+  line = "{@keyword(i)} n{i}"
+    + setting_with_default(i, "weight", node.weight, 1)
+    + setting_with_default(i, "floor", node.floor, 0)
+    + setting("cap", node.cap)
+    + route_setting(node.route)
+    + node.tags.map(tag => " tag t{tag}").join("")
+    + setting("request", node.request)
+  if node.request is none { "{line} \{\n{@block_text(i)}}\n" } else { "{line}\n" }
+}
+
+// Floors for tags go both above and below the projects that they cover.
+fn Term.block_text(self, group: Int) -> Text {
+  var text = @members(group).map(i => @node_text(i)).join("")
+  for at, floor in @nodes[group].tag_floors {
+    line = "floor {spelled(floor.credits)} for t{floor.tag}\n"
+    text = if at % 2 == 0 { line + text } else { text + line }
+  }
+
+  text
 }
 
 pub fn Term.text(self) -> Text {
-  var text = "pool {@pool}{route_setting(@nodes[0].route)}\n{@members_text(0)}"
-  for fund in 0..2 {
-    text += "fund f{fund}{if fund == 0 and @funds_chain { " overflow f1" } else { "" }} \{\n"
+  var text = "pool {spelled(@pool)}{route_setting(@nodes[0].route)}\n{@block_text(0)}"
+  for fund, route in @fund_routes {
+    text += "fund f{fund}{route_setting(route)} \{\n"
     for i, node in reverse @nodes {
-      if node.fund_weights[fund] is some(weight) { text += "to n{i} weight {weight}\n" }
+      weight = node.fund_weights[fund] else continue
+      text += "to {name_of(i)}{setting_with_default(i, "weight", weight, 1)}\n"
     }
 
     text += "}\n"
@@ -100,13 +192,15 @@ pub fn Term.text(self) -> Text {
   text
 }
 
+pub fn times(a: Int, b: Int) -> i128 { i128(a) * b }
+
 // Raises the level until one bidder is full, sets that one aside and starts again. The odd credits
 // then go out one at a time.
 fn share(amount: Int, weights: [Int], limits: [Int]) -> List<Int> {
   total = weights.sum()
   if total == 0 { return List.filled(weights.size, 0) }
   for i, weight in weights {
-    if weight > 0 and limits[i] * total <= amount * weight {
+    if weight > 0 and times(limits[i], total) <= times(amount, weight) {
       var others = copy weights
       others[i] = 0
       var rest = share(amount - limits[i], others, limits)
@@ -115,13 +209,12 @@ fn share(amount: Int, weights: [Int], limits: [Int]) -> List<Int> {
     }
   }
 
-  var shares = weights.map(weight => amount * weight / total)
+  var shares = weights.map(weight => Int(times(amount, weight) / total))
   while shares.sum() < amount {
+    owed = List.filled_by(weights.size, i => times(amount, weights[i]) - times(shares[i], total))
     var best = 0
-    for i, weight in weights {
-      if amount * weight - shares[i] * total > amount * weights[best] - shares[best] * total {
-        best = i
-      }
+    for i in 0..owed.size {
+      if owed[i] > owed[best] { best = i }
     }
 
     shares[best] += 1
@@ -132,11 +225,12 @@ fn share(amount: Int, weights: [Int], limits: [Int]) -> List<Int> {
 
 type Manner = by_weight | equally | with_routes
 
-const plenty = 1_000_000
+// More room than any pool could fill.
+const plenty = 3 * largest
 
 // `awards` has each project's award, and 0 for a group. `left_over` is what each fund's recipients
 // couldn't take.
-pub data Outcome { awards: List<Int>, funds: [Int; 2], left_over: [Int; 2], left_in_pool: Int }
+pub data Outcome { awards: List<Int>, funds: List<Int>, left_over: List<Int>, left_in_pool: Int }
 
 pub fn Term.total(self, outcome: Outcome, node: Int) -> Int {
   @indexes().filter(i => @path(i).has(node)).sum(i => outcome.awards[i])
@@ -152,8 +246,11 @@ fn Term.weight(self, node: Int, manner: Manner) -> Int {
 
 fn Term.room(self, outcome: Outcome, node: Int, manner: Manner) -> Int {
   if manner is :with_routes and @nodes[node].route is not none { return plenty }
-  wanted = @nodes[node].request.map(request => request - outcome.awards[node])
-    else @members(node).filter(i => @weight(i, manner) > 0).sum(i => @room(outcome, i, manner))
+  var wanted = (@nodes[node].request else 0) - outcome.awards[node]
+  for i in @members(node) {
+    if @weight(i, manner) > 0 { wanted = min(wanted + @room(outcome, i, manner), plenty) }
+  }
+
   min(wanted, @under_cap(outcome, node))
 }
 
@@ -182,9 +279,21 @@ fn Term.pour(self, edit outcome: Outcome, node: Int, credits: Int, manner: Manne
   placed
 }
 
+// The highest of a node's own floor and those for its tags in the blocks around it.
+pub fn Term.floor(self, node: Int) -> Int {
+  var highest = @nodes[node].floor
+  for above in @path(node) {
+    for floor in @nodes[above].tag_floors {
+      if @nodes[node].tags.has(floor.tag) { highest = max(highest, floor.credits) }
+    }
+  }
+
+  highest
+}
+
 fn Term.need(self, empty: Outcome, node: Int) -> Int {
   inside = @members(node).sum(i => @need(empty, i))
-  min(max(@nodes[node].floor, inside), @room(empty, node, :equally))
+  min(max(@floor(node), inside), @room(empty, node, :equally))
 }
 
 fn Term.pay_floors(self, edit outcome: Outcome, needs: [Int], node: Int, credits: Int) {
@@ -214,13 +323,17 @@ fn Term.empty_fund(self, edit outcome: Outcome, fund: Int) {
   }
 
   outcome.left_over[fund] = outcome.funds[fund]
+  if @fund_routes[fund] is some(next) {
+    outcome.funds[next] += outcome.left_over[fund]
+    outcome.funds[fund] = 0
+  }
 }
 
 pub fn Term.outcome(self) -> Outcome {
   var outcome = Outcome {
     awards: List.filled(@nodes.size, 0),
-    funds: [0, 0],
-    left_over: [0, 0],
+    funds: List.filled(@fund_routes.size, 0),
+    left_over: List.filled(@fund_routes.size, 0),
     left_in_pool: 0,
   }
 
@@ -229,8 +342,24 @@ pub fn Term.outcome(self) -> Outcome {
   @pay_floors(edit outcome, needs, 0, for_floors)
   outcome.left_in_pool =
     @pool - for_floors - @pour(edit outcome, 0, @pool - for_floors, :with_routes)
-  @empty_fund(edit outcome, 0)
-  if @funds_chain { outcome.funds = [0, outcome.funds[0] + outcome.funds[1]] }
-  @empty_fund(edit outcome, 1)
+  for fund in @funds() { @empty_fund(edit outcome, fund) }
   outcome
+}
+
+test "generated terms put every part of the language to work" {
+  terms = List.filled_by(500, seed => random_term(u64(seed)))
+  expect terms.any(term => term.indexes().any(i => term.floor(i) > term.nodes[i].floor > 0))
+  expect terms.any(term => term.fund_routes.is_empty())
+  expect terms.any(term => term.outcome().left_over.count(credits => credits > 0) > 3)
+  expect terms.any(term => term.pool == largest)
+  expect terms.any(term => {
+    outcome = term.outcome()
+    term.funds()
+      .any(fund => term.nodes[0].fund_weights[fund] is not none and outcome.left_over[fund] > 0)
+  })
+
+  expect terms.any(term => {
+    outcome = term.outcome()
+    term.indexes().any(i => times(outcome.awards[i], term.nodes[i].weight) > Int.max_value())
+  })
 }
