@@ -14,7 +14,8 @@ SPEC.md is a short brief. These are the choices that the owner is likeliest to w
   part of what their neighbors free also ends up in the fund. Otherwise asking for one more credit
   could change everyone else's award by thousands.
 - **Does overflow from inside a capped group use up its cap?** Here it does while the pool is poured,
-  since the group let those credits in. A fund can still fill the group up to its cap afterward.
+  since the group let those credits in. Afterward the funds can fill the group up to its cap, and
+  then so can any credits that are still in the pool, or rule 5 would be broken.
 
 ## What must always hold
 1. The awards and the unspent remainder add up to the pool exactly, in whole credits.
@@ -30,6 +31,8 @@ SPEC.md is a short brief. These are the choices that the owner is likeliest to w
 ## Other rules that a user would notice
 - A recipient's overflow route only carries its weighted share of the pool. What it can't use of a
   floor's or a fund's credits goes to its neighbors.
+- Credits that have overflowed belong to the fund, even if it's the pool that sent them. They can only
+  reach that fund's recipients, so they may stay unspent while another project has room.
 - If several floors apply to a project, the highest counts.
 - A floor above a cap isn't a mistake in the rules. The cap wins, and the guarantee is reported.
 - When the pool is too small, a floor that a cap already cuts is weighed at the capped amount.

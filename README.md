@@ -84,13 +84,15 @@ the file. Numbers are whole, and may have commas.
    and the rest of a group's floor is shared in it by weight. (If only members of weight 0 have room
    for that, they share it equally.) Where the pool or a cap is too small, those directly under it
    are cut in proportion to what their floors need, and so on down.
-2. **The rest of the pool** is shared by weight, one level at a time. In each round, everyone whose
+2. **The pool** is then shared by weight, one level at a time. In each round, everyone whose
    offer reaches their request or cap takes just that and drops out. The next round shares all the
    rest among the others. Someone with an overflow route never drops out: they go on taking their
    share, and send what they can't use to the fund.
 3. **Each fund,** in the order that they're declared, is shared in the same way by its own weights.
    Recipients under the same cap share what's left of it by those weights, in whole credits. What
    nobody can take follows the fund's overflow route, or stays unspent.
+4. **The rest of the pool** is shared by weight once more, without overflow routes, if anyone has
+   room for it. That only happens where overflow from inside a group used up its cap in step 2.
 
 **Fractions** are exact until a sharing's last round. Then every share is rounded down, and the
 credits left over go one each to the largest fractions. A tie goes to whoever is declared first in

@@ -6,9 +6,10 @@ import ./funds { empty_fund }
 import ./guarantees {
   any_solution_costs_least, guarantees_fit, least, meets_guarantees, unmet_guarantees,
 }
-import ./pour { pour }
-import ./rules { Rules }
+import ./pour { pour, room }
+import ./rules { Recipient, Rules }
 import ./shortfalls { Shortfall, shortfalls }
+import ./divide { Credits }
 
 pub data Allocation { top: Account, books: Books, shortfalls: List<Shortfall> }
 
@@ -43,8 +44,23 @@ pub fn allocate(rules: Rules) -> Allocation {
   var top = Account.new(rules.top), books = Books.new()
   after_floors = pay_floors(rules.top, edit top, rules.credits, edit books)
   after_weights = pour(rules.top, edit top, after_floors, :pool, edit books)
-  books.deposit(rules.top.name, after_weights)
   for fund in rules.funds { empty_fund(fund, rules.top, edit top, edit books) }
+  unwanted = pour_rest_of_pool(rules.top, edit top, after_weights, edit books)
+  books.deposit(rules.top.name, unwanted)
 
   Allocation { shortfalls: shortfalls(rules.top, top), top, books }
+}
+
+// Overflow from inside a capped group uses up its cap while the pool is poured, so the group can
+// turn credits away and still end up with room. It's offered them again if nobody else took them.
+fn pour_rest_of_pool(
+  top: Recipient,
+  edit account: Account,
+  credits: Credits,
+  edit books: Books,
+) -> Credits {
+  proved require obeys(top, account)
+
+  if room(top, account, :rest_of_pool) == 0 { return credits }
+  pour(top, edit account, credits, :rest_of_pool, edit books)
 }

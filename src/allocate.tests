@@ -191,6 +191,33 @@ test "a group lets in no more than its cap, even if some of that overflows" {
   expect awards(text) == "a=5 b=20 c=60 unspent=15"
 }
 
+test "the pool keeps nothing while there's room under a cap that overflow used up" {
+  text = `
+    pool 100
+    group g cap 40 {
+      project a request 5 overflow reserve
+      project b request 99
+    }
+    fund reserve
+    `
+  expect awards(text) == "a=5 b=35 unspent=60"
+}
+
+test "a fund gets the room under such a cap before the rest of the pool does" {
+  text = `
+    pool 100
+    group g cap 40 {
+      project a request 5 overflow common
+      project b request 99
+      project c request 10 weight 0
+    }
+    fund common {
+      to c
+    }
+    `
+  expect awards(text) == "a=5 b=25 c=10 unspent=60"
+}
+
 test "a group's floor doesn't drain away through a member's route" {
   text = `
     pool 40

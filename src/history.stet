@@ -12,6 +12,7 @@ pub type Source =
   | rest_of_floor(owner: Text)  // what a group's weighted members had no room for
   | pool
   | fund(name: Text)
+  | rest_of_pool  // what's still in the pool after the funds
 
 pub type Purpose = guarantees | pouring(Source) | emptying_fund
 

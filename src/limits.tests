@@ -48,7 +48,7 @@ test "every project that's short has a limit, and that limit is real" {
         expect sources.has("pool") and term.total(outcome, group) < cap
         expect term.indexes()
           .any(i => term.nodes[i].route is not none and term.path(i)[1..].has(group))
-        expect sources.all((name, left_over) => name == "pool" or left_over == 0)
+        expect sources.all((_, left_over) => left_over == 0)
       }
       :no_weight(owner) => {
         expect sources.is_empty()

@@ -343,6 +343,7 @@ pub fn Term.outcome(self) -> Outcome {
   outcome.left_in_pool =
     @pool - for_floors - @pour(edit outcome, 0, @pool - for_floors, :with_routes)
   for fund in @funds() { @empty_fund(edit outcome, fund) }
+  outcome.left_in_pool -= @pour(edit outcome, 0, outcome.left_in_pool, :by_weight)
   outcome
 }
 

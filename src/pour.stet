@@ -135,7 +135,7 @@ fn brim_at(recipient: Recipient, award: Int) -> Brim {
 
 // The most that a pour into this recipient would use or send on. Knowing that in advance lets each
 // group divide its credits just once, with nothing handed back from further down.
-fn room(recipient: Recipient, account: Account, source: Source) -> Credits {
+pub fn room(recipient: Recipient, account: Account, source: Source) -> Credits {
   proved require obeys(recipient, account)
   claim if source is :rest_of_floor(_) { result == most(recipient) - account.award }
 

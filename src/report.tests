@@ -275,6 +275,34 @@ test "each award is traced to floors, the pool and funds, and each fund to what 
     """
 }
 
+test "the rest of the pool has its own rounds and receipts" {
+  text = `
+    pool 100
+    group g cap 40 {
+      project a request 5 overflow reserve
+      project b request 99
+    }
+    fund reserve
+    `
+  expect section_of("Rounds", text).ends_with("""
+    a overflows 15 into reserve
+
+    pool shares 60 by weight, from the rest of the pool
+      round 1: 60 over a total weight of 1
+        g  weight 1  offered 60  takes 15 and reaches its cap, freeing 45
+      45 left over
+
+    g shares 15 by weight, from the rest of the pool
+      round 1: 15 over a total weight of 1
+        b  weight 1  offered 15  takes 15
+    """)
+  expect section_of("Sources", text).contains("""
+    project b gets 35
+      20  from pool > g > b
+      15  from the rest of pool > g > b
+    """)
+}
+
 const spring: [u8] = embed "../examples/spring.rules"
 const spring_report: [u8] = embed "../examples/spring.txt"
 

@@ -52,6 +52,7 @@ fn purpose_text(sharing: Sharing) -> Text {
     :pouring(:floor(owner)) => "by weight, toward the floor of {owner}"
     :pouring(:rest_of_floor(owner)) => "equally, to complete the floor of {owner}"
     :pouring(:fund(name)) => "by weight, from {name}"
+    :pouring(:rest_of_pool) => "by weight, from the rest of the pool"
     :pouring(:pool) | :emptying_fund => "by weight"
   }
 }
