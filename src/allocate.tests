@@ -340,7 +340,7 @@ test "the awards and remainders match a slow model's" (seed: u64) {
   expected = term.outcome()
   parsed = parse.parse(term.text())
   allocation = allocate(parsed)
-  projects = term.indexes().filter(i => term.nodes[i].request is not none)
+  projects = term.projects()
   expect list_awards(parsed.top, allocation.top) == projects.map(i => "n{i}={expected.awards[i]}")
   unspent = allocation.books.unspent
   expect (unspent.get("pool") else 0) == expected.left_in_pool

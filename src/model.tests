@@ -114,11 +114,18 @@ pub fn random_term(seed: u64) -> Term {
   term
 }
 
+// A test gets too few seeds to reach the rarer cases with one term for each.
+pub fn random_terms(seed: u64) -> List<Term> {
+  List.filled_by(10, i => random_term(seed *% 10 +% u64(i)))
+}
+
 pub fn name_of(node: Int) -> Text {
   if node == 0 { "pool" } else { "n{node}" }
 }
 
 pub fn Term.indexes(self) -> List<Int> { List.filled_by(@nodes.size, i => i) }
+
+pub fn Term.projects(self) -> List<Int> { @indexes().filter(i => @nodes[i].request is not none) }
 
 pub fn Term.funds(self) -> List<Int> { List.filled_by(@fund_routes.size, fund => fund) }
 
@@ -134,6 +141,10 @@ pub fn Term.path(self, node: Int) -> List<Int> {
 }
 
 fn Term.members(self, node: Int) -> List<Int> { @indexes().filter(i => @nodes[i].parent == node) }
+
+pub fn Term.asked(self, node: Int) -> Int {
+  @indexes().filter(i => @path(i).has(node)).sum(i => @nodes[i].request else 0)
+}
 
 pub fn Term.keyword(self, node: Int) -> Str {
   if @nodes[node].request is not none { return "project" }
@@ -228,9 +239,38 @@ type Manner = by_weight | equally | with_routes
 // More room than any pool could fill.
 const plenty = 3 * largest
 
+// The credits that are being poured. `start` is the node that they were first poured into.
+pub type Stream =
+  | floor(start: Int)
+  | rest_of_floor(start: Int)
+  | pool
+  | fund(fund: Int, start: Int)
+  | rest_of_pool
+
+table Stream.manner(self) -> Manner {
+  :pool             => :with_routes
+  :rest_of_floor(_) => :equally
+  else              => :by_weight
+}
+
+pub data Payment { project: Int, credits: Int, stream: Stream }
+pub data Spill { from: Text, fund: Int, credits: Int }
+
 // `awards` has each project's award, and 0 for a group. `left_over` is what each fund's recipients
 // couldn't take.
-pub data Outcome { awards: List<Int>, funds: List<Int>, left_over: List<Int>, left_in_pool: Int }
+pub data Outcome {
+  awards: List<Int>,
+  funds: List<Int>,
+  left_over: List<Int>,
+  left_in_pool: Int,
+  payments: List<Payment> = [],
+  spills: List<Spill> = [],
+}
+
+fn Outcome.spill(edit self, from: Str, fund: Int, credits: Int) {
+  @funds[fund] += credits
+  if credits > 0 { @spills.push(Spill { from, fund, credits }) }
+}
 
 pub fn Term.total(self, outcome: Outcome, node: Int) -> Int {
   @indexes().filter(i => @path(i).has(node)).sum(i => outcome.awards[i])
@@ -255,11 +295,15 @@ fn Term.room(self, outcome: Outcome, node: Int, manner: Manner) -> Int {
 }
 
 // Returns how many of the credits were placed.
-fn Term.pour(self, edit outcome: Outcome, node: Int, credits: Int, manner: Manner) -> Int {
+fn Term.pour(self, edit outcome: Outcome, node: Int, credits: Int, stream: Stream) -> Int {
+  manner = stream.manner()
   var placed = min(credits, @under_cap(outcome, node))
   if @nodes[node].request is some(request) {
     placed = min(placed, request - outcome.awards[node])
     outcome.awards[node] += placed
+    if placed > 0 {
+      outcome.payments.push(Payment { project: node, credits: placed, stream })
+    }
   } else {
     members = @members(node)
     shares = share(
@@ -268,11 +312,11 @@ fn Term.pour(self, edit outcome: Outcome, node: Int, credits: Int, manner: Manne
       members.map(i => @room(outcome, i, manner)),
     )
     placed = shares.sum()
-    for at, member in members { _ = @pour(edit outcome, member, shares[at], manner) }
+    for at, member in members { _ = @pour(edit outcome, member, shares[at], stream) }
   }
 
   if manner is :with_routes and @nodes[node].route is some(fund) {
-    outcome.funds[fund] += credits - placed
+    outcome.spill(name_of(node), fund, credits - placed)
     return credits
   }
 
@@ -303,8 +347,8 @@ fn Term.pay_floors(self, edit outcome: Outcome, needs: [Int], node: Int, credits
     @pay_floors(edit outcome, needs, members[at], part)
   }
 
-  for manner in [Manner.by_weight, Manner.equally] {
-    _ = @pour(edit outcome, node, credits - @total(outcome, node), manner)
+  for stream in [Stream.floor(node), Stream.rest_of_floor(node)] {
+    _ = @pour(edit outcome, node, credits - @total(outcome, node), stream)
   }
 }
 
@@ -319,12 +363,12 @@ fn Term.empty_fund(self, edit outcome: Outcome, fund: Int) {
   }
 
   for i, part in share(outcome.funds[fund], weights, limits) {
-    outcome.funds[fund] -= @pour(edit outcome, i, part, :by_weight)
+    outcome.funds[fund] -= @pour(edit outcome, i, part, :fund(fund, i))
   }
 
   outcome.left_over[fund] = outcome.funds[fund]
   if @fund_routes[fund] is some(next) {
-    outcome.funds[next] += outcome.left_over[fund]
+    outcome.spill("f{fund}", next, outcome.left_over[fund])
     outcome.funds[fund] = 0
   }
 }
@@ -340,10 +384,9 @@ pub fn Term.outcome(self) -> Outcome {
   needs = @indexes().map(i => @need(outcome, i))
   for_floors = min(@pool, needs[0])
   @pay_floors(edit outcome, needs, 0, for_floors)
-  outcome.left_in_pool =
-    @pool - for_floors - @pour(edit outcome, 0, @pool - for_floors, :with_routes)
+  outcome.left_in_pool = @pool - for_floors - @pour(edit outcome, 0, @pool - for_floors, :pool)
   for fund in @funds() { @empty_fund(edit outcome, fund) }
-  outcome.left_in_pool -= @pour(edit outcome, 0, outcome.left_in_pool, :by_weight)
+  outcome.left_in_pool -= @pour(edit outcome, 0, outcome.left_in_pool, :rest_of_pool)
   outcome
 }
 

@@ -1,9 +1,10 @@
+import ./model { random_terms }
+import ./model_report { without_layout }
 import ./parse
 
-// Returns the body of one section of the report.
+// Returns the body of one section of the report on these rules.
 fn section_of(title: Str, text: Str) -> Text {
-  parsed = parse.parse(text)
-  whole = report(parsed, allocate.allocate(parsed))
+  whole = report_on(text)
   (_, some(rest)) = whole.cut_text(section(title, "")) else return "no such section"
   (before_rule, some(_)) = rest.cut_text("\n=") else return rest.trim_end()
   before_rule.cut_last('\n').0.trim_end()
@@ -340,4 +341,31 @@ test "the largest numbers pass through floors, routes and funds" {
   expect section_of("Awards", text).ends_with(
     "1,000,000,000,000,000,000 awarded + 0 unspent = 1,000,000,000,000,000,000 in the pool"
   )
+}
+
+fn first_columns(rows: [Text], count: Size) -> List<Text> {
+  rows.map(row => row.words().list()[..count].join(" "))
+}
+
+test "the printed awards and totals are the slow model's" (seed: u64) {
+  for term in random_terms(seed) {
+    outcome = term.outcome()
+    lines = without_layout(section_of("Awards", term.text()))
+    expect first_columns(lines[1..term.nodes.size], 6) == model_report.award_rows(term, outcome)
+    expect lines[term.nodes.size..] == model_report.totals(term, outcome)
+  }
+}
+
+test "the printed shortfalls are the slow model's" (seed: u64) {
+  for term in random_terms(seed) {
+    rows = without_layout(section_of("Unmet guarantees", term.text()))
+    expect first_columns(rows[1..], 4) == model_report.shortfall_rows(term, term.outcome())
+  }
+}
+
+test "the printed sources, with their amounts and routes, are the slow model's" (seed: u64) {
+  for term in random_terms(seed) {
+    expect without_layout(section_of("Sources", term.text()))
+      == model_report.sources(term, term.outcome())
+  }
 }

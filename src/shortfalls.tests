@@ -1,15 +1,17 @@
 import ./allocate { allocate }
-import ./model { name_of, random_term }
+import ./model { Term, name_of, random_terms }
 import ./parse { parse }
 
 test "each shortfall has the right figures and a real cause" (seed: u64) {
-  term = random_term(seed)
+  for term in random_terms(seed) { check_shortfalls(term) }
+}
+
+fn check_shortfalls(term: Term) {
   outcome = term.outcome()
   for shortfall in allocate(parse(term.text())).shortfalls {
     node = term.indexes().first_where(i => name_of(i) == shortfall.name) else panic("it's a node")
     inside = term.indexes().filter(i => term.path(i).has(node))
-    asked = inside.sum(i => term.nodes[i].request else 0)
-    expect shortfall.guarantee == min(term.floor(node), asked)
+    expect shortfall.guarantee == min(term.floor(node), term.asked(node))
     expect shortfall.award == term.total(outcome, node)
 
     is_at_cap = term.indexes().map(i => term.nodes[i].cap == term.total(outcome, i))
@@ -20,7 +22,7 @@ test "each shortfall has the right figures and a real cause" (seed: u64) {
         if is_short { expect term.path(i).any(j => j > node and is_at_cap[j]) }
       }
       :small_pool => {
-        larger = model.Term { ..term, pool: model.largest }
+        larger = Term { ..term, pool: model.largest }
         expect term.total(outcome, 0) == term.pool
         expect larger.total(larger.outcome(), 0) > term.pool
       }
