@@ -256,6 +256,21 @@ table Stream.manner(self) -> Manner {
 pub data Payment { project: Int, credits: Int, stream: Stream }
 pub data Spill { from: Text, fund: Int, credits: Int }
 
+// One node's part in a sharing. `had` is its award beforehand, and `squeezed_by` is the outermost
+// group whose cap lowered its limit in a fund.
+pub data Part {
+  node: Int,
+  had: Int,
+  weight: Int,
+  limit: Int,
+  squeezed_by: Int? = none,
+  share: Int = 0,
+}
+
+pub type Occasion = guarantees(node: Int) | pouring(node: Int, Stream) | fund(Int)
+pub data Sharing { occasion: Occasion, credits: Int, parts: List<Part> }
+pub type Event = sharing(Sharing) | spill(Spill)
+
 // `awards` has each project's award, and 0 for a group. `left_over` is what each fund's recipients
 // couldn't take.
 pub data Outcome {
@@ -264,12 +279,31 @@ pub data Outcome {
   left_over: List<Int>,
   left_in_pool: Int,
   payments: List<Payment> = [],
-  spills: List<Spill> = [],
+  events: List<Event> = [],
 }
 
 fn Outcome.spill(edit self, from: Str, fund: Int, credits: Int) {
   @funds[fund] += credits
-  if credits > 0 { @spills.push(Spill { from, fund, credits }) }
+  if credits > 0 { @events.push(:spill(Spill { from, fund, credits })) }
+}
+
+pub fn Outcome.spills_into(self, fund: Int) -> List<Spill> {
+  @events.filter_map(event => if event is :spill(spill) and spill.fund == fund {
+    copy spill
+  } else {
+    none
+  })
+}
+
+fn Outcome.share(edit self, occasion: Occasion, credits: Int, take parts: List<Part>) -> List<Int> {
+  shares = share(credits, parts.map(part => part.weight), parts.map(part => part.limit))
+  for at, edit part in parts { part.share = shares[at] }
+  if credits > 0 { @events.push(:sharing(Sharing { occasion, credits, parts })) }
+  shares
+}
+
+fn Term.part(self, outcome: Outcome, node: Int, weight: Int, limit: Int) -> Part {
+  Part { node, had: @total(outcome, node), weight, limit }
 }
 
 pub fn Term.total(self, outcome: Outcome, node: Int) -> Int {
@@ -306,11 +340,8 @@ fn Term.pour(self, edit outcome: Outcome, node: Int, credits: Int, stream: Strea
     }
   } else {
     members = @members(node)
-    shares = share(
-      placed,
-      members.map(i => @weight(i, manner)),
-      members.map(i => @room(outcome, i, manner)),
-    )
+    parts = members.map(i => @part(outcome, i, @weight(i, manner), @room(outcome, i, manner)))
+    shares = outcome.share(:pouring(node, stream), placed, parts)
     placed = shares.sum()
     for at, member in members { _ = @pour(edit outcome, member, shares[at], stream) }
   }
@@ -342,8 +373,9 @@ fn Term.need(self, empty: Outcome, node: Int) -> Int {
 
 fn Term.pay_floors(self, edit outcome: Outcome, needs: [Int], node: Int, credits: Int) {
   members = @members(node)
-  wanted = members.map(i => needs[i])
-  for at, part in share(credits, wanted, wanted) {
+  parts = members.map(i => @part(outcome, i, needs[i], needs[i]))
+  for_members = min(credits, members.sum(i => needs[i]))
+  for at, part in outcome.share(:guarantees(node), for_members, parts) {
     @pay_floors(edit outcome, needs, members[at], part)
   }
 
@@ -354,15 +386,22 @@ fn Term.pay_floors(self, edit outcome: Outcome, needs: [Int], node: Int, credits
 
 fn Term.empty_fund(self, edit outcome: Outcome, fund: Int) {
   weights = @nodes.map(node => node.fund_weights[fund] else 0)
-  var limits = @indexes().map(i => @room(outcome, i, :by_weight))
+  var parts = @indexes().map(i => @part(outcome, i, weights[i], @room(outcome, i, :by_weight)))
   for group in reverse 0..@nodes.size {
     inside = @indexes().map(i => if i != group and @path(i).has(group) { weights[i] } else { 0 })
-    for i, part in share(@under_cap(outcome, group), inside, limits) {
-      if inside[i] > 0 { limits[i] = part }
+    for i, limit in share(@under_cap(outcome, group), inside, parts.map(part => part.limit)) {
+      if inside[i] > 0 and limit < parts[i].limit {
+        parts[i] = Part { ..parts[i], limit, squeezed_by: group }
+      }
     }
   }
 
-  for i, part in share(outcome.funds[fund], weights, limits) {
+  is_reserve = @nodes.all(node => node.fund_weights[fund] is none)
+  for i, part in outcome.share(
+    :fund(fund),
+    if is_reserve { 0 } else { outcome.funds[fund] },
+    parts,
+  ) {
     outcome.funds[fund] -= @pour(edit outcome, i, part, :fund(fund, i))
   }
 
@@ -386,7 +425,10 @@ pub fn Term.outcome(self) -> Outcome {
   @pay_floors(edit outcome, needs, 0, for_floors)
   outcome.left_in_pool = @pool - for_floors - @pour(edit outcome, 0, @pool - for_floors, :pool)
   for fund in @funds() { @empty_fund(edit outcome, fund) }
-  outcome.left_in_pool -= @pour(edit outcome, 0, outcome.left_in_pool, :rest_of_pool)
+  if @room(outcome, 0, :by_weight) > 0 {
+    outcome.left_in_pool -= @pour(edit outcome, 0, outcome.left_in_pool, :rest_of_pool)
+  }
+
   outcome
 }
 

@@ -1,6 +1,6 @@
 // What the report should say about the model's outcome. Like the model, this calls none of the
 // program's code. Columns aren't lined up, so compare by `without_layout`.
-import ./model { Outcome, Payment, Term, name_of }
+import ./model { Outcome, Part, Payment, Sharing, Term, name_of, times }
 
 pub fn without_layout(text: Str) -> List<Text> {
   text.lines().filter(line => not line.is_blank()).map(line => line.words().list().join(" "))
@@ -69,7 +69,7 @@ pub fn sources(term: Term, outcome: Outcome) -> List<Text> {
   }
 
   for fund in term.funds() {
-    spills = outcome.spills.filter(spill => spill.fund == fund)
+    spills = outcome.spills_into(fund)
     lines.push("fund f{fund} collects {spills.sum(spill => spill.credits).with_commas()}")
     for spill in spills {
       lines.push("{spill.credits.with_commas()} from the overflow of {spill.from}")
@@ -77,4 +77,93 @@ pub fn sources(term: Term, outcome: Outcome) -> List<Text> {
   }
 
   if lines.is_empty() { ["There are no projects."] } else { lines }
+}
+
+pub fn rounds(term: Term, outcome: Outcome) -> List<Text> {
+  if outcome.events.is_empty() { return ["There's nothing to share."] }
+  outcome.events.flat_map(event => match event {
+    :sharing(sharing) => sharing_lines(term, sharing)
+    :spill(spill) => ["{spill.from} overflows {spill.credits.with_commas()} into f{spill.fund}"]
+  })
+}
+
+fn heading(sharing: Sharing) -> Text {
+  shares = "shares {sharing.credits.with_commas()}"
+  match sharing.occasion {
+    :fund(fund) => "f{fund} {shares} by weight"
+    :guarantees(node) => {
+      needed = sharing.parts.sum(part => part.limit).with_commas()
+      "{name_of(node)} {shares} in proportion to guarantees of {needed}"
+    }
+    :pouring(node, stream) => "{name_of(node)} {shares} " + match stream {
+      :floor(start) => "by weight, toward the floor of n{start}"
+      :rest_of_floor(start) => "equally, to complete the floor of n{start}"
+      :pool => "by weight"
+      :fund(fund, _) => "by weight, from f{fund}"
+      :rest_of_pool => "by weight, from the rest of the pool"
+    }
+  }
+}
+
+// The model finds its shares without rounds, so they're worked out here, as the README tells them.
+fn sharing_lines(term: Term, sharing: Sharing) -> List<Text> {
+  var left = sharing.credits
+  var still_in = sharing.parts.filter(part => part.weight > 0 and part.limit > 0)
+  if sharing.occasion is :guarantees(node) and still_in.all(part => part.share == part.limit) {
+    title: List<Text> = ["{name_of(node)} sets aside {left.with_commas()} for guarantees"]
+    return title + still_in.map(part => "n{part.node} {part.share.with_commas()}")
+  }
+
+  var lines: List<Text> = [heading(sharing)], number = 1
+  while left > 0 and not still_in.is_empty() {
+    level = Level { credits: left, weight: still_in.sum(part => part.weight) }
+    is_last = not still_in.any(part => level.fills(part))
+    lines.push(
+      "round {number}: {left.with_commas()} over a total weight of {level.weight.with_commas()}"
+    )
+    for part in still_in {
+      offered = "weight {part.weight.with_commas()} offered {level.amount(level.offer(part))}"
+      answer = level.answer(part, brim(term, sharing, part), is_last)
+      lines.push("{name_of(part.node)} {offered} {answer}")
+      if is_last or level.fills(part) { left -= part.share }
+    }
+
+    still_in.retain(part => not level.fills(part))
+    number += 1
+  }
+
+  if left > 0 { lines.push("{left.with_commas()} left over") }
+  lines
+}
+
+fn brim(term: Term, sharing: Sharing, part: Part) -> Text {
+  if sharing.occasion is :guarantees(_) { return "reaches its guarantee" }
+  if part.squeezed_by is some(group) { return "reaches its part of the cap on n{group}" }
+  if term.nodes[part.node].request == part.had + part.share { return "reaches its request" }
+  if term.nodes[part.node].cap == part.had + part.share { "reaches its cap" } else { "fills up" }
+}
+
+// What a round shares, and over how much weight. Its exact amounts are numerators over that weight.
+data Level { credits: Int, weight: Int }
+
+fn Level.offer(self, part: Part) -> i128 { times(@credits, part.weight) }
+
+fn Level.fills(self, part: Part) -> Bool { @offer(part) >= times(part.limit, @weight) }
+
+fn Level.amount(self, numerator: i128) -> Text {
+  whole = Int(numerator / @weight)
+  over = Int(numerator % @weight)
+  var words = List<Text>()
+  if whole > 0 { words.push(whole.with_commas()) }
+  if over > 0 { words.push("{over.with_commas()}/{@weight.with_commas()}") }
+  words.join(" ")
+}
+
+fn Level.answer(self, part: Part, at_brim: Str, is_last: Bool) -> Text {
+  takes = "takes {part.share.with_commas()}"
+  spare = @offer(part) - times(part.share, @weight)
+  if @fills(part) and spare == 0 { return "{takes} and {at_brim}" }
+  if @fills(part) { return "{takes} and {at_brim}, freeing {@amount(spare)}" }
+  if not is_last { return "has room for more" }
+  if spare == 0 { takes } else { "{takes}, rounded {if spare > 0 { "down" } else { "up" }}" }
 }

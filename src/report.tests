@@ -369,3 +369,10 @@ test "the printed sources, with their amounts and routes, are the slow model's" 
       == model_report.sources(term, term.outcome())
   }
 }
+
+test "the printed rounds and overflows are the slow model's" (seed: u64) {
+  for term in random_terms(seed) {
+    expect without_layout(section_of("Rounds", term.text()))
+      == model_report.rounds(term, term.outcome())
+  }
+}
