@@ -2,7 +2,13 @@
 import ./divide { Bid, Credits, Division, divide }
 
 // What it means when a bidder reaches its limit.
-pub type Brim = guarantee | request | cap | members_full | part_of_cap(owner: Text)
+pub type Brim =
+  | guarantee
+  | request
+  | cap
+  | members_full
+  | part_of_cap(owner: Text)
+  | bottomless  // it would overflow any amount, and its limit is just the largest number
 
 pub data Bidder { name: Text, bid: Bid, brim: Brim }
 

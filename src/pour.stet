@@ -119,7 +119,7 @@ pub fn bidder_for(
   Bidder {
     name: recipient.name,
     bid: Bid { weight, limit },
-    brim: brim_at(recipient, account.award + limit),
+    brim: brim_at(recipient, account.award + limit, source),
   }
 }
 
@@ -128,7 +128,14 @@ fn weight_of(member: Recipient, source: Source) -> Weight {
   if source is :rest_of_floor(_) { 1 } else { member.weight }
 }
 
-fn brim_at(recipient: Recipient, award: Int) -> Brim {
+fn is_bottomless(recipient: Recipient, source: Source) -> Bool {
+  if open_route(recipient, source) is not none { return true }
+  recipient.cap is none
+    and recipient.members.any(member => member.weight > 0 and is_bottomless(member, source))
+}
+
+fn brim_at(recipient: Recipient, award: Int, source: Source) -> Brim {
+  if award >= max_credits and is_bottomless(recipient, source) { return :bottomless }
   if recipient.kind is :project(request) and award == request { return :request }
   if recipient.cap is some(cap) and award == cap { :cap } else { :members_full }
 }

@@ -343,6 +343,13 @@ test "the largest numbers pass through floors, routes and funds" {
   )
 }
 
+test "someone who overflows isn't said to fill up, even on the largest pool" {
+  largest = "1,000,000,000,000,000,000"
+  project = "project a request 5 overflow reserve"
+  text = "pool {largest}\n{each(project, "group g \{\n{project}\n}")}\nfund reserve"
+  expect section_of("Rounds", text).lines()[2].ends_with("takes {largest}")
+}
+
 fn first_columns(rows: [Text], count: Size) -> List<Text> {
   rows.map(row => row.words().list()[..count].join(" "))
 }

@@ -63,8 +63,8 @@ fn offer_rows(sharing: Sharing, round: Round, is_last: Bool) -> List<List<Text>>
     if round.weights[i] == 0 { continue }
     offer = round.offer(i)
     share = sharing.division.shares[i]
-    outcome = if round.fills(i, bidder.bid) {
-      "takes {share.with_commas()} and {brim_text(bidder.brim)}{freeing(offer, share, round)}"
+    outcome = if round.fills(i, bidder.bid) and brim_text(bidder.brim) is some(brim) {
+      "takes {share.with_commas()} and {brim}{freeing(offer, share, round)}"
     } else if is_last {
       "takes {share.with_commas()}{rounding(offer, share)}"
     } else {
@@ -82,12 +82,13 @@ fn offer_rows(sharing: Sharing, round: Round, is_last: Bool) -> List<List<Text>>
   rows
 }
 
-table brim_text(brim: Brim) -> Text {
+table brim_text(brim: Brim) -> Text? {
   :guarantee          => "reaches its guarantee"
   :request            => "reaches its request"
   :cap                => "reaches its cap"
   :members_full       => "fills up"
   :part_of_cap(owner) => "reaches its part of the cap on {owner}"
+  :bottomless         => none
 }
 
 fn freeing(offer: Offer, share: Int, round: Round) -> Text {
