@@ -1,28 +1,6 @@
 import ./allocate { allocate }
-import ./model { Outcome, Term, name_of, random_term }
+import ./model { Term, name_of, random_term }
 import ./parse { parse }
-
-// Whether credits that are poured into `start` can run down to the project.
-fn runs_down(term: Term, start: Int, project: Int) -> Bool {
-  path = term.path(project)
-  steps = path.find(start) else return false
-  path[..steps].all(node => term.nodes[node].weight > 0)
-}
-
-// The pool and funds that reach a project, with what each one's recipients didn't take.
-fn reaching(term: Term, outcome: Outcome, project: Int) -> Map<Text, Int> {
-  var sources = Map<Text, Int>()
-  if runs_down(term, 0, project) { sources["pool"] = outcome.left_in_pool }
-  for start in term.path(project) {
-    for fund, weight in term.nodes[start].fund_weights {
-      if (weight else 0) > 0 and runs_down(term, start, project) {
-        sources["f{fund}"] = outcome.left_over[fund]
-      }
-    }
-  }
-
-  sources
-}
 
 fn capped_above(term: Term, project: Int, owner: Str, cap: Int) -> Int {
   term.path(project).first_where(node => name_of(node) == owner and term.nodes[node].cap == cap)
@@ -40,7 +18,7 @@ test "every project that's short has a limit, and that limit is real" {
     request = node.request else continue
     expect found.has(name_of(project)) == (outcome.awards[project] < request)
     limit = found.get(name_of(project)) else continue
-    sources = reaching(term, outcome, project)
+    sources = term.sources_reaching(outcome, project)
     match limit {
       :cap(owner, cap) => expect term.total(outcome, capped_above(term, project, owner, cap)) == cap
       :cap_with_overflow(owner, cap) => {

@@ -432,6 +432,27 @@ pub fn Term.outcome(self) -> Outcome {
   outcome
 }
 
+// Whether credits that are poured into `start` can run down to the project inside it.
+fn Term.runs_down(self, start: Int, project: Int) -> Bool {
+  @path(project).all(node => node <= start or @nodes[node].weight > 0)
+}
+
+// The pool and funds that reach a project, from the top down, with what each one's recipients
+// didn't take.
+pub fn Term.sources_reaching(self, outcome: Outcome, project: Int) -> Map<Text, Int> {
+  var sources = Map<Text, Int>()
+  if @runs_down(0, project) { sources["pool"] = outcome.left_in_pool }
+  for start in @path(project).reversed() {
+    for fund, weight in @nodes[start].fund_weights {
+      if (weight else 0) > 0 and @runs_down(start, project) {
+        sources["f{fund}"] = outcome.left_over[fund]
+      }
+    }
+  }
+
+  sources
+}
+
 test "generated terms put every part of the language to work" {
   terms = List.filled_by(500, seed => random_term(u64(seed)))
   expect terms.any(term => term.indexes().any(i => term.floor(i) > term.nodes[i].floor > 0))

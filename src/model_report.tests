@@ -6,13 +6,47 @@ pub fn without_layout(text: Str) -> List<Text> {
   text.lines().filter(line => not line.is_blank()).map(line => line.words().list().join(" "))
 }
 
-// Leaves out the column of limits, which limits.tests checks.
 pub fn award_rows(term: Term, outcome: Outcome) -> List<Text> {
   term.indexes()[1..].map(i => {
     floor = if term.floor(i) > 0 { term.floor(i).with_commas() } else { "-" }
     cap = term.nodes[i].cap.map(credits => credits.with_commas()) else "-"
     award = term.total(outcome, i).with_commas()
-    "{term.keyword(i)} n{i} {term.asked(i).with_commas()} {floor} {cap} {award}"
+    row = "{term.keyword(i)} n{i} {term.asked(i).with_commas()} {floor} {cap} {award}"
+    if term.nodes[i].request is none { row } else { "{row} {held_back_by(term, outcome, i)}" }
+  })
+}
+
+// The first limit that applies, in the order that NOTES.md gives.
+fn held_back_by(term: Term, outcome: Outcome, project: Int) -> Text {
+  if term.nodes[project].request == outcome.awards[project] { return "nothing" }
+  path = term.path(project)
+  full = path.filter(i => term.nodes[i].cap == term.total(outcome, i))
+  if full.has(project) { return cap_on(term, project) }
+
+  reaching = term.sources_reaching(outcome, project).keys()
+  if reaching.is_empty() {
+    return "the weight of 0 on n{path.filter(i => term.nodes[i].weight == 0)[0]}"
+  }
+
+  if full.first() is some(group) { return cap_on(term, group) }
+  if reaching.has("pool")
+      and path.first_where(i => let_in_its_cap(term, outcome, i)) is some(group) {
+    return "{cap_on(term, group)}, part of which overflowed"
+  }
+
+  "its share of {reaching.join(" and ")}"
+}
+
+fn cap_on(term: Term, node: Int) -> Text {
+  cap = term.nodes[node].cap else panic("n{node} has a cap")
+  "the cap of {cap.with_commas()} on n{node}"
+}
+
+fn let_in_its_cap(term: Term, outcome: Outcome, group: Int) -> Bool {
+  outcome.events.any(event => {
+    :sharing(sharing) = event else return false
+    sharing.occasion == :pouring(group, :pool)
+      and term.nodes[group].cap == sharing.credits + sharing.parts.sum(part => part.had)
   })
 }
 

@@ -350,15 +350,11 @@ test "someone who overflows isn't said to fill up, even on the largest pool" {
   expect section_of("Rounds", text).lines()[2].ends_with("takes {largest}")
 }
 
-fn first_columns(rows: [Text], count: Size) -> List<Text> {
-  rows.map(row => row.words().list()[..count].join(" "))
-}
-
-test "the printed awards and totals are the slow model's" (seed: u64) {
+test "the printed awards, limits and totals are the slow model's" (seed: u64) {
   for term in random_terms(seed) {
     outcome = term.outcome()
     lines = without_layout(section_of("Awards", term.text()))
-    expect first_columns(lines[1..term.nodes.size], 6) == model_report.award_rows(term, outcome)
+    expect lines[1..term.nodes.size] == model_report.award_rows(term, outcome)
     expect lines[term.nodes.size..] == model_report.totals(term, outcome)
   }
 }
@@ -366,7 +362,8 @@ test "the printed awards and totals are the slow model's" (seed: u64) {
 test "the printed shortfalls are the slow model's" (seed: u64) {
   for term in random_terms(seed) {
     rows = without_layout(section_of("Unmet guarantees", term.text()))
-    expect first_columns(rows[1..], 4) == model_report.shortfall_rows(term, term.outcome())
+    figures = rows[1..].map(row => row.words().list()[..4].join(" "))
+    expect figures == model_report.shortfall_rows(term, term.outcome())
   }
 }
 
