@@ -70,6 +70,11 @@ spec fn is_filled(credits: Int, bids: [Bid], weights: [Int], bidder: Int) -> Boo
     and credits * weights[bidder] >= bids[bidder].limit * weights.sum()
 }
 
+// All that those with a weight can take.
+pub spec fn total_room(bids: [Bid]) -> Int {
+  bids.sum(bid => if bid.weight > 0 { Int(bid.limit) } else { 0 })
+}
+
 // Weight for weight, the first share is ahead of the other by no more than the rounding of each.
 spec fn is_no_further_ahead(share: Int, weight: Int, other_share: Int, other_weight: Int) -> Bool {
   (share - 1) * other_weight < (other_share + 1) * weight

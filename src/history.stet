@@ -1,5 +1,5 @@
 // A record of each step of an allocation, for the report to explain.
-import ./divide { Bid, Credits, Division, divide }
+import ./divide { Bid, Credits, Division, divide, fair_share, total_room }
 
 // What it means when a bidder reaches its limit.
 pub type Brim =
@@ -47,6 +47,11 @@ pub fn History.share(
   take bidders: List<Bidder>,
 ) -> List<Credits> {
   claim result.size == (old bidders).size and result.sum() <= credits
+  claim result.sum() == min(credits, total_room((old bidders).map(bidder => bidder.bid)))
+  claim every i, share in result {
+    share == fair_share(credits, (old bidders).map(bidder => bidder.bid), i)
+  }
+
   claim every i, bidder in old bidders { result[i] <= bidder.bid.limit }
   claim if result.sum() < credits {
     every i, bidder in old bidders { bidder.bid.weight == 0 or result[i] == bidder.bid.limit }

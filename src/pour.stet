@@ -1,7 +1,8 @@
 // Pours credits into one recipient, and on down to the projects inside it.
 import ./account { Account, Receipt, headroom, obeys }
 import ./books { Books, is_accounted_for }
-import ./divide { Bid, Credits, Weight, max_credits }
+import ./divide { Bid, Credits, Weight, fair_share, max_credits, total_room }
+import ./flow { is_poured, room_is_members_room, room_with, true_bids, true_room }
 import ./guarantees { meets_guarantees, members_only_gain, most }
 import ./history { Bidder, Brim, Source }
 import ./rules { Recipient }
@@ -16,6 +17,10 @@ pub fn pour(
 ) -> Credits {
   proved require obeys(recipient, account)
   claim obeys(recipient, account)
+  claim is_poured(recipient, old account, account, offered, source)
+
+  // Room is true: a recipient takes all of an offer that fits in it, and no more.
+  claim offered - result == min(offered, true_room(recipient, old account, source))
   claim is_accounted_for(offered - result, old account, account, old books, books)
   claim if meets_guarantees(recipient, old account) { meets_guarantees(recipient, account) }
 
@@ -35,6 +40,8 @@ pub fn pour(
     account.award += let_in
     if let_in > 0 { account.receipts.push(Receipt { source, credits: let_in }) }
   } else {
+    proof room_is_members_room(recipient, old account, source, recipient.members.size)
+    prove true_bids(recipient, account, source) == true_bids(recipient, old account, source)
     unused += pour_into_members(recipient, edit account, let_in, source, edit books)
   }
 
@@ -53,6 +60,12 @@ fn pour_into_members(
   proved require obeys(group, account) and group.kind is not :project(_)
   proved require offered <= headroom(group, account)
   claim obeys(group, account)
+  claim every i, member in group.members {
+    share = fair_share(offered, true_bids(group, old account, source), i)
+    is_poured(member, (old account).members[i], account.members[i], share, source)
+  }
+
+  claim offered - result == min(offered, total_room(true_bids(group, old account, source)))
   claim is_accounted_for(offered - result, old account, account, old books, books)
   claim if meets_guarantees(group, old account) { meets_guarantees(group, account) }
   claim if source is not :pool { account.award == old account.award + offered - result }
@@ -71,8 +84,13 @@ fn pour_into_members(
 
   for i, member in group.members {
     invariant if source is not :pool { account.award == old account.award + offered - unused }
-    invariant if source is :rest_of_floor(_) { unused == offered - shares[..i].sum() }
-    invariant obeys(group, account) and unused >= offered - shares[..i].sum()
+    invariant unused == offered - shares[..i].sum()
+    invariant obeys(group, account)
+    invariant every j in i..group.members.size { account.members[j] == (old account).members[j] }
+    invariant every j in 0..i {
+      is_poured(group.members[j], (old account).members[j], account.members[j], shares[j], source)
+    }
+
     invariant is_accounted_for(offered - unused, old account, account, old books, books)
 
     before = account.members[i].award
@@ -92,6 +110,7 @@ fn open_route(recipient: Recipient, source: Source) -> Str? {
 fn bidders(group: Recipient, account: Account, source: Source) -> List<Bidder> {
   proved require obeys(group, account)
   claim result.size == group.members.size
+  claim result.map(bidder => bidder.bid) == true_bids(group, account, source)
   claim if source is :rest_of_floor(_) {
     every i, bidder in result {
       bidder.bid.weight == 1
@@ -112,7 +131,7 @@ pub fn bidder_for(
   source: Source,
 ) -> Bidder {
   proved require obeys(recipient, account)
-  claim result.bid.weight == weight
+  claim result.bid.weight == weight and result.bid.limit == true_room(recipient, account, source)
   claim if source is :rest_of_floor(_) { result.bid.limit == most(recipient) - account.award }
 
   limit = room(recipient, account, source)
@@ -144,6 +163,7 @@ fn brim_at(recipient: Recipient, award: Int, source: Source) -> Brim {
 // group divide its credits just once, with nothing handed back from further down.
 pub fn room(recipient: Recipient, account: Account, source: Source) -> Credits {
   proved require obeys(recipient, account)
+  claim result == true_room(recipient, account, source)
   claim if source is :rest_of_floor(_) { result == most(recipient) - account.award }
 
   if open_route(recipient, source) is not none { return max_credits }
@@ -152,6 +172,7 @@ pub fn room(recipient: Recipient, account: Account, source: Source) -> Credits {
 
   var total: Credits = 0
   for i, member in recipient.members {
+    invariant total == room_with(recipient, account, source, i)
     invariant if source is :rest_of_floor(_) {
       total == min(
         own,
