@@ -10,6 +10,8 @@ pub fn Books.new() -> Books { Books { unspent: Map(), history: History.new() } }
 
 pub spec fn Books.total_unspent(self) -> Int { @unspent.values().sum() }
 
+pub spec fn Books.held_by(self, holder: Text) -> Int { @unspent.get(holder) else 0 }
+
 // All of these credits were either awarded or put in a fund, and none were taken from either.
 pub spec fn is_accounted_for(
   credits: Int,
@@ -25,6 +27,9 @@ pub spec fn is_accounted_for(
 
 pub fn Books.deposit(edit self, holder: Str, credits: Credits) {
   claim @total_unspent() == (old self).total_unspent() + credits
+  claim every name: Text {
+    @held_by(name) == (old self).held_by(name) + if name == holder { credits } else { 0 }
+  }
 
   @unspent[holder] = (@unspent.get(holder) else 0) + credits
 }
@@ -37,6 +42,9 @@ pub fn Books.withdraw_all(edit self, holder: Str) -> Credits {
 
 pub fn Books.overflow(edit self, from: Str, fund: Str, credits: Credits) {
   claim @total_unspent() == (old self).total_unspent() + credits
+  claim every name: Text {
+    @held_by(name) == (old self).held_by(name) + if name == fund { credits } else { 0 }
+  }
 
   if credits == 0 { return }
   @deposit(fund, credits)

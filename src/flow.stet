@@ -88,6 +88,35 @@ pub spec fn is_poured(
     }
 }
 
+// All that overflows into a fund, from a recipient or from inside it, when it's offered this share
+// of the pool.
+pub spec fn overflow_into(fund: Text, recipient: Recipient, account: Account, offered: Int) -> Int {
+  if offered <= 0 { return 0 }
+  let_in = min(offered, allowance(recipient, account))
+  placed = if recipient.kind is :project(_) {
+    let_in
+  } else {
+    min(let_in, total_room(true_bids(recipient, account, :pool)))
+  }
+
+  own = if recipient.overflow == fund { offered - placed } else { 0 }
+  own + overflow_of_members(fund, recipient, account, let_in, recipient.members.size)
+}
+
+// The same, from the first `count` members of a group that shares out `let_in`.
+pub spec fn overflow_of_members(
+  fund: Text,
+  group: Recipient,
+  account: Account,
+  let_in: Int,
+  count: Int,
+) -> Int {
+  if not (0 < count <= min(group.members.size, account.members.size)) { return 0 }
+  share = fair_share(let_in, true_bids(group, account, :pool), count - 1)
+  overflow_of_members(fund, group, account, let_in, count - 1)
+    + overflow_into(fund, group.members[count - 1], account.members[count - 1], share)
+}
+
 pub proof fn room_is_members_room(group: Recipient, account: Account, source: Source, count: Int) {
   require 0 <= count <= group.members.size == account.members.size and group.kind is not :project(_)
   claim if source is not :pool or group.overflow is none {

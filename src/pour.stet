@@ -2,7 +2,10 @@
 import ./account { Account, Receipt, headroom, obeys }
 import ./books { Books, is_accounted_for }
 import ./divide { Bid, Credits, Weight, fair_share, max_credits, total_room }
-import ./flow { is_poured, room_is_members_room, room_with, true_bids, true_room }
+import ./flow {
+  is_poured, overflow_into, overflow_of_members, room_is_members_room, room_with, true_bids,
+  true_room,
+}
 import ./guarantees { meets_guarantees, members_only_gain, most }
 import ./history { Bidder, Brim, Source }
 import ./rules { Recipient }
@@ -18,6 +21,14 @@ pub fn pour(
   proved require obeys(recipient, account)
   claim obeys(recipient, account)
   claim is_poured(recipient, old account, account, offered, source)
+
+  claim if source is not :pool { identical(books.unspent, old books.unspent) }
+  claim if source is :pool {
+    every fund: Text {
+      books.held_by(fund)
+        == (old books).held_by(fund) + overflow_into(fund, recipient, old account, offered)
+    }
+  }
 
   // Room is true: a recipient takes all of an offer that fits in it, and no more.
   claim offered - result == min(offered, true_room(recipient, old account, source))
@@ -65,6 +76,15 @@ fn pour_into_members(
     is_poured(member, (old account).members[i], account.members[i], share, source)
   }
 
+  claim if source is not :pool { identical(books.unspent, old books.unspent) }
+  claim if source is :pool {
+    every fund: Text {
+      books.held_by(fund)
+        == (old books).held_by(fund)
+          + overflow_of_members(fund, group, old account, offered, group.members.size)
+    }
+  }
+
   claim offered - result == min(offered, total_room(true_bids(group, old account, source)))
   claim is_accounted_for(offered - result, old account, account, old books, books)
   claim if meets_guarantees(group, old account) { meets_guarantees(group, account) }
@@ -86,6 +106,14 @@ fn pour_into_members(
     invariant if source is not :pool { account.award == old account.award + offered - unused }
     invariant unused == offered - shares[..i].sum()
     invariant obeys(group, account)
+    invariant if source is not :pool { identical(books.unspent, old books.unspent) }
+    invariant if source is :pool {
+      every fund: Text {
+        books.held_by(fund)
+          == (old books).held_by(fund) + overflow_of_members(fund, group, old account, offered, i)
+      }
+    }
+
     invariant every j in i..group.members.size { account.members[j] == (old account).members[j] }
     invariant every j in 0..i {
       is_poured(group.members[j], (old account).members[j], account.members[j], shares[j], source)
