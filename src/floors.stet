@@ -1,7 +1,10 @@
 // Pays the guarantees, before anything is shared by weight.
+part proofs/floors
+
 import ./account { Account, headroom, obeys }
 import ./books { Books, is_accounted_for }
-import ./divide { Bid, Credits }
+import ./divide { Bid, Credits, fair_share }
+import ./flow { allowance, is_poured }
 import ./guarantees { guarantees_fit, least, meets_guarantees, most }
 import ./history { Bidder }
 import ./pour { pour }
@@ -27,6 +30,79 @@ fn need(recipient: Recipient) -> Credits {
   min(max(recipient.floor, recipient.members.sum(member => need(member))), capacity(recipient))
 }
 
+// The states that an account passes through while its floors are paid.
+spec data Stages { with_members: Account, with_weights: Account, members: List<Stages> }
+
+pub spec fn are_floors_paid(
+  recipient: Recipient,
+  before: Account,
+  after: Account,
+  offered: Int,
+) -> Bool {
+  any stages: Stages { are_paid_in(stages, recipient, before, after, offered) }
+}
+
+// The members' floors are paid first. The rest of the recipient's own is then poured into it under
+// its name, by weight as far as that goes, and after that equally.
+spec fn are_paid_in(
+  stages: Stages,
+  recipient: Recipient,
+  before: Account,
+  after: Account,
+  offered: Int,
+) -> Bool {
+  budget = min(offered, min(least(recipient), allowance(recipient, before)))
+  only_members_change(recipient, before, stages.with_members)
+    and stages.members.size == recipient.members.size
+    and is_topped_up(
+      recipient,
+      stages.with_members,
+      stages.with_weights,
+      after,
+      before.award + budget,
+    )
+    and every i in 0..recipient.members.size {
+      share = share_by_need(recipient, budget, i)
+      are_paid_in(
+        stages.members[i],
+        recipient.members[i],
+        before.members[i],
+        stages.with_members.members[i],
+        share,
+      )
+    }
+}
+
+spec fn only_members_change(recipient: Recipient, before: Account, after: Account) -> Bool {
+  before.members.size == recipient.members.size
+    and after.members.size == recipient.members.size
+    and if recipient.kind is :project(_) {
+      after == before
+    } else {
+      after.award == after.members.sum(member => member.award)
+    }
+}
+
+spec fn is_topped_up(
+  recipient: Recipient,
+  before: Account,
+  between: Account,
+  after: Account,
+  goal: Int,
+) -> Bool {
+  is_poured(recipient, before, between, goal - before.award, :floor(recipient.name))
+    and is_poured(recipient, between, after, goal - between.award, :rest_of_floor(recipient.name))
+}
+
+// Each member's weight, and its limit, is what its floors need.
+spec fn needs_of(group: Recipient) -> [Bid] {
+  group.members.map(member => Bid { weight: least(member), limit: least(member) })
+}
+
+spec fn share_by_need(group: Recipient, budget: Int, member: Int) -> Int {
+  fair_share(min(budget, group.members.sum(each => least(each))), needs_of(group), member)
+}
+
 // Pays the floors at or inside a recipient that has nothing yet, and returns the unused credits.
 // If there's too little, the members' needs are cut in proportion.
 pub fn pay_floors(
@@ -37,7 +113,9 @@ pub fn pay_floors(
 ) -> Credits {
   proved require obeys(recipient, account)
   claim obeys(recipient, account)
+  claim are_floors_paid(recipient, old account, account, offered)
   claim is_accounted_for(offered - result, old account, account, old books, books)
+  claim identical(books.unspent, old books.unspent)
   claim if old account.award == 0 and guarantees_fit(recipient) and offered >= least(recipient) {
     meets_guarantees(recipient, account)
       and account.award == least(recipient)
@@ -50,14 +128,16 @@ pub fn pay_floors(
   var unpaid = budget
   if recipient.kind is not :project(_) {
     bidders = recipient.members.map(member => need_bidder(member))
+    prove bidders.map(bidder => bidder.bid) == needs_of(recipient)
     for_members = min(budget, bidders.sum(bidder => bidder.bid.limit))
     shares = books.history.share(recipient.name, :guarantees, for_members, bidders)
+    prove for_members == min(budget, recipient.members.sum(member => least(member)))
     prove if can_pay_all {
       every i, member in recipient.members { shares[i] == least(member) }
     }
 
     for i, member in recipient.members {
-      invariant if can_pay_all { account.award + unpaid == budget }
+      invariant account.award + unpaid == old account.award + budget
       invariant if can_pay_all {
         every j in 0..i { meets_guarantees(recipient.members[j], account.members[j]) }
       }
@@ -66,6 +146,20 @@ pub fn pay_floors(
         every j in i..recipient.members.size { account.members[j].award == 0 }
       }
 
+      invariant every j in i..recipient.members.size {
+        account.members[j] == (old account).members[j]
+      }
+
+      invariant every j in 0..i {
+        are_floors_paid(
+          recipient.members[j],
+          (old account).members[j],
+          account.members[j],
+          shares[j],
+        )
+      }
+
+      invariant identical(books.unspent, old books.unspent)
       invariant obeys(recipient, account) and unpaid >= budget - shares[..i].sum()
       invariant is_accounted_for(budget - unpaid, old account, account, old books, books)
 
@@ -75,9 +169,13 @@ pub fn pay_floors(
     }
   }
 
+  spec with_members = account
+
   // What the members' floors don't cover of the recipient's own.
   unpaid = pour(recipient, edit account, unpaid, :floor(recipient.name), edit books)
+  spec with_weights = account
   unpaid = pour(recipient, edit account, unpaid, :rest_of_floor(recipient.name), edit books)
+  proof stages_exist(recipient, old account, with_members, with_weights, account, offered, budget)
   offered - budget + unpaid
 }
 

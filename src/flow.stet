@@ -77,6 +77,7 @@ pub spec fn is_poured(
   bids = true_bids(recipient, before, source)
   before.members.size == recipient.members.size
     and after.members.size == recipient.members.size
+    and after.award == after.members.sum(member => member.award)
     and every i in 0..recipient.members.size {
       is_poured(
         recipient.members[i],
