@@ -36,6 +36,10 @@ pub fn Books.deposit(edit self, holder: Str, credits: Credits) {
 
 pub fn Books.withdraw_all(edit self, holder: Str) -> Credits {
   claim @total_unspent() == (old self).total_unspent() - result
+  claim result == (old self).held_by(holder)
+  claim every name: Text {
+    @held_by(name) == if name == holder { 0 } else { (old self).held_by(name) }
+  }
 
   @unspent.swap_remove(holder) else 0
 }

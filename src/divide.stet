@@ -35,6 +35,9 @@ pub fn Round.fills(self, bidder: Size, bid: Bid) -> Bool {
 // What the README's rules give a bidder.
 pub spec fn fair_share(amount: Int, bids: [Bid], bidder: Int) -> Int {
   opaque
+
+  claim 0 <= result <= max_credits and (if amount <= 0 { result == 0 })
+
   share_from_round(
     amount,
     bids,
@@ -48,6 +51,7 @@ spec fn share_from_round(credits: Int, bids: [Bid], weights: [Int], bidder: Int)
   opaque
 
   require weights.size == bids.size and every weight in weights { weight >= 0 }
+  claim 0 <= result <= max_credits
   decreases weights.sum()
 
   if credits <= 0 or (weights.get(bidder) else 0) == 0 { return 0 }

@@ -1,7 +1,11 @@
 // Shares out what has overflowed into a fund, among recipients anywhere in the tree.
+part proofs/funds
+
 import ./account { Account, headroom, obeys }
-import ./books { Books, is_accounted_for }
-import ./divide { Credits, divide }
+import ./books { Books }
+import ./divide { Bid, Credits, divide }
+import ./flow { allowance }
+import ./fund_flow { fair_shares, fitted, fund_bids, is_delivered, is_emptied, members_bids }
 import ./guarantees { meets_guarantees }
 import ./history { Bidder }
 import ./pour { bidder_for, pour }
@@ -13,14 +17,22 @@ pub fn empty_fund(fund: Fund, top: Recipient, edit account: Account, edit books:
   claim obeys(top, account) and account.award >= old account.award
   claim account.award + books.total_unspent() == old account.award + (old books).total_unspent()
   claim if meets_guarantees(top, old account) { meets_guarantees(top, account) }
+  claim is_emptied(fund, top, old account, account, old books, books)
 
   var credits = books.withdraw_all(fund.name)
+  spec fair = fair_shares(credits, fund_bids(fund, top, account))
   if credits > 0 and not fund.weights.is_empty() {
-    bidders = bidders_within(top, account, fund)
-    names = bidders.map(bidder => bidder.name)
-    shares = books.history.share(fund.name, :emptying_fund, credits, bidders)
-    share_of = Map.of_pairs(List.filled_by(names.size, i => (names[i], shares[i])))
-    credits = deliver(top, edit account, credits, fund, share_of, edit books)
+    shares =
+      books.history.share(fund.name, :emptying_fund, credits, bidders_within(top, account, fund))
+    prove shares == fair
+    _ = deliver(top, edit account, fund, shares, 0, edit books)
+    credits -= shares.sum()
+  } else {
+    prove every share in fair { share == 0 } by {
+      if credits > 0 { reserve_has_no_bids(fund, top, account, top.members.size) }
+    }
+
+    proof nothing_is_delivered(fund, top, account, fair, 0)
   }
 
   if fund.overflow is some(next) {
@@ -33,6 +45,8 @@ pub fn empty_fund(fund: Fund, top: Recipient, edit account: Account, edit books:
 // The fund's recipients at or inside this one, in the order that they're declared.
 fn bidders_within(recipient: Recipient, account: Account, fund: Fund) -> List<Bidder> {
   proved require obeys(recipient, account)
+  claim result.map(bidder => bidder.bid) == fund_bids(fund, recipient, account)
+  claim caps_are_shared(fund, recipient, account)
 
   if fund.weights.get(recipient.name) is some(weight) {
     return [bidder_for(recipient, account, weight, :fund(fund.name))]
@@ -40,6 +54,11 @@ fn bidders_within(recipient: Recipient, account: Account, fund: Fund) -> List<Bi
 
   var bidders = List<Bidder>()
   for i, member in recipient.members {
+    invariant bidders.map(bidder => bidder.bid) == members_bids(fund, recipient, account, i)
+    invariant every j in 0..i {
+      caps_are_shared(fund, recipient.members[j], account.members[j])
+    }
+
     bidders.append(bidders_within(member, account.members[i], fund))
   }
 
@@ -49,6 +68,11 @@ fn bidders_within(recipient: Recipient, account: Account, fund: Fund) -> List<Bi
 
 // Recipients inside the same capped group compete for its headroom, by their weights in the fund.
 fn fit_under_cap(edit bidders: List<Bidder>, group: Recipient, account: Account) {
+  proved require obeys(group, account)
+  spec bids = (old bidders).map(bidder => bidder.bid)
+  claim bidders.map(bidder => bidder.bid) == fitted(allowance(group, account), bids)
+  claim is_cap_shared(allowance(group, account), bids, bidders.map(bidder => bidder.bid))
+
   parts = divide(headroom(group, account), bidders.map(bidder => bidder.bid)).shares
   for i, edit bidder in bidders {
     if parts[i] < bidder.bid.limit {
@@ -58,36 +82,69 @@ fn fit_under_cap(edit bidders: List<Bidder>, group: Recipient, account: Account)
   }
 }
 
-// Carries the shares down the tree, and returns what's left of `credits`. The shares already fit
-// the caps, but no group lets in more than its headroom anyway, so the caps don't rest on that.
+// Carries the shares from `first` on down the tree, in the order of `bidders_within`. Returns the
+// position of the next share.
 fn deliver(
   recipient: Recipient,
   edit account: Account,
-  credits: Credits,
   fund: Fund,
-  share_of: Map<Text, Credits>,
+  shares: [Credits],
+  first: Size,
   edit books: Books,
-) -> Credits {
-  proved require obeys(recipient, account)
-  claim obeys(recipient, account)
-  claim is_accounted_for(credits - result, old account, account, old books, books)
+) -> Size {
+  proved require obeys(recipient, account) and caps_are_shared(fund, recipient, account)
+  proved require are_within(fund_bids(fund, recipient, account), shares, first)
+  claim obeys(recipient, account) and identical(books.unspent, old books.unspent)
+  claim result == first + fund_bids(fund, recipient, old account).size
+  claim is_delivered(fund, recipient, old account, account, shares, first)
   claim if meets_guarantees(recipient, old account) { meets_guarantees(recipient, account) }
 
-  if share_of.get(recipient.name) is some(share) {
-    offered = min(share, credits)
-    return credits - offered + pour(recipient, edit account, offered, :fund(fund.name), edit books)
+  if fund.weights.has(recipient.name) {
+    _ = pour(recipient, edit account, shares[first], :fund(fund.name), edit books)
+    return first + 1
   }
 
-  if recipient.kind is :project(_) { return credits }
-  let_in = min(credits, headroom(recipient, account))
-  var unused = let_in
+  proof total_is_within(fund_bids(fund, recipient, account), shares, first)
+  prove are_within(members_bids(fund, recipient, account, recipient.members.size), shares, first)
+  var next = first
   for i, member in recipient.members {
-    invariant is_accounted_for(let_in - unused, old account, account, old books, books)
+    invariant next == first + members_bids(fund, recipient, old account, i).size <= shares.size
+    invariant account.award == old account.award + shares[first..next].sum()
+    invariant account.receipts == old account.receipts
+      and account.members.size == recipient.members.size
+    invariant if recipient.kind is not :project(_) {
+      account.award == account.members.sum(each => each.award)
+    }
 
+    invariant identical(books.unspent, old books.unspent)
+    invariant every j in i..recipient.members.size {
+      account.members[j] == (old account).members[j]
+    }
+
+    invariant every j in 0..i { obeys(recipient.members[j], account.members[j]) }
+    invariant every j in 0..i {
+      if meets_guarantees(recipient, old account) {
+        meets_guarantees(recipient.members[j], account.members[j])
+      }
+    }
+
+    invariant every j in 0..i {
+      start = first + members_bids(fund, recipient, old account, j).size
+      is_delivered(
+        fund,
+        recipient.members[j],
+        (old account).members[j],
+        account.members[j],
+        shares,
+        start,
+      )
+    }
+
+    proof bids_line_up(fund, recipient, old account, i, recipient.members.size)
     before = account.members[i].award
-    unused = deliver(member, edit account.members[i], unused, fund, share_of, edit books)
+    next = deliver(member, edit account.members[i], fund, shares, next, edit books)
     account.award += account.members[i].award - before
   }
 
-  credits - let_in + unused
+  next
 }
