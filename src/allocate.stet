@@ -1,7 +1,9 @@
 // Works out a term's awards.
 import ./account { Account, obeys }
 import ./books { Books }
-import ./floors { pay_floors }
+import ./floors { are_floors_paid, pay_floors }
+import ./flow { is_poured, overflow_into, true_room }
+import ./fund_flow { is_emptied }
 import ./funds { empty_fund }
 import ./guarantees {
   any_solution_costs_least, guarantees_fit, least, meets_guarantees, unmet_guarantees,
@@ -13,10 +15,55 @@ import ./divide { Credits }
 
 pub data Allocation { top: Account, books: Books, shortfalls: List<Shortfall> }
 
+spec data Stage { top: Account, books: Books }
+
+// `funded[k]` is how things stand once the pool and the first k funds have been poured.
+spec data Stages { start: Account, floored: Account, funded: List<Stage> }
+
+// The README's four steps, each of which starts from where the one before it ended.
+spec fn follows_the_steps(rules: Rules, stages: Stages, end: Stage) -> Bool {
+  if stages.funded.size != rules.funds.size + 1 { return false }
+  top = rules.top
+  poured = stages.funded[0]
+  funded = stages.funded[rules.funds.size]
+  after_floors = rules.credits - stages.floored.award
+  after_weights = max(0, after_floors - true_room(top, stages.floored, :pool))
+  obeys(top, stages.start)
+    and stages.start.award == 0
+    and are_floors_paid(top, stages.start, stages.floored, rules.credits)
+    and is_poured(top, stages.floored, poured.top, after_floors, :pool)
+    and (every fund: Text {
+      poured.books.held_by(fund) == overflow_into(fund, top, stages.floored, after_floors)
+    })
+    and are_funds_emptied(rules, stages.funded)
+    and is_rest_poured(top, funded.top, end.top, after_weights)
+    and every holder: Text {
+      unwanted = after_weights - (end.top.award - funded.top.award)
+      end.books.held_by(holder)
+        == funded.books.held_by(holder) + if holder == top.name { unwanted } else { 0 }
+    }
+}
+
+spec fn are_funds_emptied(rules: Rules, funded: [Stage]) -> Bool {
+  funded.size <= rules.funds.size + 1 and every k in 0..funded.size - 1 {
+    before = funded[k]
+    after = funded[k + 1]
+    is_emptied(rules.funds[k], rules.top, before.top, after.top, before.books, after.books)
+  }
+}
+
+spec fn is_rest_poured(top: Recipient, before: Account, after: Account, credits: Int) -> Bool {
+  if true_room(top, before, :rest_of_pool) == 0 { return after == before }
+  is_poured(top, before, after, credits, :rest_of_pool)
+}
+
 pub fn allocate(rules: Rules) -> Allocation {
   claim terminates
   claim result.top.award + result.books.total_unspent() == rules.credits
   claim obeys(rules.top, result.top)
+  claim any stages: Stages {
+    follows_the_steps(rules, stages, Stage { top: result.top, books: result.books })
+  }
 
   // If there's any way at all to meet every guarantee, they're all met.
   claim every other: Account {
@@ -42,11 +89,25 @@ pub fn allocate(rules: Rules) -> Allocation {
   }
 
   var top = Account.new(rules.top), books = Books.new()
+  spec start = top
   after_floors = pay_floors(rules.top, edit top, rules.credits, edit books)
+  spec floored = top
   after_weights = pour(rules.top, edit top, after_floors, :pool, edit books)
-  for fund in rules.funds { empty_fund(fund, rules.top, edit top, edit books) }
+  spec var funded: List<Stage> = [Stage { top, books }]
+  spec poured = funded[0]
+  for k, fund in rules.funds {
+    invariant funded.size == k + 1
+      and identical(funded[0], poured)
+      and identical(funded[k], Stage { top, books })
+    invariant are_funds_emptied(rules, funded)
+
+    empty_fund(fund, rules.top, edit top, edit books)
+    spec funded += [Stage { top, books }]
+  }
+
   unwanted = pour_rest_of_pool(rules.top, edit top, after_weights, edit books)
   books.deposit(rules.top.name, unwanted)
+  prove follows_the_steps(rules, Stages { start, floored, funded }, Stage { top, books })
 
   Allocation { shortfalls: shortfalls(rules.top, top), top, books }
 }
