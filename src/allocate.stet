@@ -1,17 +1,23 @@
 // Works out a term's awards.
+part proofs/allocate
+
 import ./account { Account, obeys }
 import ./books { Books }
 import ./floors { are_floors_paid, pay_floors }
-import ./flow { is_poured, overflow_into, true_room }
+import ./flow { allowance, is_poured, overflow_into, overflow_of_members, true_bids, true_room }
 import ./fund_flow { is_emptied }
 import ./funds { empty_fund }
 import ./guarantees {
   any_solution_costs_least, guarantees_fit, least, meets_guarantees, unmet_guarantees,
 }
 import ./pour { pour, room }
-import ./rules { Recipient, Rules }
+import ./reach {
+  fund_reaches_room, gains_make_no_room, is_dead_end, is_fund_from, no_true_room_is_no_room,
+  only_gains, reaches_room, routes_lead_to, routes_run_downhill, unchanged_only_gains,
+}
+import ./rules { Fund, Recipient, Rules }
 import ./shortfalls { Shortfall, shortfalls }
-import ./divide { Credits }
+import ./divide { Credits, fair_share, max_credits }
 
 pub data Allocation { top: Account, books: Books, shortfalls: List<Shortfall> }
 
@@ -65,6 +71,13 @@ pub fn allocate(rules: Rules) -> Allocation {
     follows_the_steps(rules, stages, Stage { top: result.top, books: result.books })
   }
 
+  // No credit is left unspent while a project that it could reach has room for it.
+  claim if routes_run_downhill(rules) {
+    every holder, credits in result.books.unspent {
+      credits == 0 or is_dead_end(holder, rules, result.top)
+    }
+  }
+
   // If there's any way at all to meet every guarantee, they're all met.
   claim every other: Account {
     if obeys(rules.top, other)
@@ -95,18 +108,35 @@ pub fn allocate(rules: Rules) -> Allocation {
   after_weights = pour(rules.top, edit top, after_floors, :pool, edit books)
   spec var funded: List<Stage> = [Stage { top, books }]
   spec poured = funded[0]
+  prove every holder: Text {
+    if routes_run_downhill(rules) and not is_fund_from(rules.funds, 0, holder) {
+      books.held_by(holder) == 0
+    }
+  } by {
+    let_in = min(after_floors, allowance(rules.top, floored))
+    overflow_only_goes_to_funds(
+      rules.funds, holder, rules.top, floored, let_in, rules.top.members.size,
+    )
+  }
+
   for k, fund in rules.funds {
+    invariant if routes_run_downhill(rules) and top.award < max_credits {
+      only_later_funds_wait(rules, top, books, k)
+    }
+
     invariant funded.size == k + 1
       and identical(funded[0], poured)
       and identical(funded[k], Stage { top, books })
     invariant are_funds_emptied(rules, funded)
 
     empty_fund(fund, rules.top, edit top, edit books)
+    proof dead_ends_stay_so(rules, funded[k].top, top)
     spec funded += [Stage { top, books }]
   }
 
   unwanted = pour_rest_of_pool(rules.top, edit top, after_weights, edit books)
   books.deposit(rules.top.name, unwanted)
+  proof dead_ends_stay_so(rules, funded[rules.funds.size].top, top)
   prove follows_the_steps(rules, Stages { start, floored, funded }, Stage { top, books })
 
   Allocation { shortfalls: shortfalls(rules.top, top), top, books }
@@ -121,7 +151,11 @@ fn pour_rest_of_pool(
   edit books: Books,
 ) -> Credits {
   proved require obeys(top, account)
+  claim only_gains(top, old account, account)
+  claim result == 0 or account.award == max_credits or not reaches_room(top, account)
 
+  proof unchanged_only_gains(top, account)
+  proof no_true_room_is_no_room(top, account, :rest_of_pool)
   if room(top, account, :rest_of_pool) == 0 { return credits }
   pour(top, edit account, credits, :rest_of_pool, edit books)
 }

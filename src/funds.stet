@@ -3,12 +3,13 @@ part proofs/funds
 
 import ./account { Account, headroom, obeys }
 import ./books { Books }
-import ./divide { Bid, Credits, divide }
+import ./divide { Bid, Credits, divide, max_credits }
 import ./flow { allowance }
 import ./fund_flow { fair_shares, fitted, fund_bids, is_delivered, is_emptied, members_bids }
 import ./guarantees { meets_guarantees }
 import ./history { Bidder }
 import ./pour { bidder_for, pour }
+import ./reach { fund_reaches_room, only_gains, unchanged_only_gains }
 import ./rules { Fund, Recipient }
 
 // What the fund's recipients can't take goes along its overflow route, or else stays in it.
@@ -18,6 +19,12 @@ pub fn empty_fund(fund: Fund, top: Recipient, edit account: Account, edit books:
   claim account.award + books.total_unspent() == old account.award + (old books).total_unspent()
   claim if meets_guarantees(top, old account) { meets_guarantees(top, account) }
   claim is_emptied(fund, top, old account, account, old books, books)
+  claim only_gains(top, old account, account)
+
+  // Credits are only left over if nobody that the fund reaches has room.
+  claim if account.award < min(old account.award + (old books).held_by(fund.name), max_credits) {
+    not fund_reaches_room(fund, top, account)
+  }
 
   var credits = books.withdraw_all(fund.name)
   spec fair = fair_shares(credits, fund_bids(fund, top, account))
@@ -25,11 +32,17 @@ pub fn empty_fund(fund: Fund, top: Recipient, edit account: Account, edit books:
     shares =
       books.history.share(fund.name, :emptying_fund, credits, bidders_within(top, account, fund))
     prove shares == fair
+    prove if shares.sum() < credits { are_filled(fund_bids(fund, top, account), shares, 0) }
     _ = deliver(top, edit account, fund, shares, 0, edit books)
     credits -= shares.sum()
   } else {
     prove every share in fair { share == 0 } by {
       if credits > 0 { reserve_has_no_bids(fund, top, account, top.members.size) }
+    }
+
+    proof unchanged_only_gains(top, account)
+    prove if credits > 0 { not fund_reaches_room(fund, top, account) } by {
+      reserve_reaches_nobody(fund, top, account)
     }
 
     proof nothing_is_delivered(fund, top, account, fair, 0)
@@ -97,6 +110,11 @@ fn deliver(
   claim obeys(recipient, account) and identical(books.unspent, old books.unspent)
   claim result == first + fund_bids(fund, recipient, old account).size
   claim is_delivered(fund, recipient, old account, account, shares, first)
+  claim only_gains(recipient, old account, account)
+  claim if are_filled(fund_bids(fund, recipient, old account), shares, first) {
+    account.award == max_credits or not fund_reaches_room(fund, recipient, account)
+  }
+
   claim if meets_guarantees(recipient, old account) { meets_guarantees(recipient, account) }
 
   if fund.weights.has(recipient.name) {
@@ -105,7 +123,8 @@ fn deliver(
   }
 
   proof total_is_within(fund_bids(fund, recipient, account), shares, first)
-  prove are_within(members_bids(fund, recipient, account, recipient.members.size), shares, first)
+  spec inside = members_bids(fund, recipient, account, recipient.members.size)
+  prove are_within(inside, shares, first)
   var next = first
   for i, member in recipient.members {
     invariant next == first + members_bids(fund, recipient, old account, i).size <= shares.size
@@ -114,6 +133,16 @@ fn deliver(
       and account.members.size == recipient.members.size
     invariant if recipient.kind is not :project(_) {
       account.award == account.members.sum(each => each.award)
+    }
+
+    invariant every j in 0..i {
+      only_gains(recipient.members[j], (old account).members[j], account.members[j])
+    }
+
+    invariant if are_filled(inside, shares, first) and account.award < max_credits {
+      every j in 0..i {
+        not fund_reaches_room(fund, recipient.members[j], account.members[j])
+      }
     }
 
     invariant identical(books.unspent, old books.unspent)

@@ -53,7 +53,8 @@ pub fn History.share(
   }
 
   claim every i, bidder in old bidders { result[i] <= bidder.bid.limit }
-  claim if result.sum() < credits {
+  claim if result.sum() < credits
+      or total_room((old bidders).map(bidder => bidder.bid)) <= credits {
     every i, bidder in old bidders { bidder.bid.weight == 0 or result[i] == bidder.bid.limit }
   }
 

@@ -105,6 +105,9 @@ test "an overflow route leads to a fund, which is declared outside any group" {
 
 test "a fund overflows only into a later one" {
   problem = "credits only run downhill, so `a` has to be a fund further down"
+  expect mistake_after_pool("fund a overflow b") == "2: there's no fund named `b`"
+  expect mistake_after_pool("fund a overflow pool") == "2: there's no fund named `pool`"
+  expect mistake_after_pool("fund a\nfund a") == "3: `a` is already declared on line 2"
   expect mistake_after_pool("fund a overflow a") == "2: {problem}"
   expect mistake_after_pool("fund a overflow b\nfund b overflow a") == "3: {problem}"
 }

@@ -8,6 +8,7 @@ import ./flow {
 }
 import ./guarantees { meets_guarantees, members_only_gain, most }
 import ./history { Bidder, Brim, Source }
+import ./reach { no_true_room_is_no_room, only_gains, reaches_room, unchanged_only_gains }
 import ./rules { Recipient }
 
 // Returns the credits that the recipient neither used nor sent along an overflow route.
@@ -32,6 +33,11 @@ pub fn pour(
 
   // Room is true: a recipient takes all of an offer that fits in it, and no more.
   claim offered - result == min(offered, true_room(recipient, old account, source))
+  claim if source is not :pool and offered >= true_room(recipient, old account, source) {
+    account.award == max_credits or not reaches_room(recipient, account)
+  }
+
+  claim only_gains(recipient, old account, account)
   claim is_accounted_for(offered - result, old account, account, old books, books)
   claim if meets_guarantees(recipient, old account) { meets_guarantees(recipient, account) }
 
@@ -43,6 +49,8 @@ pub fn pour(
 
   claim members_only_gain(recipient, old account, account)
 
+  proof no_true_room_is_no_room(recipient, account, source)
+  proof unchanged_only_gains(recipient, account)
   if offered == 0 { return 0 }
   let_in = min(offered, headroom(recipient, account))
   if source is :pool and recipient.cap == account.award + let_in { account.took_in_its_cap = true }
@@ -86,6 +94,15 @@ fn pour_into_members(
   }
 
   claim offered - result == min(offered, total_room(true_bids(group, old account, source)))
+  spec fills_all =
+    source is not :pool and offered >= total_room(true_bids(group, old account, source))
+  claim if fills_all and account.award < max_credits {
+    every i, member in group.members {
+      member.weight == 0 or not reaches_room(member, account.members[i])
+    }
+  }
+
+  claim only_gains(group, old account, account)
   claim is_accounted_for(offered - result, old account, account, old books, books)
   claim if meets_guarantees(group, old account) { meets_guarantees(group, account) }
   claim if source is not :pool { account.award == old account.award + offered - result }
@@ -98,6 +115,12 @@ fn pour_into_members(
   shares =
     books.history.share(group.name, :pouring(source), offered, bidders(group, account, source))
   var unused = offered
+  prove if fills_all {
+    every i, member in group.members {
+      member.weight == 0 or shares[i] == true_room(member, account.members[i], source)
+    }
+  }
+
   prove if source is :rest_of_floor(_) and account.award + offered <= most(group) {
     shares.sum() == offered
   }
@@ -106,6 +129,16 @@ fn pour_into_members(
     invariant if source is not :pool { account.award == old account.award + offered - unused }
     invariant unused == offered - shares[..i].sum()
     invariant obeys(group, account)
+    invariant every j in 0..i {
+      only_gains(group.members[j], (old account).members[j], account.members[j])
+    }
+
+    invariant if fills_all and account.award < max_credits {
+      every j in 0..i {
+        group.members[j].weight == 0 or not reaches_room(group.members[j], account.members[j])
+      }
+    }
+
     invariant if source is not :pool { identical(books.unspent, old books.unspent) }
     invariant if source is :pool {
       every fund: Text {

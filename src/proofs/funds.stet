@@ -33,6 +33,13 @@ spec fn are_within(bids: [Bid], shares: [Int], first: Int) -> Bool {
     and every i, bid in bids { shares[first + i] <= bid.limit }
 }
 
+// Each of those shares whose bid has a weight reaches its limit.
+spec fn are_filled(bids: [Bid], shares: [Int], first: Int) -> Bool {
+  0 <= first
+    and first + bids.size <= shares.size
+    and every i, bid in bids { bid.weight == 0 or shares[first + i] == bid.limit }
+}
+
 // A member's bids are a stretch of its group's.
 proof fn bids_line_up(fund: Fund, group: Recipient, account: Account, member: Int, count: Int) {
   require 0 <= member < count <= group.members.size == account.members.size
@@ -48,6 +55,9 @@ proof fn bids_line_up(fund: Fund, group: Recipient, account: Account, member: In
 proof fn total_is_within(bids: [Bid], shares: [Int], first: Int) {
   require are_within(bids, shares, first)
   claim shares[first..first + bids.size].sum() <= bids.sum(bid => bid.limit)
+  claim if every i, bid in bids { shares[first + i] == bid.limit } {
+    shares[first..first + bids.size].sum() == bids.sum(bid => bid.limit)
+  }
 }
 
 // A fund with no credits, or with no recipients, leaves the awards alone.
@@ -92,5 +102,16 @@ proof fn reserve_has_no_bids(fund: Fund, group: Recipient, account: Account, cou
     last = group.members[count - 1]
     reserve_has_no_bids(fund, group, account, count - 1)
     reserve_has_no_bids(fund, last, account.members[count - 1], last.members.size)
+  }
+}
+
+proof fn reserve_reaches_nobody(fund: Fund, recipient: Recipient, account: Account) {
+  require fund.weights.is_empty()
+  claim not fund_reaches_room(fund, recipient, account)
+
+  prove every i in 0..min(recipient.members.size, account.members.size) {
+    not fund_reaches_room(fund, recipient.members[i], account.members[i])
+  } by {
+    reserve_reaches_nobody(fund, recipient.members[i], account.members[i])
   }
 }
