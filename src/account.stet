@@ -26,8 +26,12 @@ pub spec fn obeys(recipient: Recipient, account: Account) -> Bool {
     and every i in 0..recipient.members.size { obeys(recipient.members[i], account.members[i]) }
 }
 
+pub spec fn has_no_receipts(account: Account) -> Bool {
+  account.receipts.is_empty() and every member in account.members { has_no_receipts(member) }
+}
+
 pub fn Account.new(recipient: Recipient) -> Account {
-  claim obeys(recipient, result) and result.award == 0
+  claim obeys(recipient, result) and result.award == 0 and has_no_receipts(result)
 
   var members = List<Account>()
   for member in recipient.members { members.push(Account.new(member)) }

@@ -1,16 +1,21 @@
 // Works out a term's awards.
 part proofs/allocate
 
-import ./account { Account, obeys }
+import ./account { Account, has_no_receipts, obeys }
 import ./books { Books }
-import ./floors { are_floors_paid, pay_floors }
+import ./floors { are_floors_paid, floors_keep_to_paths, pay_floors }
 import ./flow { allowance, is_poured, overflow_into, overflow_of_members, true_bids, true_room }
-import ./fund_flow { is_emptied }
+import ./fund_flow { fair_shares, fund_bids, is_emptied }
 import ./funds { empty_fund }
 import ./guarantees {
   any_solution_costs_least, guarantees_fit, least, meets_guarantees, unmet_guarantees,
 }
+import ./history { Source }
 import ./pour { pour, room }
+import ./provenance {
+  blank_keeps_to_paths, fund_keeps_to_paths, keeps_to_its_paths, pour_keeps_to_paths,
+  receipts_are_possible,
+}
 import ./reach {
   fund_reaches_room, gains_make_no_room, is_dead_end, is_fund_from, no_true_room_is_no_room,
   only_gains, reaches_room, routes_lead_to, routes_run_downhill, unchanged_only_gains,
@@ -36,6 +41,7 @@ spec fn follows_the_steps(rules: Rules, stages: Stages, end: Stage) -> Bool {
   after_weights = max(0, after_floors - true_room(top, stages.floored, :pool))
   obeys(top, stages.start)
     and stages.start.award == 0
+    and has_no_receipts(stages.start)
     and are_floors_paid(top, stages.start, stages.floored, rules.credits)
     and is_poured(top, stages.floored, poured.top, after_floors, :pool)
     and (every fund: Text {
@@ -70,6 +76,8 @@ pub fn allocate(rules: Rules) -> Allocation {
   claim any stages: Stages {
     follows_the_steps(rules, stages, Stage { top: result.top, books: result.books })
   }
+
+  claim receipts_are_possible(rules, result.top)
 
   // No credit is left unspent while a project that it could reach has room for it.
   claim if routes_run_downhill(rules) {
@@ -137,7 +145,7 @@ pub fn allocate(rules: Rules) -> Allocation {
   unwanted = pour_rest_of_pool(rules.top, edit top, after_weights, edit books)
   books.deposit(rules.top.name, unwanted)
   proof dead_ends_stay_so(rules, funded[rules.funds.size].top, top)
-  prove follows_the_steps(rules, Stages { start, floored, funded }, Stage { top, books })
+  proof steps_give_possible_receipts(rules, Stages { start, floored, funded }, Stage { top, books })
 
   Allocation { shortfalls: shortfalls(rules.top, top), top, books }
 }

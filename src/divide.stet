@@ -37,6 +37,7 @@ pub spec fn fair_share(amount: Int, bids: [Bid], bidder: Int) -> Int {
   opaque
 
   claim 0 <= result <= max_credits and (if amount <= 0 { result == 0 })
+  claim if bids.get(bidder) is some(bid) and bid.weight == 0 { result == 0 }
 
   share_from_round(
     amount,

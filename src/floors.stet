@@ -6,9 +6,10 @@ import ./books { Books, is_accounted_for }
 import ./divide { Bid, Credits, fair_share }
 import ./flow { allowance, is_poured }
 import ./guarantees { guarantees_fit, least, meets_guarantees, most }
-import ./history { Bidder }
+import ./history { Bidder, Source }
 import ./pour { pour }
-import ./rules { Recipient }
+import ./provenance { pour_keeps_to_paths, reaches_member, still_keeps }
+import ./rules { Fund, Recipient }
 
 // The most that the requests and caps at or inside this recipient let it have.
 pub fn capacity(recipient: Recipient) -> Credits {

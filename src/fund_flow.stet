@@ -80,3 +80,15 @@ pub spec fn is_emptied(
       == kept + if holder == (fund.overflow else fund.name) { credits - shares.sum() } else { 0 }
   }
 }
+
+// A member's bids are a stretch of its group's.
+pub proof fn bids_line_up(fund: Fund, group: Recipient, account: Account, member: Int, count: Int) {
+  require 0 <= member < count <= group.members.size == account.members.size
+
+  spec all = members_bids(fund, group, account, count)
+  spec start = members_bids(fund, group, account, member).size
+  spec own = fund_bids(fund, group.members[member], account.members[member])
+  claim start + own.size <= all.size and every i, bid in own { all[start + i] == bid }
+
+  if member < count - 1 { bids_line_up(fund, group, account, member, count - 1) }
+}

@@ -5,7 +5,9 @@ import ./account { Account, headroom, obeys }
 import ./books { Books }
 import ./divide { Bid, Credits, divide, max_credits }
 import ./flow { allowance }
-import ./fund_flow { fair_shares, fitted, fund_bids, is_delivered, is_emptied, members_bids }
+import ./fund_flow {
+  bids_line_up, fair_shares, fitted, fund_bids, is_delivered, is_emptied, members_bids,
+}
 import ./guarantees { meets_guarantees }
 import ./history { Bidder }
 import ./pour { bidder_for, pour }

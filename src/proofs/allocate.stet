@@ -45,3 +45,44 @@ proof fn dead_ends_stay_so(rules: Rules, before: Account, after: Account) {
     gains_make_no_room(fund, rules.top, before, after)
   }
 }
+
+proof fn steps_give_possible_receipts(rules: Rules, stages: Stages, end: Stage) {
+  require follows_the_steps(rules, stages, end)
+  claim receipts_are_possible(rules, end.top)
+
+  top = rules.top
+  funded = stages.funded[rules.funds.size].top
+  rest = max(0, rules.credits - stages.floored.award - true_room(top, stages.floored, :pool))
+  prove every source: Source {
+    keeps_to_its_paths(source, rules.funds, top, end.top, source is :pool | :rest_of_pool)
+  } by {
+    is_pool = source is :pool | :rest_of_pool
+    stage_keeps_to_paths(source, rules, stages, end, rules.funds.size)
+    if true_room(top, funded, :rest_of_pool) > 0 {
+      pour_keeps_to_paths(source, rules.funds, top, funded, end.top, is_pool, rest, :rest_of_pool)
+    }
+  }
+}
+
+proof fn stage_keeps_to_paths(source: Source, rules: Rules, stages: Stages, end: Stage, k: Int) {
+  require follows_the_steps(rules, stages, end) and 0 <= k <= rules.funds.size
+
+  spec is_pool = source is :pool | :rest_of_pool
+  claim keeps_to_its_paths(source, rules.funds, rules.top, stages.funded[k].top, is_pool)
+
+  Rules { credits, top, funds } = rules
+  Stages { start, floored, funded } = stages
+  after = funded[k].top
+  if k == 0 {
+    blank_keeps_to_paths(source, funds, top, start, is_pool)
+    floors_keep_to_paths(source, funds, top, start, floored, is_pool, credits)
+    pour_keeps_to_paths(source, funds, top, floored, after, is_pool, credits - floored.award, :pool)
+    return
+  }
+
+  stage_keeps_to_paths(source, rules, stages, end, k - 1)
+  fund = funds[k - 1]
+  before = funded[k - 1]
+  shares = fair_shares(before.books.held_by(fund.name), fund_bids(fund, top, before.top))
+  fund_keeps_to_paths(source, funds, top, before.top, after, is_pool, k - 1, shares, 0)
+}

@@ -91,3 +91,81 @@ proof fn members_stages_exist(
     }
   }
 }
+
+pub proof fn floors_keep_to_paths(
+  source: Source,
+  funds: [Fund],
+  top: Recipient,
+  before: Account,
+  after: Account,
+  from_above: Bool,
+  offered: Int,
+) {
+  require are_floors_paid(top, before, after, offered)
+  claim still_keeps(source, funds, top, before, after, from_above)
+
+  prove every stages: Stages {
+    if are_paid_in(stages, top, before, after, offered) {
+      still_keeps(source, funds, top, before, after, from_above)
+    }
+  } by {
+    stages_keep_to_paths(source, funds, top, before, after, from_above, offered, stages)
+  }
+}
+
+proof fn stages_keep_to_paths(
+  source: Source,
+  funds: [Fund],
+  recipient: Recipient,
+  before: Account,
+  after: Account,
+  from_above: Bool,
+  offered: Int,
+  stages: Stages,
+) {
+  require are_paid_in(stages, recipient, before, after, offered)
+  claim still_keeps(source, funds, recipient, before, after, from_above)
+
+  budget = min(offered, min(least(recipient), allowance(recipient, before)))
+  first = stages.with_members
+  second = stages.with_weights
+  prove every i, member in recipient.members {
+    is_reached = reaches_member(source, funds, recipient, member, from_above)
+    still_keeps(source, funds, member, before.members[i], first.members[i], is_reached)
+  } by {
+    is_reached = reaches_member(source, funds, recipient, member, from_above)
+    share = share_by_need(recipient, budget, i)
+    stages_keep_to_paths(
+      source,
+      funds,
+      member,
+      before.members[i],
+      first.members[i],
+      is_reached,
+      share,
+      stages.members[i],
+    )
+  }
+
+  goal = before.award + budget
+  pour_keeps_to_paths(
+    source,
+    funds,
+    recipient,
+    first,
+    second,
+    from_above,
+    goal - first.award,
+    :floor(recipient.name),
+  )
+  pour_keeps_to_paths(
+    source,
+    funds,
+    recipient,
+    second,
+    after,
+    from_above,
+    goal - second.award,
+    :rest_of_floor(recipient.name),
+  )
+}

@@ -40,18 +40,6 @@ spec fn are_filled(bids: [Bid], shares: [Int], first: Int) -> Bool {
     and every i, bid in bids { bid.weight == 0 or shares[first + i] == bid.limit }
 }
 
-// A member's bids are a stretch of its group's.
-proof fn bids_line_up(fund: Fund, group: Recipient, account: Account, member: Int, count: Int) {
-  require 0 <= member < count <= group.members.size == account.members.size
-
-  spec all = members_bids(fund, group, account, count)
-  spec start = members_bids(fund, group, account, member).size
-  spec own = fund_bids(fund, group.members[member], account.members[member])
-  claim start + own.size <= all.size and every i, bid in own { all[start + i] == bid }
-
-  if member < count - 1 { bids_line_up(fund, group, account, member, count - 1) }
-}
-
 proof fn total_is_within(bids: [Bid], shares: [Int], first: Int) {
   require are_within(bids, shares, first)
   claim shares[first..first + bids.size].sum() <= bids.sum(bid => bid.limit)

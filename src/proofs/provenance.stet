@@ -1,0 +1,136 @@
+part of provenance
+
+// If the source kept to its paths before a change, it still does.
+pub spec fn still_keeps(
+  source: Source,
+  funds: [Fund],
+  recipient: Recipient,
+  before: Account,
+  after: Account,
+  from_above: Bool,
+) -> Bool {
+  if keeps_to_its_paths(source, funds, recipient, before, from_above) {
+    keeps_to_its_paths(source, funds, recipient, after, from_above)
+  } else {
+    true
+  }
+}
+
+pub spec fn reaches_member(
+  source: Source,
+  funds: [Fund],
+  group: Recipient,
+  member: Recipient,
+  from_above: Bool,
+) -> Bool {
+  (from_above or enters_at(source, funds, group)) and runs_into(source, member)
+}
+
+pub proof fn blank_keeps_to_paths(
+  source: Source,
+  funds: [Fund],
+  recipient: Recipient,
+  account: Account,
+  from_above: Bool,
+) {
+  require has_no_receipts(account)
+  claim keeps_to_its_paths(source, funds, recipient, account, from_above)
+
+  prove every i in 0..min(recipient.members.size, account.members.size) {
+    every is_reached: Bool {
+      keeps_to_its_paths(source, funds, recipient.members[i], account.members[i], is_reached)
+    }
+  } by {
+    blank_keeps_to_paths(source, funds, recipient.members[i], account.members[i], is_reached)
+  }
+}
+
+pub proof fn pour_keeps_to_paths(
+  source: Source,
+  funds: [Fund],
+  recipient: Recipient,
+  before: Account,
+  after: Account,
+  from_above: Bool,
+  offered: Int,
+  poured: Source,
+) {
+  require is_poured(recipient, before, after, offered, poured)
+  require offered <= 0 or poured != source or from_above or enters_at(source, funds, recipient)
+  claim still_keeps(source, funds, recipient, before, after, from_above)
+
+  if offered <= 0 or recipient.kind is :project(_) { return }
+  let_in = min(offered, allowance(recipient, before))
+  prove every i, member in recipient.members {
+    is_reached = reaches_member(source, funds, recipient, member, from_above)
+    still_keeps(source, funds, member, before.members[i], after.members[i], is_reached)
+  } by {
+    is_reached = reaches_member(source, funds, recipient, member, from_above)
+    share = fair_share(let_in, true_bids(recipient, before, poured), i)
+    pour_keeps_to_paths(
+      source,
+      funds,
+      member,
+      before.members[i],
+      after.members[i],
+      is_reached,
+      share,
+      poured,
+    )
+  }
+}
+
+pub proof fn fund_keeps_to_paths(
+  source: Source,
+  funds: [Fund],
+  recipient: Recipient,
+  before: Account,
+  after: Account,
+  from_above: Bool,
+  which: Int,
+  shares: [Int],
+  first: Int,
+) {
+  require 0 <= which < funds.size
+    and is_delivered(funds[which], recipient, before, after, shares, first)
+  require every i, bid in fund_bids(funds[which], recipient, before) {
+    bid.weight > 0 or shares[first + i] == 0
+  }
+
+  claim still_keeps(source, funds, recipient, before, after, from_above)
+
+  fund = funds[which]
+  if fund.weights.has(recipient.name) {
+    pour_keeps_to_paths(
+      source,
+      funds,
+      recipient,
+      before,
+      after,
+      from_above,
+      shares[first],
+      :fund(fund.name),
+    )
+    return
+  }
+
+  prove every i, member in recipient.members {
+    is_reached = reaches_member(source, funds, recipient, member, from_above)
+    still_keeps(source, funds, member, before.members[i], after.members[i], is_reached)
+  } by {
+    is_reached = reaches_member(source, funds, recipient, member, from_above)
+    start = first + members_bids(fund, recipient, before, i).size
+    bids_line_up(fund, recipient, before, i, recipient.members.size)
+    fund_keeps_to_paths(
+      source,
+      funds,
+      member,
+      before.members[i],
+      after.members[i],
+      is_reached,
+      which,
+      shares,
+      start,
+    )
+  }
+}
