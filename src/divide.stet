@@ -130,7 +130,9 @@ pub fn divide(amount: Credits, bids: [Bid]) -> Division {
         last_round_is_rounded(left, bids, weights, j)
       }
 
-      return Division { shares: round.settle(bids, shares), rounds }
+      settled = round.settle(bids, shares)
+      proof one_level_leaves_nobody_behind(left, round.total_weight, bids, settled)
+      return Division { shares: settled, rounds }
     }
 
     spec earlier = shares

@@ -34,7 +34,6 @@ pub fn empty_fund(fund: Fund, top: Recipient, edit account: Account, edit books:
     shares =
       books.history.share(fund.name, :emptying_fund, credits, bidders_within(top, account, fund))
     prove shares == fair
-    prove if shares.sum() < credits { are_filled(fund_bids(fund, top, account), shares, 0) }
     _ = deliver(top, edit account, fund, shares, 0, edit books)
     credits -= shares.sum()
   } else {

@@ -60,7 +60,6 @@ pub fn pour(
     if let_in > 0 { account.receipts.push(Receipt { source, credits: let_in }) }
   } else {
     proof room_is_members_room(recipient, old account, source, recipient.members.size)
-    prove true_bids(recipient, account, source) == true_bids(recipient, old account, source)
     unused += pour_into_members(recipient, edit account, let_in, source, edit books)
   }
 

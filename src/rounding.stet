@@ -61,10 +61,7 @@ fn odd_credits(remainders: [Int], count: Int) -> List<Int> {
   places: List<Place> = List.filled_by(remainders.size, i => (-remainders[i], i))
   queue = places.sorted()
   first_loser = queue[count]
-  prove places.all_distinct(place => place.1)
-  prove queue.all_distinct(place => place.1)
   proof position_counts_those_ahead(queue, count)
-  prove ahead_of(places, first_loser) == count
   prove every i, place in places { (place < first_loser) == (rank(remainders, i) < count) } by {
     prove rank(remainders, i) == ahead_of(places, place)
     fewer_are_ahead(places, i, first_loser)

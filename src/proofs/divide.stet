@@ -5,10 +5,6 @@ proof fn last_round_is_rounded(credits: Int, bids: [Bid], weights: [Int], bidder
   require credits > 0 and 0 <= bidder < bids.size and weights[bidder] > 0
   require every i in 0..bids.size { not is_filled(credits, bids, weights, i) }
   claim share_from_round(credits, bids, weights, bidder) == rounded_share(credits, weights, bidder)
-
-  prove range_list(0, bids.size)
-      .map(i => if is_filled(credits, bids, weights, i) { 0 } else { weights[i] })
-    == weights
 }
 
 proof fn next_round_continues(
@@ -34,15 +30,42 @@ proof fn next_round_continues(
     == earlier[bidder] + share_from_round(round.credits, bids, round.weights, bidder)
 
   everyone = range_list(0, bids.size)
-  prove everyone.map(i => if is_filled(round.credits, bids, round.weights, i) {
-    0
-  } else {
-    round.weights[i]
-  }) == weights
 
   prove everyone.sum(i => if is_filled(round.credits, bids, round.weights, i) {
     Int(bids[i].limit)
   } else {
     0
   }) == shares.sum() - earlier.sum()
+}
+
+// Nobody is a whole credit above the last round's level, and nobody with room is one below it.
+proof fn one_level_leaves_nobody_behind(credits: Int, total: Int, bids: [Bid], shares: [Credits]) {
+  require shares.size == bids.size and total > 0
+  require every i, bid in bids { (shares[i] - 1) * total < credits * bid.weight }
+  require every i, bid in bids {
+    if bid.weight > 0 and shares[i] < bid.limit { credits * bid.weight < (shares[i] + 1) * total }
+  }
+
+  claim every i, mine in bids {
+    every j, theirs in bids {
+      if mine.weight > 0 and shares[i] < mine.limit {
+        is_no_further_ahead(shares[j], theirs.weight, shares[i], mine.weight)
+      }
+    }
+  } by {
+    level_lies_between(credits, total, shares[j] - 1, theirs.weight, shares[i] + 1, mine.weight)
+  }
+}
+
+proof fn level_lies_between(
+  credits: Int,
+  total: Int,
+  low: Int,
+  low_weight: Int,
+  high: Int,
+  high_weight: Int,
+) {
+  require total > 0 and high > 0 and high_weight > 0 and low_weight >= 0
+  require low * total < credits * low_weight and credits * high_weight < high * total
+  claim low * high_weight < high * low_weight
 }

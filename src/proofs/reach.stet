@@ -35,35 +35,10 @@ pub spec fn has_no_new_room(
 }
 
 // An award of `max_credits` leaves no true room either, but then there's nothing left to spend.
-pub proof fn true_room_misses_nobody(
-  recipient: Recipient,
-  account: Account,
-  source: Source,
-  count: Int,
-) {
-  require obeys(recipient, account) and account.award < max_credits
-  require 0 <= count <= recipient.members.size and is_below_cap(recipient, account)
-  require room_with(recipient, account, source, count) == 0
-  claim every i in 0..count {
-    recipient.members[i].weight == 0 or not reaches_room(recipient.members[i], account.members[i])
-  }
-
-  if count == 0 { return }
-  last = recipient.members[count - 1]
-  true_room_misses_nobody(recipient, account, source, count - 1)
-  if last.weight > 0 and is_below_cap(last, account.members[count - 1]) {
-    true_room_misses_nobody(last, account.members[count - 1], source, last.members.size)
-  }
-}
-
 pub proof fn no_true_room_is_no_room(recipient: Recipient, account: Account, source: Source) {
   require obeys(recipient, account)
 
   spec is_full = room_with(recipient, account, source, recipient.members.size) == 0
     and account.award < max_credits
   claim if is_full { not reaches_room(recipient, account) }
-
-  if is_full and is_below_cap(recipient, account) {
-    true_room_misses_nobody(recipient, account, source, recipient.members.size)
-  }
 }

@@ -6,9 +6,6 @@ proof fn position_counts_those_ahead(queue: [Place], at: Int) {
   require 0 <= at < queue.size
   require every i in 0..queue.size { (queue[i] < queue[at]) == (i < at) }
   claim ahead_of(queue, queue[at]) == at
-
-  prove ahead_of(queue[..at], queue[at]) == at
-  prove ahead_of(queue[at..], queue[at]) == 0
 }
 
 proof fn fewer_are_ahead(places: [Place], at: Int, other: Place) {
