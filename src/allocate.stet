@@ -3,6 +3,7 @@ part proofs/allocate
 
 import ./account { Account, has_no_receipts, obeys }
 import ./books { Books }
+import ./divide { Credits, fair_share, max_credits }
 import ./floors { are_floors_paid, floors_keep_to_paths, pay_floors }
 import ./flow { allowance, is_poured, overflow_into, overflow_of_members, true_bids, true_room }
 import ./fund_flow { fair_shares, fund_bids, is_emptied }
@@ -22,7 +23,6 @@ import ./reach {
 }
 import ./rules { Fund, Recipient, Rules }
 import ./shortfalls { Shortfall, shortfalls }
-import ./divide { Credits, fair_share, max_credits }
 
 pub data Allocation { top: Account, books: Books, shortfalls: List<Shortfall> }
 

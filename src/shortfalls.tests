@@ -16,7 +16,10 @@ fn check_shortfalls(term: Term) {
 
     is_at_cap = term.indexes().map(i => term.nodes[i].cap == term.total(outcome, i))
     match shortfall.cause {
-      :cap(owner, _) => expect term.path(node).any(i => name_of(i) == owner and is_at_cap[i])
+      :cap(owner, cap) => {
+        full = term.path(node).filter(i => is_at_cap[i])
+        expect full.any(i => name_of(i) == owner and term.nodes[i].cap == cap)
+      }
       :caps_inside => for i in inside {
         is_short = outcome.awards[i] < (term.nodes[i].request else 0)
         if is_short { expect term.path(i).any(j => j > node and is_at_cap[j]) }
