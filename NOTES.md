@@ -15,7 +15,8 @@ SPEC.md is a short brief. These are the choices that the owner is likeliest to w
   could change everyone else's award by thousands.
 - **Does overflow from inside a capped group use up its cap?** Here it does while the pool is poured,
   since the group let those credits in. Afterward the funds can fill the group up to its cap, and
-  then so can any credits that are still in the pool, or rule 5 would be broken.
+  then so can any credits that are still in the pool, or rule 5 would be broken. If the pool has an
+  overflow route of its own, those credits have already gone to its fund.
 
 ## What must always hold
 1. The awards and the unspent remainder add up to the pool exactly, in whole credits.

@@ -100,28 +100,39 @@ the file.
 
 ## What's proved, and what's tested
 
-These are proved for every set of rules, from the rules as they were read to the figures that the
-report is given:
+These are proved for every set of rules, from the rules as they were read to the awards, sources and
+remainders that the report is given. The claims are on `allocate`, in src/allocate.stet.
 
 - The awards and the unspent remainder add up to the pool exactly, in whole credits.
 - No project gets more than its request, and no project, group or faculty gets more than its cap,
   with all routes added together.
 - If there's any way to meet all the guarantees within the pool, the requests and the caps, they're
   all met. Those listed as unmet are exactly those who got less than their guarantee.
-- The amounts of a project's sources add up to its award.
+- Each award, and what stays in the pool and in each fund, is exactly what the four steps above
+  give. So every sharing uses the weights that the rules state and each recipient's true room, odd
+  credits go to the largest fractions, and a tie goes to whoever comes first.
+- No credit stays in the pool or in a fund while a project that it could reach from there has room.
+  It could reach one if no full cap or weight of 0 is in the way. This takes as given that every
+  route leads to a fund, and a fund's to a later one. That other rules are refused is only tested.
+- The amounts of a project's sources add up to its award, and each names the floor, the fund or the
+  pool whose pouring paid it. None names a source that the rules don't let reach that project.
 - The rounds come to an end.
-- Within one sharing, given each recipient's weight and room, credits are only left over if everyone
-  with a weight is full. Nobody with room is behind anyone else, weight for weight, by more than a
-  credit's rounding on each side.
+
+The claim about the four steps restates them, and would share a mistake in them. So this is proved of
+each sharing too: nobody with a weight and with room is behind anyone else, weight for weight, by
+more than a credit's rounding on each side.
 
 These are only tested:
 
-- The exact awards, including who gets the odd credits and how guarantees are cut. They're compared
-  with a slow model on generated terms.
-- That no credit is left where it could have reached a project with room, and that the limit or
-  cause which the report names is real.
-- Reading the rules, including floors for tags, and the report's text, including its rounds, its
-  routes and the figures of a shortfall.
+- Reading the rules, including floors for tags.
+- That the limit or cause which the report names is real, and which limit is named if several apply.
+- The report's text, including its totals, its rounds, its routes, what each fund is said to collect
+  and the figures of a shortfall.
+
+Besides examples, the tests compare every section of the report with a slow model's, on generated
+terms. Those have up to 13 recipients and five funds, tags and their floors, funds that go to the
+pool, and numbers up to 10^18. The layout of columns, the wording of a shortfall's cause and the
+messages for mistakes are only tested on examples.
 
 Arithmetic and indexes that aren't proved safe are checked at run time, so a bug there would stop
 the program before it printed any award.
