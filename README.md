@@ -118,9 +118,9 @@ remainders that the report is given. The claims are on `allocate`, in src/alloca
   pool whose pouring paid it. None names a source that the rules don't let reach that project.
 - The rounds come to an end.
 
-The claim about the four steps restates them, and would share a mistake in them. So this is proved of
-each sharing too: nobody with a weight and with room is behind anyone else, weight for weight, by
-more than a credit's rounding on each side.
+The claim about the four steps restates them, and would share a mistake in them. So this is proved
+of each sharing too: nobody who has a weight and is below their limit in it is behind anyone else,
+weight for weight, by more than a credit's rounding on each side.
 
 These are only tested:
 
