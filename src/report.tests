@@ -246,6 +246,44 @@ test "each kind of limit is named" {
     """
 }
 
+// What the report says held a project back.
+fn limit_on(project: Str, text: Str) -> Text {
+  row = without_layout(section_of("Awards", text))
+      .first_where(line => line.starts_with("project {project} "))
+    else panic("it has a row")
+  row.words().list()[6..].join(" ")
+}
+
+// a gets 30 with or without the cap.
+test "a cap isn't blamed if it only filled up after a project's last chance of credits" {
+  text = `
+    pool 60
+    group g cap 40 {
+      project a request 99
+      project b request 99 weight 0
+    }
+    project idle request 0 overflow common
+    fund common {
+      to b
+    }
+    `
+  expect limit_on("a", text) == "its share of pool"
+  expect limit_on("b", text) == "the cap of 40 on g"
+}
+
+// b gets 30, and would get only 25 without the cap.
+test "a cap isn't blamed if it still had room when the rest of the pool ran out" {
+  text = `
+    pool 50
+    group g cap 40 {
+      project a request 5 overflow reserve
+      project b request 99
+    }
+    fund reserve
+    `
+  expect limit_on("b", text) == "its share of pool"
+}
+
 test "each award is traced to floors, the pool and funds, and each fund to what overflowed" {
   text = `
     pool 130
