@@ -25,7 +25,7 @@ pub data Term { pool: Int, fund_routes: List<Int?>, nodes: List<Node> }
 
 // A term's numbers are small multiples of its two units, so that at any size floors, caps, requests
 // and ties all interact.
-type Dice { rng: random.Rng, credit_unit: Int, weight_unit: Int }
+type Dice { rng: random.Rng, credit_unit: Int, weight_unit: Int, avoids_ties: Bool = false }
 
 fn Dice.new(seed: u64) -> Dice {
   // The last is as large as keeps the totals of the requests and of the weights within the limit.
@@ -39,7 +39,7 @@ fn Dice.new(seed: u64) -> Dice {
 fn Dice.one_in(edit self, odds: Int) -> Bool { @rng.below(odds) == 0 }
 
 fn Dice.number(edit self, units: Int, unit: Int) -> Int {
-  if @one_in(3) { @rng.below(units * unit) } else { @rng.below(units) * unit }
+  if @avoids_ties or @one_in(3) { @rng.below(units * unit) } else { @rng.below(units) * unit }
 }
 
 fn Dice.credits(edit self, units: Int) -> Int { @number(units, @credit_unit) }
@@ -97,8 +97,21 @@ fn Term.add(edit self, take node: Node, edit dice: Dice) {
   @nodes.push(node)
 }
 
-pub fn random_term(seed: u64) -> Term {
-  var dice = Dice.new(seed), open = 0
+pub fn random_term(seed: u64) -> Term { draw_term(Dice.new(seed)) }
+
+// Its amounts are in the billions and its weights are small, so neither a tie nor rounding can hide
+// what a small change to it does.
+pub fn term_without_ties(seed: u64) -> Term {
+  draw_term(Dice {
+    rng: random.new(seed),
+    credit_unit: 1_000_000_007,
+    weight_unit: 1,
+    avoids_ties: true,
+  })
+}
+
+fn draw_term(take dice: Dice) -> Term {
+  var open = 0
   var term = Term { pool: dice.credits_or_largest(300), fund_routes: [], nodes: [] }
   funds = dice.rng.below(6)
   for fund in 0..funds { term.fund_routes.push(dice.route(2, fund + 1, funds)) }
