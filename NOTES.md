@@ -40,6 +40,9 @@ SPEC.md is a short brief. These are the choices that the owner is likeliest to w
 - If several limits hold a project back, the first of these is named: its own cap, a weight of 0 that
   cuts it off from every source, the nearest full cap above it, the nearest cap that overflow used up,
   and its share.
+- A full cap only holds a project back if it filled by the time that the pool was poured, or a later
+  source that had credits and reaches the project. A cap that overflow used up doesn't hold it back
+  if the rest of the pool was offered again.
 - A fund can't go to both a group and something inside it, or to anyone twice.
 - A `floor … for` that covers no project is refused, since its tag is probably misspelled.
 - Only the first mistake in a file is reported, and then nothing is awarded.

@@ -24,7 +24,12 @@ import ./reach {
 import ./rules { Fund, Recipient, Rules }
 import ./shortfalls { Shortfall, shortfalls }
 
-pub data Allocation { top: Account, books: Books, shortfalls: List<Shortfall> }
+pub data Allocation {
+  top: Account,
+  books: Books,
+  rest_of_pool: Credits,  // what was still in the pool after the funds, and was offered again
+  shortfalls: List<Shortfall>,
+}
 
 spec data Stage { top: Account, books: Books }
 
@@ -147,7 +152,7 @@ pub fn allocate(rules: Rules) -> Allocation {
   proof dead_ends_stay_so(rules, funded[rules.funds.size].top, top)
   proof steps_give_possible_receipts(rules, Stages { start, floored, funded }, Stage { top, books })
 
-  Allocation { shortfalls: shortfalls(rules.top, top), top, books }
+  Allocation { shortfalls: shortfalls(rules.top, top), top, books, rest_of_pool: after_weights }
 }
 
 // Overflow from inside a capped group uses up its cap while the pool is poured, so the group can

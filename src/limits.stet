@@ -1,7 +1,9 @@
 // Finds the limit that held each project back from its whole request.
 import ./account { Account }
+import ./allocate { Allocation }
 import ./divide { Credits }
 import ./rules { Recipient, Rules }
+import ./turns { Turn, Turns }
 
 pub type Limit =
   | cap(owner: Text, credits: Credits)
@@ -9,16 +11,19 @@ pub type Limit =
   | no_weight(owner: Text)
   | share_of(sources: List<Text>)  // the pool and funds that reach it, which all ran out
 
+data FullCap { limit: Limit, filled_in: Turn }
+
 // What the rules above a recipient mean for it. Each limit is the nearest of its kind.
 data Upstream {
   sources: List<Text>,
+  last_chance: Turn = 0,  // the last turn of a source that reaches it and had any credits
   no_weight: Limit? = none,
-  cap: Limit? = none,
+  cap: FullCap? = none,
   cap_with_overflow: Limit? = none,
 }
 
 // Has an entry for each project that got less than it asked for.
-pub fn limits(rules: Rules, top: Account) -> Map<Text, Limit> {
+pub fn limits(rules: Rules, allocation: Allocation) -> Map<Text, Limit> {
   var funds_of = Map<Text, List<Text>>()
   for fund in rules.funds {
     for name, weight in fund.weights {
@@ -26,8 +31,14 @@ pub fn limits(rules: Rules, top: Account) -> Map<Text, Limit> {
     }
   }
 
+  turns = Turns.new(rules, allocation)
+  upstream = Upstream {
+    sources: [rules.top.name],
+    last_chance: turns.chance_from(:rest_of_pool) else 0,
+  }
+
   var found = Map<Text, Limit>()
-  find_limits(rules.top, top, Upstream { sources: [rules.top.name] }, funds_of, edit found)
+  find_limits(rules.top, allocation.top, upstream, funds_of, turns, edit found)
   found
 }
 
@@ -36,12 +47,20 @@ fn find_limits(
   account: Account,
   above: Upstream,
   funds_of: Map<Text, List<Text>>,
+  turns: Turns,
   edit found: Map<Text, Limit>,
 ) {
   var here = copy above
   if recipient.cap is some(cap) {
-    if account.award == cap { here.cap = :cap(recipient.name, cap) }
-    if account.took_in_its_cap {
+    if account.award == cap {
+      here.cap = FullCap {
+        limit: :cap(recipient.name, cap),
+        filled_in: turns.last_payment(account),
+      }
+    }
+
+    // Any credits that were still in the pool got a second chance at the room that overflow left.
+    if account.took_in_its_cap and turns.chance_from(:rest_of_pool) is none {
       here.cap_with_overflow = :cap_with_overflow(recipient.name, cap)
     }
   }
@@ -51,19 +70,30 @@ fn find_limits(
     here = Upstream { sources: [], no_weight: :no_weight(recipient.name), cap: here.cap }
   }
 
-  if funds_of.get(recipient.name) is some(funds) { here.sources.extend(funds) }
+  if funds_of.get(recipient.name) is some(funds) {
+    here.sources.extend(funds)
+    for fund in funds {
+      if turns.chance_from(:fund(fund)) is some(turn) {
+        here.last_chance = max(here.last_chance, turn)
+      }
+    }
+  }
 
   if recipient.kind is :project(request) and account.award < request {
     found[recipient.name] = limit_of(recipient, account, here)
   }
 
   for i, member in recipient.members {
-    find_limits(member, account.members[i], here, funds_of, edit found)
+    find_limits(member, account.members[i], here, funds_of, turns, edit found)
   }
 }
 
 fn limit_of(project: Recipient, account: Account, upstream: Upstream) -> Limit {
   if project.cap == account.award { return :cap(project.name, account.award) }
   if upstream.sources.is_empty() and upstream.no_weight is some(limit) { return limit }
-  upstream.cap else upstream.cap_with_overflow else :share_of(upstream.sources)
+
+  // A cap that filled after the project's last chance cost it nothing, and any further up filled no
+  // sooner.
+  if upstream.cap is some(cap) and cap.filled_in <= upstream.last_chance { return cap.limit }
+  upstream.cap_with_overflow else :share_of(upstream.sources)
 }

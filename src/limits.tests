@@ -13,17 +13,22 @@ test "every project that's short has a limit, and that limit is real" {
   term = random_term(u64(each(0..2000)))  // It takes this many to reach the rarest limit often.
   outcome = term.outcome()
   parsed = parse(term.text())
-  found = limits(parsed, allocate(parsed).top)
+  found = limits(parsed, allocate(parsed))
   for project, node in term.nodes {
     request = node.request else continue
     expect found.has(name_of(project)) == (outcome.awards[project] < request)
     limit = found.get(name_of(project)) else continue
     sources = term.sources_reaching(outcome, project)
     match limit {
-      :cap(owner, cap) => expect term.total(outcome, capped_above(term, project, owner, cap)) == cap
+      :cap(owner, cap) => {
+        group = capped_above(term, project, owner, cap)
+        expect term.total(outcome, group) == cap
+        expect term.chances(outcome, project).any(awards => term.sum_in(awards, group) == cap)
+      }
       :cap_with_overflow(owner, cap) => {
         group = capped_above(term, project, owner, cap)
-        expect sources.has("pool") and term.total(outcome, group) < cap
+        expect sources.has("pool")
+        expect term.chances(outcome, project).all(awards => term.sum_in(awards, group) < cap)
         expect term.indexes()
           .any(i => term.nodes[i].route is not none and term.path(i)[1..].has(group))
         expect sources.all((_, left_over) => left_over == 0)
@@ -79,7 +84,7 @@ test "no cap is blamed where raising it wouldn't help, and a larger pool would" 
 fn check_blamed_caps(term: Term) {
   outcome = term.outcome()
   parsed = parse(term.text())
-  found = limits(parsed, allocate(parsed).top)
+  found = limits(parsed, allocate(parsed))
   for project in term.projects().filter(i => term.sources_reaching(outcome, i).size == 1) {
     limit = found.get(name_of(project)) else continue
     (:cap(owner, cap) | :cap_with_overflow(owner, cap)) = limit else continue
@@ -93,7 +98,7 @@ test "generated terms run into every kind of limit" {
   var kinds = Set<Text>()
   for seed in 0..500 {
     parsed = parse(random_term(u64(seed)).text())
-    for _, limit in limits(parsed, allocate(parsed).top) { kinds.add("{limit}".cut('(').0) }
+    for _, limit in limits(parsed, allocate(parsed)) { kinds.add("{limit}".cut('(').0) }
   }
 
   expect kinds.size == 4

@@ -285,7 +285,7 @@ pub data Sharing { occasion: Occasion, credits: Int, parts: List<Part> }
 pub type Event = sharing(Sharing) | spill(Spill)
 
 // `awards` has each project's award, and 0 for a group. `left_over` is what each fund's recipients
-// couldn't take.
+// couldn't take. `after_pool` and `after_funds` have the awards as they stood along the way.
 pub data Outcome {
   awards: List<Int>,
   funds: List<Int>,
@@ -293,6 +293,9 @@ pub data Outcome {
   left_in_pool: Int,
   payments: List<Payment> = [],
   events: List<Event> = [],
+  after_pool: List<Int> = [],
+  after_funds: Map<Text, List<Int>> = Map(),  // only those that had credits
+  has_rest_of_pool: Bool = false,
 }
 
 fn Outcome.spill(edit self, from: Str, fund: Int, credits: Int) {
@@ -319,8 +322,10 @@ fn Term.part(self, outcome: Outcome, node: Int, weight: Int, limit: Int) -> Part
   Part { node, had: @total(outcome, node), weight, limit }
 }
 
-pub fn Term.total(self, outcome: Outcome, node: Int) -> Int {
-  @indexes().filter(i => @path(i).has(node)).sum(i => outcome.awards[i])
+pub fn Term.total(self, outcome: Outcome, node: Int) -> Int { @sum_in(outcome.awards, node) }
+
+pub fn Term.sum_in(self, awards: [Int], node: Int) -> Int {
+  @indexes().filter(i => @path(i).has(node)).sum(i => awards[i])
 }
 
 fn Term.under_cap(self, outcome: Outcome, node: Int) -> Int {
@@ -437,7 +442,14 @@ pub fn Term.outcome(self) -> Outcome {
   for_floors = min(@pool, needs[0])
   @pay_floors(edit outcome, needs, 0, for_floors)
   outcome.left_in_pool = @pool - for_floors - @pour(edit outcome, 0, @pool - for_floors, :pool)
-  for fund in @funds() { @empty_fund(edit outcome, fund) }
+  outcome.after_pool = outcome.awards
+  for fund in @funds() {
+    has_credits = outcome.funds[fund] > 0
+    @empty_fund(edit outcome, fund)
+    if has_credits { outcome.after_funds["f{fund}"] = outcome.awards }
+  }
+
+  outcome.has_rest_of_pool = outcome.left_in_pool > 0
   if @room(outcome, 0, :by_weight) > 0 {
     outcome.left_in_pool -= @pour(edit outcome, 0, outcome.left_in_pool, :rest_of_pool)
   }
@@ -464,6 +476,19 @@ pub fn Term.sources_reaching(self, outcome: Outcome, project: Int) -> Map<Text, 
   }
 
   sources
+}
+
+// The awards as they stood after the pool was poured, and after each later pour of credits that
+// could have reached the project.
+pub fn Term.chances(self, outcome: Outcome, project: Int) -> List<List<Int>> {
+  sources = @sources_reaching(outcome, project)
+  var chances: List<List<Int>> = [outcome.after_pool]
+  for fund, awards in outcome.after_funds {
+    if sources.has(fund) { chances.push(awards) }
+  }
+
+  if sources.has("pool") and outcome.has_rest_of_pool { chances.push(outcome.awards) }
+  chances
 }
 
 test "generated terms put every part of the language to work" {

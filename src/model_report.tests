@@ -20,8 +20,9 @@ pub fn award_rows(term: Term, outcome: Outcome) -> List<Text> {
 fn held_back_by(term: Term, outcome: Outcome, project: Int) -> Text {
   if term.nodes[project].request == outcome.awards[project] { return "nothing" }
   path = term.path(project)
-  full = path.filter(i => term.nodes[i].cap == term.total(outcome, i))
-  if full.has(project) { return cap_on(term, project) }
+  chances = term.chances(outcome, project)
+  full = path.filter(i => chances.any(awards => term.nodes[i].cap == term.sum_in(awards, i)))
+  if term.nodes[project].cap == outcome.awards[project] { return cap_on(term, project) }
 
   reaching = term.sources_reaching(outcome, project).keys()
   if reaching.is_empty() {
@@ -30,6 +31,7 @@ fn held_back_by(term: Term, outcome: Outcome, project: Int) -> Text {
 
   if full.first() is some(group) { return cap_on(term, group) }
   if reaching.has("pool")
+      and not outcome.has_rest_of_pool
       and path.first_where(i => let_in_its_cap(term, outcome, i)) is some(group) {
     return "{cap_on(term, group)}, part of which overflowed"
   }

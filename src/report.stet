@@ -23,7 +23,7 @@ fn section(title: Str, body: Str) -> Text { "{title}\n{"=".repeat(title.size)}\n
 
 fn awards(rules: Rules, allocation: Allocation) -> Text {
   var rows: List<List<Text>> = [["recipient", "request", "floor", "cap", "award", "held back by"]]
-  add_member_rows(edit rows, rules.top, allocation.top, limits(rules, allocation.top), "")
+  add_member_rows(edit rows, rules.top, allocation.top, limits(rules, allocation), "")
   unicode.format_table(rows, [:left, :right, :right, :right, :right])
     + "\n"
     + totals(rules, allocation)

@@ -1,0 +1,44 @@
+// The order in which the sources were poured, and which of them had any credits to pour.
+import ./account { Account }
+import ./allocate { Allocation }
+import ./history { Source }
+import ./rules { Rules }
+
+// Floors and the pool have turn 0, each fund has a turn after that, and the rest of the pool has
+// the last.
+pub type Turn = Int
+
+pub type Turns { of_fund: Map<Text, Turn>, with_credits: Set<Turn> }
+
+pub fn Turns.new(rules: Rules, allocation: Allocation) -> Turns {
+  var turns = Turns { of_fund: Map(), with_credits: Set() }
+  for index, fund in rules.funds { turns.of_fund[fund.name] = index + 1 }
+  for step in allocation.books.history.steps {
+    if step is :overflow(sent) { turns.with_credits.add(turns.of(:fund(sent.fund))) }
+  }
+
+  if allocation.rest_of_pool > 0 { turns.with_credits.add(turns.of(:rest_of_pool)) }
+  turns
+}
+
+fn Turns.of(self, source: Source) -> Turn {
+  match source {
+    :floor(_) | :rest_of_floor(_) | :pool => 0
+    :fund(name) => @of_fund.get(name) else panic("credits only overflow into the rules' funds")
+    :rest_of_pool => @of_fund.size + 1
+  }
+}
+
+// The source's turn, if it had any credits.
+pub fn Turns.chance_from(self, source: Source) -> Turn? {
+  turn = @of(source)
+  if @with_credits.has(turn) { turn } else { none }
+}
+
+// The last turn that paid anything into an account.
+pub fn Turns.last_payment(self, account: Account) -> Turn {
+  var last = 0
+  for receipt in account.receipts { last = max(last, @of(receipt.source)) }
+  for member in account.members { last = max(last, @last_payment(member)) }
+  last
+}
