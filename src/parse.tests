@@ -32,6 +32,13 @@ test "a byte-order mark, tabs and CR LF are accepted" {
     == parse("pool 5\nproject a request 1")
 }
 
+test "a comment can't hide a statement that an editor shows on the next line" {
+  problem = "this line has a line break that isn't LF or CR LF"
+  expect mistake_in("pool 100 # spring\rproject a request 90\r") == "1: {problem}"
+  expect mistake_after_pool("project a request 9 tag new\n# new\u{2028}floor 8 for new")
+    == "3: {problem}"
+}
+
 test "there's one pool, and it comes first" {
   expect mistake_in("# nothing") == "1: the rules are empty. Begin with `pool CREDITS`"
   expect mistake_in("\nproject a request 1") == "2: the rules begin with `pool CREDITS`"
