@@ -1,4 +1,5 @@
 // Splits a rules file into lines of words, and reads the numbers and settings on a line.
+import unicode
 import ./divide { Credits, max_credits }
 
 pub data Mistake { line: Int, message: Text }
@@ -15,6 +16,10 @@ pub fn split(file: [u8]) -> List<Line> {
   for index, bytes in (file.strip_prefix("\u{feff}") else file).split('\n').list() {
     number = index + 1
     text = bytes.utf8() else fail Mistake { line: number, message: "this line isn't UTF-8" }
+    if unicode.trim(text).char_list().any(is_line_break) {
+      fail Mistake { line: number, message: "this line has a line break that isn't LF or CR LF" }
+    }
+
     (code, _) = text.cut('#')
     var words = code.replace("\{", " \{ ").replace("}", " } ").words().map(word => copy word)
     if words.is_empty() { continue }
@@ -27,6 +32,11 @@ pub fn split(file: [u8]) -> List<Line> {
   }
 
   lines
+}
+
+// An editor may start a new line at any of these, so a comment mustn't run on past one.
+fn is_line_break(c: Char) -> Bool {
+  c is '\u{b}' | '\u{c}' | '\r' | '\u{85}' | '\u{2028}' | '\u{2029}'
 }
 
 fn Line.check_words(self) {
