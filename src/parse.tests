@@ -32,6 +32,13 @@ test "a byte-order mark, tabs and CR LF are accepted" {
     == parse("pool 5\nproject a request 1")
 }
 
+test "a no-break space separates words, as it seems to" {
+  expect parse("pool 9\nfaculty arts\u{a0}cap\u{a0}5 \{\n}")
+    == parse("pool 9\nfaculty arts cap 5 \{\n}")
+  start = "pool 9\nfloor 5 for new\nproject a request 9 tag new\nproject b request 9 tag new"
+  expect parse("{start}\u{a0}") == parse(start)
+}
+
 test "a comment can't hide a statement that an editor shows on the next line" {
   problem = "this line has a line break that isn't LF or CR LF"
   expect mistake_in("pool 100 # spring\rproject a request 90\r") == "1: {problem}"
