@@ -47,6 +47,7 @@ SPEC.md is a short brief. These are the choices that the owner is likeliest to w
 - A `floor … for` that covers no project is refused, since its tag is probably misspelled.
 - Only the first mistake in a file is reported, and then nothing is awarded.
 - Lines end with LF or CR LF. Any other line break in the middle of one is refused, even in a comment.
+- Any kind of space separates words, including a no-break space.
 - Names are case-sensitive, can't contain braces, `#` or control characters, and can't be `pool`.
 - A number can be up to 10^18, as can the total of the requests and of the weights. Groups can nest 100
   deep.

@@ -21,7 +21,7 @@ pub fn split(file: [u8]) -> List<Line> {
     }
 
     (code, _) = text.cut('#')
-    var words = code.replace("\{", " \{ ").replace("}", " } ").words().map(word => copy word)
+    var words = unicode.words(code.replace("\{", " \{ ").replace("}", " } ")).map(word => copy word)
     if words.is_empty() { continue }
 
     opens_block = words.size > 1 and words.last() == "\{"
