@@ -153,6 +153,15 @@ test "a floor for a tag covers the block that it's in, and the highest floor cou
   expect group.floor == 0 and outside.floor == 10
 }
 
+test "a tag or a name is the same however its accents were typed, and whatever is invisible in it" {
+  twin = each("de\u{301}butant", "débutant\u{200b}")
+  start = "floor 5 for débutant\nproject a request 9 tag débutant"
+  projects = parse("pool 9\n{start}\nproject b request 9 tag {twin}").top.members
+  expect projects.map(project => project.floor) == [5, 5]
+  expect mistake_after_pool("project débutant request 9\nproject {twin} request 9")
+    == "3: `{twin}` is already declared on line 2"
+}
+
 test "a floor for a tag has to cover someone" {
   expect mistake_after_pool("floor 5 for newcomers\nproject a request 9 tag newcomer")
     == "2: no project in pool has the tag `newcomers`"
