@@ -1,3 +1,6 @@
+import unicode
+import ./account { Account }
+import ./allocate { allocate }
 import ./parse { parse }
 
 const spring: [u8] = embed "../examples/spring.rules"
@@ -11,4 +14,45 @@ test "however a line ends, the next is either read or refused, and never lost" {
   commented[at] = commented[at].replace("\n", "{each(line_ends.char_list())}")
   read_rules = parse(commented.join("")) catch _ { return }
   expect read_rules == parse(spring)
+}
+
+fn all_awards(account: Account) -> List<Int> {
+  var awards: List<Int> = [account.award]
+  for member in account.members { awards.append(all_awards(member)) }
+  awards
+}
+
+fn awards_on(text: Str) -> List<Int> { all_awards(allocate(parse(text)).top) }
+
+// The example, with accents in a tag and in names.
+fn accented() -> Text {
+  spring.utf8_lossy()
+    .replace("newcomer", "débutant")
+    .replace("genome", "génome")
+    .replace("common", "común")
+}
+
+// Other ways to type a word, none of which a reader could tell from it.
+fn twins(word: Str) -> List<Text> {
+  var twins: List<Text> = [unicode.nfd(word)]
+  for unseen in "\u{a0}\u{ad}\u{200b}\u{200d}\u{202f}\u{2060}\u{3000}\u{fe0f}\u{feff}".char_list() {
+    twins.push("{unseen}{word}")
+    twins.push("{word}{unseen}")
+  }
+
+  twins
+}
+
+test "rules that look the same are either refused or give the same awards" {
+  var words = accented().replace("\n", " \n ").split(' ').map(word => copy word)
+  at = each(0..words.size)
+  words[at] = each(twins(words[at]))
+  awards = awards_on(words.join(" ")) catch _ { return }
+  expect awards == awards_on(accented())
+}
+
+test "no name can be declared again in a way that looks the same" {
+  name = each(twins(each("pool", "science", "physics", "génome", "común")))
+  again = each("project {name} request 1", "group {name} \{\n}", "fund {name}")
+  expect parse("{accented()}{again}") fails Mistake { .. }
 }
