@@ -49,5 +49,7 @@ SPEC.md is a short brief. These are the choices that the owner is likeliest to w
 - Lines end with LF or CR LF. Any other line break in the middle of one is refused, even in a comment.
 - Any kind of space separates words, including a no-break space.
 - Names are case-sensitive, can't contain braces, `#` or control characters, and can't be `pool`.
+- Tags are the same if they differ only in invisible characters or in how an accent was typed. So are
+  names, which makes the second a duplicate, but `to` and `overflow` need a name as it was declared.
 - A number can be up to 10^18, as can the total of the requests and of the weights. Groups can nest 100
   deep.

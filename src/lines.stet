@@ -56,6 +56,17 @@ fn Line.check_words(self) {
   }
 }
 
+// Two words look the same if these are equal. Invisible characters and how an accent was typed
+// don't count.
+pub fn appearance(word: Str) -> Text {
+  var visible = ""
+  for c in word.chars {
+    if not unicode.is_default_ignorable(c) { visible.push_char(c) }
+  }
+
+  unicode.nfc(visible)
+}
+
 pub fn Line.mistake(self, take message: Text) -> Mistake { Mistake { line: @number, message } }
 
 pub fn Line.keyword(self) -> Str { @words[0] }

@@ -1,6 +1,6 @@
 // Reads a rules file, and refuses it at its first mistake.
 import ./divide { Credits, Weight, max_credits }
-import ./lines { Line, Mistake, Settings }
+import ./lines { Line, Mistake, Settings, appearance }
 import ./rules { Fund, Recipient, Rules }
 
 // Everything that walks the tree is recursive, so its depth needs a limit.
@@ -18,7 +18,7 @@ data TagFloor { line: Int, tag: Text, credits: Credits }
 type Parser {
   lines: List<Line>,
   next: Size = 0,
-  declared_on: Map<Text, Int> = Map(),
+  declared_on: Map<Text, Int> = Map(),  // by the name's appearance
   parent_of: Map<Text, Text> = Map(),
   funds: List<Fund> = [],
   routes: List<Route> = [],
@@ -121,14 +121,14 @@ fn Parser.read_recipient(edit self, line: Line, kind: rules.Kind, settings: Sett
     floor: settings.number("floor") else 0,
     cap: settings.number("cap"),
     overflow: @read_route(line, settings),
-    tags: settings.all("tag"),
+    tags: settings.all("tag").map(tag => appearance(tag)),
   }
 }
 
 fn read_tag_floor(line: Line) -> TagFloor {
   refuse_block(line)
   [_, credits, "for", tag] = line.words else fail line.mistake("expected `floor CREDITS for TAG`")
-  TagFloor { line: line.number, tag, credits: line.read_number(credits) }
+  TagFloor { line: line.number, tag: appearance(tag), credits: line.read_number(credits) }
 }
 
 // A floor that covers nobody is refused, since a misspelled tag would silently drop a guarantee.
@@ -158,7 +158,7 @@ fn raise_floors(floor: TagFloor, edit recipient: Recipient) -> Int {
 fn Parser.read_fund(edit self, line: Line) -> Fund {
   settings = line.settings(["overflow"])
   var fund = Fund { name: @declare(line), weights: Map(), overflow: @read_route(line, settings) }
-  if fund.overflow is some(next) and @declared_on.has(next) {
+  if fund.overflow is some(next) and @declared_on.has(appearance(next)) {
     fail line.mistake("credits only run downhill, so `{next}` has to be a fund further down")
   }
 
@@ -213,12 +213,13 @@ fn Parser.check_target(self, target: Target) {
 
 fn Parser.declare(edit self, line: Line) -> Text {
   name = line.subject("a name")
-  if name == pool_name { fail line.mistake("`pool` is the name of the pool itself") }
-  if @declared_on.get(name) is some(earlier) {
+  looks = appearance(name)
+  if looks == pool_name { fail line.mistake("`pool` is the name of the pool itself") }
+  if @declared_on.get(looks) is some(earlier) {
     fail line.mistake("`{name}` is already declared on line {earlier}")
   }
 
-  @declared_on[name] = line.number
+  @declared_on[looks] = line.number
   name
 }
 

@@ -124,6 +124,7 @@ test "a fund overflows only into a later one" {
   expect mistake_after_pool("fund a\nfund a") == "3: `a` is already declared on line 2"
   expect mistake_after_pool("fund a overflow a") == "2: {problem}"
   expect mistake_after_pool("fund a overflow b\nfund b overflow a") == "3: {problem}"
+  expect mistake_after_pool("fund a\u{200b} overflow a\u{200b}").contains("only run downhill")
 }
 
 test "a fund goes to recipients, and to each only once" {
