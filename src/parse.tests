@@ -59,6 +59,11 @@ test "a number is whole, and its commas are in the right places" {
     == "1: expected a whole number such as 1500 or 1,500, but found `{word}`"
 }
 
+test "a decimal comma isn't read as a thousands separator" {
+  expect mistake_after_pool("project a request 9 weight 0,500")
+    == "2: expected a whole number such as 1500 or 1,500, but found `0,500`"
+}
+
 test "numbers and their totals are limited" {
   largest = "1,000,000,000,000,000,000"
   expect parse("pool {largest}").credits == max_credits
