@@ -56,3 +56,16 @@ test "no name can be declared again in a way that looks the same" {
   again = each("project {name} request 1", "group {name} \{\n}", "fund {name}")
   expect parse("{accented()}{again}") fails Mistake { .. }
 }
+
+test "a word with commas is a number only if the report would print it so" {
+  var word = ""
+  for _ in 0..each(1..=7) { word.push(each('0', '7', ',')) }
+  if not word.contains(",") { return }
+  printed = word.replace(",", "").to_int().map(number => number.with_commas())
+  credits = parse("pool {word}").credits catch _ {
+    expect printed != word
+    return
+  }
+
+  expect credits.with_commas() == word
+}
