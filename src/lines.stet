@@ -79,7 +79,8 @@ pub fn Line.subject(self, what: Str) -> Str {
 // Reads a whole number, such as 1500 or 1,500.
 pub fn Line.read_number(self, word: Str) -> Credits {
   groups = word.split(',').list()
-  is_grouped = groups.size == 1 or (1 <= groups[0].size <= 3 and groups[1..].all(g => g.size == 3))
+  starts_well = 1 <= groups[0].size <= 3 and not word.starts_with("0")  // 0,500 would be a half.
+  is_grouped = groups.size == 1 or (starts_well and groups[1..].all(g => g.size == 3))
   digits = groups.join("")
   if not is_grouped or not digits.bytes.all(byte => byte.is_digit()) {
     fail @mistake("expected a whole number such as 1500 or 1,500, but found `{word}`")
