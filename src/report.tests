@@ -271,6 +271,37 @@ test "a cap isn't blamed if it only filled up after a project's last chance of c
   expect limit_on("b", text) == "the cap of 40 on g"
 }
 
+test "a later fund is a chance of credits only if it has some" {
+  start = `
+    pool 60
+    group g cap 40 {
+      project a request 99
+      project b request 99 weight 0
+    }
+    project idle request 0 overflow first
+    `
+  funds = "\{\nto b\n}\nfund second \{\nto a\n}"
+  expect limit_on("a", "{start}\nfund first {funds}") == "its share of pool and second"
+  expect limit_on("a", "{start}\nfund first overflow second {funds}") == "the cap of 40 on g"
+}
+
+test "a cap that overflow used up is still blamed for that, after a fund for others fills it" {
+  text = `
+    pool 100
+    group g cap 40 {
+      project a request 5 overflow common
+      project b request 99
+      project c request 99 weight 0
+    }
+    project d request 99
+    fund common {
+      to c
+    }
+    `
+  expect limit_on("b", text) == "the cap of 40 on g, part of which overflowed"
+  expect limit_on("c", text) == "the cap of 40 on g"
+}
+
 // b gets 30, and would get only 25 without the cap.
 test "a cap isn't blamed if it still had room when the rest of the pool ran out" {
   text = `
