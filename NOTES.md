@@ -15,8 +15,21 @@ SPEC.md is a short brief. These are the choices that the owner is likeliest to w
   could change everyone else's award by thousands.
 - **Does overflow from inside a capped group use up its cap?** Here it does while the pool is poured,
   since the group let those credits in. Afterward the funds can fill the group up to its cap, and
-  then so can any credits that are still in the pool, or rule 5 would be broken. If the pool has an
-  overflow route of its own, those credits have already gone to its fund.
+  then so can any credits that are still in the pool, or rule 5 would be broken.
+- **Should a route above such a group wait until the group is really full?** Here it doesn't, whether
+  it's the pool's or a faculty's. Take a pool of 100 and a group with a cap of 40, in which one project
+  asks for 5 and overflows into a reserve, and another asks for 99. The second gets 35. Send the pool's
+  overflow to that reserve too, and it gets 20, while 75 lie unspent and the group has room for 15.
+  The alternative is to offer those credits again before they take the route, which would leave less
+  for the fund's recipients.
+- **May a cap that's never reached change how a fund is shared?** Here it may, since what's left under
+  the cap is split among its recipients in whole credits first. Each can lose a fraction of a credit,
+  and those add up for someone outside. Take a fund of 6 for ten projects of weight 1 in a group, and
+  one of weight 10 outside it. The outsider gets 3, but with a cap of 5 on the group it gets 4, and the
+  group only 2. The alternative is to keep those parts exact, and round once with the caps in view.
+- **Should a tag that no floor uses be refused?** Here it's allowed, so a list of projects can keep its
+  tags in a term that has no floor for them. But a project with `tag Newcomer` or `tag newcommer` then
+  gets no guarantee, and nothing says so, as long as another project has the tag spelled right.
 
 ## What must always hold
 1. The awards and the unspent remainder add up to the pool exactly, in whole credits.
@@ -24,7 +37,8 @@ SPEC.md is a short brief. These are the choices that the owner is likeliest to w
    however many routes lead to it.
 3. If the guarantees can all be met, they are. Each one that isn't met is reported.
 4. Credits are shared in proportion to weight. Fractions are settled by largest remainder, and a tie
-   goes to whoever is declared first.
+   goes to whoever is declared first. That's so of each sharing by itself, and splitting a cap among a
+   fund's recipients is a sharing of its own.
 5. No credit is left unspent while a project that it could reach has room for it.
 6. The explanation is true: a project's sources add up to its award, and the limit that's named is
    one that held it back.
@@ -42,14 +56,16 @@ SPEC.md is a short brief. These are the choices that the owner is likeliest to w
   and its share.
 - A full cap only holds a project back if it filled by the time that the pool was poured, or a later
   source that had credits and reaches the project. A cap that overflow used up doesn't hold it back
-  if the rest of the pool was offered again.
+  if the rest of the pool was offered again. Raising a named cap doesn't always help, since what it
+  turned away may have come back through a fund.
 - A fund can't go to both a group and something inside it, or to anyone twice.
 - A `floor … for` that covers no project is refused, since its tag is probably misspelled.
-- Only the first mistake in a file is reported, and then nothing is awarded.
+- Only one mistake in a file is reported, which isn't always the earliest, and then nothing is awarded.
 - Lines end with LF or CR LF. Any other line break in the middle of one is refused, even in a comment.
 - Any kind of space separates words, including a no-break space.
 - Names are case-sensitive, can't contain braces, `#` or control characters, and can't be `pool`.
 - Tags are the same if they differ only in invisible characters or in how an accent was typed. So are
   names, which makes the second a duplicate, but `to` and `overflow` need a name as it was declared.
+- A number with commas can't begin with 0.
 - A number can be up to 10^18, as can the total of the requests and of the weights. Groups can nest 100
   deep.

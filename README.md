@@ -109,11 +109,15 @@ remainders that the report is given. The claims are on `allocate`, in src/alloca
 - If there's any way to meet all the guarantees within the pool, the requests and the caps, they're
   all met. Those listed as unmet are exactly those who got less than their guarantee.
 - Each award, and what stays in the pool and in each fund, is exactly what the four steps above
-  give. So every sharing uses the weights that the rules state and each recipient's true room, odd
-  credits go to the largest fractions, and a tie goes to whoever comes first.
+  give. So every sharing uses the weights that the rules state, odd credits go to the largest
+  fractions, and a tie goes to whoever comes first. A recipient's limit is its true room, or in a
+  fund its part of a cap above it. That part is already rounded, so a fund's shares aren't always
+  within a credit of the exact ones.
 - No credit stays in the pool or in a fund while a project that it could reach from there has room.
-  It could reach one if no full cap or weight of 0 is in the way. This takes as given that every
-  route leads to a fund, and a fund's to a later one. That other rules are refused is only tested.
+  It could reach one if no full cap or weight of 0 is in the way. Credits may still overflow into a
+  fund, and stay there, while a project inside whoever sent them has room. This takes as given that
+  every route leads to a fund, and a fund's to a later one. That other rules are refused is only
+  tested.
 - The amounts of a project's sources add up to its award, and each names the floor, the fund or the
   pool whose pouring paid it. None names a source that the rules don't let reach that project.
 - The rounds come to an end.
@@ -128,11 +132,13 @@ These are only tested:
 - That the limit or cause which the report names is real, and which limit is named if several apply.
 - The report's text, including its totals, its rounds, its routes, what each fund is said to collect
   and the figures of a shortfall.
+- The exit codes.
 
 Besides examples, the tests compare every section of the report with a slow model's, on generated
 terms. Those have up to 13 recipients and five funds, tags and their floors, funds that go to the
 pool, and numbers up to 10^18. The layout of columns, the wording of a shortfall's cause and the
-messages for mistakes are only tested on examples.
+messages for mistakes are only tested on examples. For projects with a single source, another test
+raises each cap that's blamed, to see that it isn't really the pool that's too small.
 
 Arithmetic and indexes that aren't proved safe are checked at run time, so a bug there would stop
 the program before it printed any award.

@@ -203,6 +203,16 @@ test "the pool keeps nothing while there's room under a cap that overflow used u
   expect awards(text) == "a=5 b=35 unspent=60"
 }
 
+// This is an open question in NOTES.md.
+test "a route above such a cap takes the credits before they can be offered again" {
+  group = "group g cap 40 \{\nproject a request 5 overflow reserve\nproject b request 99\n}"
+  text = each(
+    "pool 100 overflow reserve\n{group}",
+    "pool 100\nfaculty f overflow reserve \{\n{group}\n}",
+  )
+  expect awards("{text}\nfund reserve") == "a=5 b=20 unspent=75"
+}
+
 test "a fund gets the room under such a cap before the rest of the pool does" {
   text = `
     pool 100
@@ -280,6 +290,16 @@ test "a group's cap covers what a fund gives straight to its projects" {
     }
     `
   expect awards(text) == "idle=0 a=10 b=20 c=70 unspent=0"
+}
+
+// This is an open question in NOTES.md. The exact shares are 3 for c and 3 for the group.
+test "a cap is split in whole credits before a fund is shared, even if it's never reached" {
+  inside = List.filled_by(10, i => "project p{i} request 9\n").join("")
+  targets = List.filled_by(10, i => "to p{i}\n").join("")
+  (cap, expected) = each(("", "c=3 unspent=0"), ("cap 5", "c=4 unspent=0"))
+  text = "pool 6 overflow common\ngroup g weight 0 {cap} \{\n{inside}}\n"
+    + "project c request 9 weight 0\nfund common \{\n{targets}to c weight 10\n}"
+  expect awards(text).ends_with(expected)
 }
 
 test "a fund's credits never take a recipient's route, so they can't loop" {
