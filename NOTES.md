@@ -3,19 +3,6 @@
 ## Open questions
 SPEC.md is a short brief. These are the choices that the owner is likeliest to want changed.
 
-- **Does a faculty's cap cover what its projects get from a common pool?** Here it does, since
-  "nobody receives more than their cap, even through several routes". So a common pool can't top up
-  a project whose faculty is at its cap.
-- **Who pays for a guarantee?** Here all guarantees come off the top of the pool, and weights share
-  the rest. So a faculty's newcomers don't come out of that faculty's weighted share.
-- **Who goes short when the guarantees can't all be met?** Here everyone who competes for the
-  missing credits is cut in proportion, the awards are still made, and each shortfall is reported.
-- **Does someone with an overflow route share in later rounds once they're full?** Here they do, so
-  part of what their neighbors free also ends up in the fund. Otherwise asking for one more credit
-  could change everyone else's award by thousands.
-- **Does overflow from inside a capped group use up its cap?** Here it does while the pool is poured,
-  since the group let those credits in. Afterward the funds can fill the group up to its cap, and
-  then so can any credits that are still in the pool, or rule 5 would be broken.
 - **Should a route above such a group wait until the group is really full?** Here it doesn't, whether
   it's the pool's or a faculty's. Take a pool of 100 and a group with a cap of 40, in which one project
   asks for 5 and overflows into a reserve, and another asks for 99. The second gets 35. Send the pool's
@@ -44,6 +31,15 @@ SPEC.md is a short brief. These are the choices that the owner is likeliest to w
    one that held it back.
 
 ## Other rules that a user would notice
+- A fund can't top up a project whose faculty or group is at its cap.
+- Guarantees come off the top of the pool, so a faculty's newcomers don't come out of its weighted
+  share.
+- If the guarantees can't all be met, everyone who competes for the missing credits is cut in
+  proportion, and the awards are still made.
+- Someone with an overflow route shares in later rounds once they're full, so part of what their
+  neighbors free also ends up in the fund.
+- Overflow from inside a capped group uses up its cap while the pool's weighted shares are poured.
+  Credits that are shared after that can fill the group up to its cap.
 - A recipient's overflow route only carries its weighted share of the pool. What it can't use of a
   floor's or a fund's credits goes to its neighbors.
 - Credits that have overflowed belong to the fund, even if it's the pool that sent them. They can only
