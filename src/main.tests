@@ -41,3 +41,17 @@ test "lost output exits with 3" with scenarios {
     expect process.wait_for_exit(1m) == 3
   })
 }
+
+test "a misspelled tag is refused, and doesn't cost its project a guarantee" with scenarios {
+  with_tool(() => {
+    text = """
+      pool 100
+      floor 30 for newcomer
+      project a request 90 tag newcomer
+      project b request 90 tag Newcomer
+      """
+    run = run_command("-", input: text)
+    expect run.exit_code == 2 and run.stdout == ""
+    expect run.stderr.starts_with("downhill: line 4: ") and run.stderr.contains("Newcomer")
+  })
+}
