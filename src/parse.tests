@@ -1,3 +1,5 @@
+import ./model { random_terms }
+
 fn mistake_in(file: [u8]) -> Text {
   _ = parse(file) catch mistake { return "{mistake.line}: {mistake.message}" }
   "no mistake"
@@ -172,4 +174,33 @@ test "a floor for a tag has to cover someone" {
   expect mistake_after_pool("floor 5 for newcomers\nproject a request 9 tag newcomer")
     == "2: no project in pool has the tag `newcomers`"
   expect mistake_after_pool("floor 5") == "2: expected `floor CREDITS for TAG`"
+}
+
+test "rules are refused just when a tag has no floor, at the first line that has one" (seed: u64) {
+  for drawn in random_terms(seed) {
+    for block in drawn.indexes() {
+      var term = copy drawn
+      term.nodes[block].tag_floors.clear()
+      text = term.text()
+      mistake = mistake_in(text)
+      if first_stray_tag(text) is some((line, tag)) {
+        expect mistake.starts_with("{line}: ") and mistake.contains("`{tag}`")
+      } else {
+        expect mistake == "no mistake"
+      }
+    }
+  }
+}
+
+fn first_stray_tag(text: Str) -> (Int, Text)? {
+  for index, line in text.lines() {
+    words = line.words().list()
+    for at in 1..words.size {
+      if words[at - 1] == "tag" and not text.contains(" for {words[at]}\n") {
+        return (index + 1, copy words[at])
+      }
+    }
+  }
+
+  none
 }
