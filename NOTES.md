@@ -14,9 +14,6 @@ SPEC.md is a short brief. These are the choices that the owner is likeliest to w
   and those add up for someone outside. Take a fund of 6 for ten projects of weight 1 in a group, and
   one of weight 10 outside it. The outsider gets 3, but with a cap of 5 on the group it gets 4, and the
   group only 2. The alternative is to keep those parts exact, and round once with the caps in view.
-- **Should a tag that no floor uses be refused?** Here it's allowed, so a list of projects can keep its
-  tags in a term that has no floor for them. But a project with `tag Newcomer` or `tag newcommer` then
-  gets no guarantee, and nothing says so, as long as another project has the tag spelled right.
 
 ## What must always hold
 1. The awards and the unspent remainder add up to the pool exactly, in whole credits.
@@ -29,6 +26,7 @@ SPEC.md is a short brief. These are the choices that the owner is likeliest to w
 5. No credit is left unspent while a project that it could reach has room for it.
 6. The explanation is true: a project's sources add up to its award, and the limit that's named is
    one that held it back.
+7. No project loses a guarantee unnoticed through a tag that no floor names.
 
 ## Other rules that a user would notice
 - A fund can't top up a project whose faculty or group is at its cap.

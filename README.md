@@ -78,6 +78,9 @@ the file. Numbers are whole, and may have commas.
 | `overflow FUND` | What it can't use goes to that fund, and not back to its neighbors. A fund can only overflow into one that's declared after it. |
 | `tag WORD` | A label for `floor … for`. A project may have several. |
 
+A tag that no `floor … for` names is refused, since it's probably misspelled. A floor anywhere in the
+file counts, even in another block. To keep a tag that you aren't using, write `floor 0 for TAG`.
+
 ## How the credits are poured
 
 1. **Floors** are paid first, off the top of the pool. Members' floors count toward their group's,

@@ -124,7 +124,17 @@ fn draw_term(take dice: Dice) -> Term {
     term.add(node, edit dice)
   }
 
+  term.keep_unused_tags()
   term
+}
+
+// A tag that no floor names would be refused.
+fn Term.keep_unused_tags(edit self) {
+  for tag in @nodes.flat_map(node => node.tags) {
+    if not @nodes.any(node => node.tag_floors.any(floor => floor.tag == tag)) {
+      @nodes[0].tag_floors.push(TagFloor { tag, credits: 0 })
+    }
+  }
 }
 
 // A test gets too few seeds to reach the rarer cases with one term for each.

@@ -23,6 +23,8 @@ type Parser {
   funds: List<Fund> = [],
   routes: List<Route> = [],
   targets: List<Target> = [],
+  first_tagged_on: Map<Text, Int> = Map(),  // by the tag as it was typed
+  tags_with_floors: Set<Text> = Set(),      // by their appearance
   total_requests: Int = 0,
   total_weights: Int = 0,
 }
@@ -42,6 +44,7 @@ pub fn parse(file: [u8]) -> Rules {
   apply_floors(floors, edit top)
   parser.check_routes()
   for target in parser.targets { parser.check_target(target) }
+  parser.check_tags()
   Rules { credits, top, funds: parser.funds }
 }
 
@@ -71,7 +74,7 @@ fn Parser.read_statement(
   match line.keyword() {
     "faculty" | "group" => @adopt(edit parent, @read_group(line, depth + 1))
     "project" => @adopt(edit parent, @read_project(line))
-    "floor" => floors.push(read_tag_floor(line))
+    "floor" => floors.push(@read_tag_floor(line))
     "fund" if depth > 0 => fail line.mistake("a fund can't be inside {parent.name}")
     "fund" => @funds.push(@read_fund(line))
     "pool" => fail line.mistake("there's only one pool")
@@ -121,13 +124,31 @@ fn Parser.read_recipient(edit self, line: Line, kind: rules.Kind, settings: Sett
     floor: settings.number("floor") else 0,
     cap: settings.number("cap"),
     overflow: @read_route(line, settings),
-    tags: settings.all("tag").map(tag => appearance(tag)),
+    tags: @read_tags(line, settings),
   }
 }
 
-fn read_tag_floor(line: Line) -> TagFloor {
+fn Parser.read_tags(edit self, line: Line, settings: Settings) -> List<Text> {
+  tags = settings.all("tag")
+  for tag in tags { _ = @first_tagged_on.get_or_insert(tag, line.number) }
+  tags.map(tag => appearance(tag))
+}
+
+// A tag that no floor names is probably misspelled, and its project would lose a guarantee.
+fn Parser.check_tags(self) {
+  for tag, line in @first_tagged_on {
+    if not @tags_with_floors.has(appearance(tag)) {
+      message = "no floor in any block names the tag `{tag}`. "
+        + "Check its spelling, or add `floor 0 for {tag}` to keep a tag that isn't in use"
+      fail Mistake { line, message }
+    }
+  }
+}
+
+fn Parser.read_tag_floor(edit self, line: Line) -> TagFloor {
   refuse_block(line)
   [_, credits, "for", tag] = line.words else fail line.mistake("expected `floor CREDITS for TAG`")
+  @tags_with_floors.add(appearance(tag))
   TagFloor { line: line.number, tag: appearance(tag), credits: line.read_number(credits) }
 }
 

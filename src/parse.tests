@@ -148,6 +148,7 @@ test "a floor for a tag covers the block that it's in, and the highest floor cou
   text = `
     pool 999
     floor 10 for newcomer
+    floor 0 for student
     group g {
       project a request 99 tag student tag newcomer
       project b request 99 tag newcomer floor 50
@@ -174,6 +175,18 @@ test "a floor for a tag has to cover someone" {
   expect mistake_after_pool("floor 5 for newcomers\nproject a request 9 tag newcomer")
     == "2: no project in pool has the tag `newcomers`"
   expect mistake_after_pool("floor 5") == "2: expected `floor CREDITS for TAG`"
+}
+
+test "a tag needs a floor, and the message says how to keep one that isn't in use" {
+  expect mistake_after_pool("project a request 9 tag gpu\nproject b request 9 tag gpu")
+    == "2: no floor in any block names the tag `gpu`. "
+      + "Check its spelling, or add `floor 0 for gpu` to keep a tag that isn't in use"
+}
+
+test "any other mistake is reported before a tag that has no floor" {
+  other = each("}", "floor 5 for new", "project b request 1 overflow f", "fund f \{\nto b\n}")
+  expect mistake_after_pool("project a request 9 tag gpu\n{other}")
+    == mistake_after_pool("project a request 9\n{other}")
 }
 
 test "rules are refused just when a tag has no floor, at the first line that has one" (seed: u64) {
