@@ -64,8 +64,21 @@ pub fn pour(
   }
 
   fund = open_route(recipient, source) else return unused
-  books.overflow(recipient.name, fund, unused)
+  send_along_route(recipient, account, fund, unused, edit books)
   0
+}
+
+fn send_along_route(
+  sender: Recipient,
+  account: Account,
+  fund: Str,
+  credits: Credits,
+  edit books: Books,
+) {
+  // Nobody sends credits along a route while a project inside them has room for them.
+  proved require credits == 0 or account.award == max_credits or not reaches_room(sender, account)
+
+  books.overflow(sender.name, fund, credits)
 }
 
 fn pour_into_members(

@@ -1,4 +1,5 @@
 import ./allocate { allocate }
+import ./model { random_term }
 import ./parse { parse }
 import ./report { report }
 
@@ -189,4 +190,33 @@ test "a project is held back by its share if that rest runs out below the cap" {
       15  from the overflow of a
 
     """
+}
+
+fn has_room(recipient: Recipient, account: Account) -> Bool {
+  if recipient.cap == account.award { return false }
+  if recipient.kind is :project(request) { return account.award < request }
+  for i, member in recipient.members {
+    if member.weight > 0 and has_room(member, account.members[i]) { return true }
+  }
+
+  false
+}
+
+fn all_with_room(recipient: Recipient, account: Account) -> List<Text> {
+  var names = List<Text>()
+  if has_room(recipient, account) { names.push(recipient.name) }
+  for i, member in recipient.members { names.append(all_with_room(member, account.members[i])) }
+  names
+}
+
+test "nobody sends credits along a route while a project inside them has room" {
+  var parsed = parse(random_term(u64(each(0..2000))).text())
+
+  // Only reserves are left, so that no fund can fill the room afterward.
+  for edit fund in parsed.funds { fund.weights = Map() }
+  allocation = allocate(parsed)
+  with_room = all_with_room(parsed.top, allocation.top)
+  for step in allocation.books.history.steps {
+    if step is :overflow(sent) { expect not with_room.has(sent.from) }
+  }
 }
