@@ -3,12 +3,6 @@
 ## Open questions
 SPEC.md is a short brief. These are the choices that the owner is likeliest to want changed.
 
-- **Should a route above such a group wait until the group is really full?** Here it doesn't, whether
-  it's the pool's or a faculty's. Take a pool of 100 and a group with a cap of 40, in which one project
-  asks for 5 and overflows into a reserve, and another asks for 99. The second gets 35. Send the pool's
-  overflow to that reserve too, and it gets 20, while 75 lie unspent and the group has room for 15.
-  The alternative is to offer those credits again before they take the route, which would leave less
-  for the fund's recipients.
 - **May a cap that's never reached change how a fund is shared?** Here it may, since what's left under
   the cap is split among its recipients in whole credits first. Each can lose a fraction of a credit,
   and those add up for someone outside. Take a fund of 6 for ten projects of weight 1 in a group, and
@@ -27,6 +21,8 @@ SPEC.md is a short brief. These are the choices that the owner is likeliest to w
 6. The explanation is true: a project's sources add up to its award, and the limit that's named is
    one that held it back.
 7. No project loses a guarantee unnoticed through a tag that no floor names.
+8. Nobody sends credits along a route while a project inside them, with no full cap or weight of 0 in
+   the way, has room for them.
 
 ## Other rules that a user would notice
 - A fund can't top up a project whose faculty or group is at its cap.
@@ -50,8 +46,8 @@ SPEC.md is a short brief. These are the choices that the owner is likeliest to w
   and its share.
 - A full cap only holds a project back if it filled by the time that the pool was poured, or a later
   source that had credits and reaches the project. A cap that overflow used up doesn't hold it back
-  if the rest of the pool was offered again. Raising a named cap doesn't always help, since what it
-  turned away may have come back through a fund.
+  if its group, or anyone above that, shared their rest again. Raising a named cap doesn't always
+  help, since what it turned away may have come back through a fund.
 - A fund can't go to both a group and something inside it, or to anyone twice.
 - A `floor … for` that covers no project is refused, since its tag is probably misspelled.
 - Only one mistake in a file is reported, which isn't always the earliest, and then nothing is awarded.

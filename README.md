@@ -90,7 +90,9 @@ file counts, even in another block. To keep a tag that you aren't using, write `
 2. **The pool** is then shared by weight, one level at a time. In each round, everyone whose
    offer reaches their request or cap takes just that and drops out. The next round shares all the
    rest among the others. Someone with an overflow route never drops out: they go on taking their
-   share, and send what they can't use to the fund.
+   share, and send what they can't use to the fund. Before the pool, a faculty or a group sends any,
+   they're shared inside it once more, by weight, without routes and within every cap. The report
+   calls those "the rest of" it. What its members have already sent stays sent.
 3. **Each fund,** in the order that they're declared, is shared in the same way by its own weights.
    Recipients under the same cap share what's left of it by those weights, in whole credits. What
    nobody can take follows the fund's overflow route, or stays unspent.
@@ -117,12 +119,13 @@ remainders that the report is given. The claims are on `allocate`, in src/alloca
   fund its part of a cap above it. That part is already rounded, so a fund's shares aren't always
   within a credit of the exact ones.
 - No credit stays in the pool or in a fund while a project that it could reach from there has room.
-  It could reach one if no full cap or weight of 0 is in the way. Credits may still overflow into a
-  fund, and stay there, while a project inside whoever sent them has room. This takes as given that
-  every route leads to a fund, and a fund's to a later one. That other rules are refused is only
-  tested.
-- The amounts of a project's sources add up to its award, and each names the floor, the fund or the
-  pool whose pouring paid it. None names a source that the rules don't let reach that project.
+  It could reach one if no full cap or weight of 0 is in the way. This takes as given that every
+  route leads to a fund, and a fund's to a later one. That other rules are refused is only tested.
+- Nobody sends credits along a route while a project inside them has room for them, with no full cap
+  or weight of 0 in the way. This one is on `send_along_route`, in src/pour.stet.
+- The amounts of a project's sources add up to its award, and each names the floor, the pool, the
+  sender's rest or the fund whose pouring paid it. None names a source that the rules don't let
+  reach that project.
 - The rounds come to an end.
 
 The claim about the four steps restates them, and would share a mistake in them. So this is proved

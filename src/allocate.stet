@@ -5,17 +5,18 @@ import ./account { Account, has_no_receipts, obeys }
 import ./books { Books }
 import ./divide { Credits, fair_share, max_credits }
 import ./floors { are_floors_paid, floors_keep_to_paths, pay_floors }
-import ./flow { allowance, is_poured, overflow_into, overflow_of_members, true_bids, true_room }
+import ./flow { allowance, is_rest_poured, true_bids, true_room }
 import ./fund_flow { fair_shares, fund_bids, is_emptied }
 import ./funds { empty_fund }
 import ./guarantees {
   any_solution_costs_least, guarantees_fit, least, meets_guarantees, unmet_guarantees,
 }
 import ./history { Source }
+import ./pool_flow { is_pool_poured, overflow_into, overflow_of_members }
 import ./pour { pour, room }
 import ./provenance {
-  blank_keeps_to_paths, fund_keeps_to_paths, keeps_to_its_paths, pour_keeps_to_paths,
-  receipts_are_possible,
+  blank_keeps_to_paths, fund_keeps_to_paths, keeps_to_its_paths, pool_keeps_to_paths,
+  pour_keeps_to_paths, receipts_are_possible,
 }
 import ./reach {
   fund_reaches_room, gains_make_no_room, is_dead_end, is_fund_from, no_true_room_is_no_room,
@@ -48,12 +49,12 @@ spec fn follows_the_steps(rules: Rules, stages: Stages, end: Stage) -> Bool {
     and stages.start.award == 0
     and has_no_receipts(stages.start)
     and are_floors_paid(top, stages.start, stages.floored, rules.credits)
-    and is_poured(top, stages.floored, poured.top, after_floors, :pool)
+    and is_pool_poured(top, stages.floored, poured.top, after_floors)
     and (every fund: Text {
       poured.books.held_by(fund) == overflow_into(fund, top, stages.floored, after_floors)
     })
     and are_funds_emptied(rules, stages.funded)
-    and is_rest_poured(top, funded.top, end.top, after_weights)
+    and is_rest_poured(top, funded.top, end.top, after_weights, :rest_of_pool)
     and every holder: Text {
       unwanted = after_weights - (end.top.award - funded.top.award)
       end.books.held_by(holder)
@@ -67,11 +68,6 @@ spec fn are_funds_emptied(rules: Rules, funded: [Stage]) -> Bool {
     after = funded[k + 1]
     is_emptied(rules.funds[k], rules.top, before.top, after.top, before.books, after.books)
   }
-}
-
-spec fn is_rest_poured(top: Recipient, before: Account, after: Account, credits: Int) -> Bool {
-  if true_room(top, before, :rest_of_pool) == 0 { return after == before }
-  is_poured(top, before, after, credits, :rest_of_pool)
 }
 
 pub fn allocate(rules: Rules) -> Allocation {

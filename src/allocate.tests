@@ -203,14 +203,13 @@ test "the pool keeps nothing while there's room under a cap that overflow used u
   expect awards(text) == "a=5 b=35 unspent=60"
 }
 
-// This is an open question in NOTES.md.
-test "a route above such a cap takes the credits before they can be offered again" {
+test "a route above such a cap only takes what's left after the credits are offered again" {
   group = "group g cap 40 \{\nproject a request 5 overflow reserve\nproject b request 99\n}"
   text = each(
     "pool 100 overflow reserve\n{group}",
     "pool 100\nfaculty f overflow reserve \{\n{group}\n}",
   )
-  expect awards("{text}\nfund reserve") == "a=5 b=20 unspent=75"
+  expect awards("{text}\nfund reserve") == "a=5 b=35 unspent=60"
 }
 
 test "a fund gets the room under such a cap before the rest of the pool does" {

@@ -1,6 +1,6 @@
 // What it means to pour credits by the rules, for claims to use. None of this is built, and it
 // shares no helper with the code that it describes.
-import ./account { Account, Receipt }
+import ./account { Account, Receipt, obeys }
 import ./divide { Bid, fair_share, max_credits, total_room }
 import ./history { Source }
 import ./rules { Recipient }
@@ -43,6 +43,16 @@ pub spec fn room_with(recipient: Recipient, account: Account, source: Source, co
   }
 
   min(room_with(recipient, account, source, count - 1) + in_last, allowance(recipient, account))
+}
+
+// The most that a recipient can use, without routes.
+pub spec fn room_to_use(recipient: Recipient, account: Account) -> Int {
+  true_room(recipient, account, :rest_of_pool)
+}
+
+// That room went down by just what the recipient gained.
+pub spec fn uses_up_room(recipient: Recipient, before: Account, after: Account) -> Bool {
+  room_to_use(recipient, after) + after.award == room_to_use(recipient, before) + before.award
 }
 
 // Each member bids with the weight that the rules state, for as much as it has room for.
@@ -89,33 +99,16 @@ pub spec fn is_poured(
     }
 }
 
-// All that overflows into a fund, from a recipient or from inside it, when it's offered this share
-// of the pool.
-pub spec fn overflow_into(fund: Text, recipient: Recipient, account: Account, offered: Int) -> Int {
-  if offered <= 0 { return 0 }
-  let_in = min(offered, allowance(recipient, account))
-  placed = if recipient.kind is :project(_) {
-    let_in
-  } else {
-    min(let_in, total_room(true_bids(recipient, account, :pool)))
-  }
-
-  own = if recipient.overflow == fund { offered - placed } else { 0 }
-  own + overflow_of_members(fund, recipient, account, let_in, recipient.members.size)
-}
-
-// The same, from the first `count` members of a group that shares out `let_in`.
-pub spec fn overflow_of_members(
-  fund: Text,
-  group: Recipient,
-  account: Account,
-  let_in: Int,
-  count: Int,
-) -> Int {
-  if not (0 < count <= min(group.members.size, account.members.size)) { return 0 }
-  share = fair_share(let_in, true_bids(group, account, :pool), count - 1)
-  overflow_of_members(fund, group, account, let_in, count - 1)
-    + overflow_into(fund, group.members[count - 1], account.members[count - 1], share)
+// Credits are only offered again if someone has room for them.
+pub spec fn is_rest_poured(
+  recipient: Recipient,
+  before: Account,
+  after: Account,
+  credits: Int,
+  source: Source,
+) -> Bool {
+  if true_room(recipient, before, source) == 0 { return after == before }
+  is_poured(recipient, before, after, credits, source)
 }
 
 pub proof fn room_is_members_room(group: Recipient, account: Account, source: Source, count: Int) {
@@ -126,4 +119,33 @@ pub proof fn room_is_members_room(group: Recipient, account: Account, source: So
   }
 
   if count > 0 { room_is_members_room(group, account, source, count - 1) }
+}
+
+pub proof fn room_is_the_same(recipient: Recipient, account: Account, source: Source, count: Int) {
+  require source is not :pool and source is not :rest_of_floor(_)
+  claim room_with(recipient, account, source, count)
+    == room_with(recipient, account, :rest_of_pool, count)
+
+  if 0 < count <= min(recipient.members.size, account.members.size) {
+    last = recipient.members[count - 1]
+    room_is_the_same(recipient, account, source, count - 1)
+    room_is_the_same(last, account.members[count - 1], source, last.members.size)
+  }
+}
+
+pub proof fn members_use_up_room(group: Recipient, before: Account, after: Account) {
+  require obeys(group, before) and obeys(group, after) and group.kind is not :project(_)
+  require every i, member in group.members {
+    uses_up_room(member, before.members[i], after.members[i])
+      and (member.weight > 0 or after.members[i].award == before.members[i].award)
+  }
+
+  claim uses_up_room(group, before, after)
+
+  room_is_members_room(group, before, :rest_of_pool, group.members.size)
+  room_is_members_room(group, after, :rest_of_pool, group.members.size)
+  prove total_room(true_bids(group, after, :rest_of_pool))
+      + after.members.sum(member => member.award)
+    == total_room(true_bids(group, before, :rest_of_pool))
+      + before.members.sum(member => member.award)
 }

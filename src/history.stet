@@ -17,6 +17,7 @@ pub type Source =
   | floor(owner: Text)
   | rest_of_floor(owner: Text)  // what a group's weighted members had no room for
   | pool
+  | rest_of(sender: Text)  // what would otherwise take the sender's overflow route
   | fund(name: Text)
   | rest_of_pool  // what's still in the pool after the funds
 

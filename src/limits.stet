@@ -20,6 +20,7 @@ data Upstream {
   no_weight: Limit? = none,
   cap: FullCap? = none,
   cap_with_overflow: Limit? = none,
+  is_shared_again: Bool = false,  // credits that were left at or above it were offered again
 }
 
 // Has an entry for each project that got less than it asked for.
@@ -51,6 +52,7 @@ fn find_limits(
   edit found: Map<Text, Limit>,
 ) {
   var here = copy above
+  if turns.has_shared_again(recipient.name) { here.is_shared_again = true }
   if recipient.cap is some(cap) {
     if account.award == cap {
       here.cap = FullCap {
@@ -59,8 +61,8 @@ fn find_limits(
       }
     }
 
-    // Any credits that were still in the pool got a second chance at the room that overflow left.
-    if account.took_in_its_cap and turns.chance_from(:rest_of_pool) is none {
+    // Any credits that were shared again got a second chance at the room that overflow left.
+    if account.took_in_its_cap and not here.is_shared_again {
       here.cap_with_overflow = :cap_with_overflow(recipient.name, cap)
     }
   }

@@ -267,6 +267,7 @@ pub type Stream =
   | floor(start: Int)
   | rest_of_floor(start: Int)
   | pool
+  | rest_of(start: Int)
   | fund(fund: Int, start: Int)
   | rest_of_pool
 
@@ -375,6 +376,10 @@ fn Term.pour(self, edit outcome: Outcome, node: Int, credits: Int, stream: Strea
   }
 
   if manner is :with_routes and @nodes[node].route is some(fund) {
+    if @room(outcome, node, :by_weight) > 0 {
+      placed += @pour(edit outcome, node, credits - placed, :rest_of(node))
+    }
+
     outcome.spill(name_of(node), fund, credits - placed)
     return credits
   }

@@ -32,7 +32,9 @@ fn held_back_by(term: Term, outcome: Outcome, project: Int) -> Text {
   if full.first() is some(group) { return cap_on(term, group) }
   if reaching.has("pool")
       and not outcome.has_rest_of_pool
-      and path.first_where(i => let_in_its_cap(term, outcome, i)) is some(group) {
+      and path.first_where(
+        i => let_in_its_cap(term, outcome, i) and not got_a_second_offer(term, outcome, i)
+      ) is some(group) {
     return "{cap_on(term, group)}, part of which overflowed"
   }
 
@@ -50,6 +52,10 @@ fn let_in_its_cap(term: Term, outcome: Outcome, group: Int) -> Bool {
     sharing.occasion == :pouring(group, :pool)
       and term.nodes[group].cap == sharing.credits + sharing.parts.sum(part => part.had)
   })
+}
+
+fn got_a_second_offer(term: Term, outcome: Outcome, group: Int) -> Bool {
+  outcome.payments.any(paid => paid.stream is :rest_of(start) and term.path(group).has(start))
 }
 
 pub fn totals(term: Term, outcome: Outcome) -> List<Text> {
@@ -91,6 +97,7 @@ fn origin(term: Term, payment: Payment) -> Text {
     :floor(start) | :rest_of_floor(start) => "the floor of {route(term, start, project)}"
     :pool => route(term, 0, project)
     :fund(fund, start) => "f{fund} > {route(term, start, project)}"
+    :rest_of(start) => "the rest of {route(term, start, project)}"
     :rest_of_pool => "the rest of {route(term, 0, project)}"
   }
 }
@@ -136,7 +143,8 @@ fn heading(sharing: Sharing) -> Text {
       :rest_of_floor(start) => "equally, to complete the floor of n{start}"
       :pool => "by weight"
       :fund(fund, _) => "by weight, from f{fund}"
-      :rest_of_pool => "by weight, from the rest of the pool"
+      :rest_of_pool | :rest_of(0) => "by weight, from the rest of the pool"
+      :rest_of(start) => "by weight, from the rest of n{start}"
     }
   }
 }

@@ -1,12 +1,10 @@
 // Reads a rules file, and refuses it at its first mistake.
 import ./divide { Credits, Weight, max_credits }
 import ./lines { Line, Mistake, Settings, appearance }
-import ./rules { Fund, Recipient, Rules }
+import ./rules { Fund, Recipient, Rules, pool_name }
 
 // Everything that walks the tree is recursive, so its depth needs a limit.
 pub const max_nesting = 100
-
-const pool_name = "pool"
 
 // These uses of a name are checked at the end, since it may be declared further down.
 data Route { line: Int, fund: Text }

@@ -3,13 +3,35 @@ import ./account { Account, Receipt, headroom, obeys }
 import ./books { Books, is_accounted_for }
 import ./divide { Bid, Credits, Weight, fair_share, max_credits, total_room }
 import ./flow {
-  is_poured, overflow_into, overflow_of_members, room_is_members_room, room_with, true_bids,
-  true_room,
+  is_poured, members_use_up_room, room_is_members_room, room_is_the_same, room_with, true_bids,
+  true_room, uses_up_room,
 }
 import ./guarantees { meets_guarantees, members_only_gain, most }
 import ./history { Bidder, Brim, Source }
-import ./reach { no_true_room_is_no_room, only_gains, reaches_room, unchanged_only_gains }
+import ./pool_flow {
+  is_pool_poured, kept, kept_by_members, overflow_into, overflow_of_members, pouring_exists,
+}
+import ./reach {
+  gains_add_up, no_true_room_is_no_room, only_gains, reaches_room, unchanged_only_gains,
+}
 import ./rules { Recipient }
+
+spec fn follows_the_rules(
+  recipient: Recipient,
+  before: Account,
+  after: Account,
+  offered: Int,
+  source: Source,
+) -> Bool {
+  if source is :pool { return is_pool_poured(recipient, before, after, offered) }
+  is_poured(recipient, before, after, offered, source)
+}
+
+spec fn tree_size(recipient: Recipient) -> Int {
+  claim result > 0
+
+  1 + recipient.members.sum(member => tree_size(member))
+}
 
 // Returns the credits that the recipient neither used nor sent along an overflow route.
 pub fn pour(
@@ -21,7 +43,7 @@ pub fn pour(
 ) -> Credits {
   proved require obeys(recipient, account)
   claim obeys(recipient, account)
-  claim is_poured(recipient, old account, account, offered, source)
+  claim follows_the_rules(recipient, old account, account, offered, source)
 
   claim if source is not :pool { identical(books.unspent, old books.unspent) }
   claim if source is :pool {
@@ -37,6 +59,11 @@ pub fn pour(
     account.award == max_credits or not reaches_room(recipient, account)
   }
 
+  claim if source is :pool {
+    account.award == old account.award + kept(recipient, old account, offered)
+  }
+
+  claim if source is not :rest_of_floor(_) { uses_up_room(recipient, old account, account) }
   claim only_gains(recipient, old account, account)
   claim is_accounted_for(offered - result, old account, account, old books, books)
   claim if meets_guarantees(recipient, old account) { meets_guarantees(recipient, account) }
@@ -48,9 +75,11 @@ pub fn pour(
   }
 
   claim members_only_gain(recipient, old account, account)
+  decreases (Int(source is :pool), tree_size(recipient), 1)
 
   proof no_true_room_is_no_room(recipient, account, source)
   proof unchanged_only_gains(recipient, account)
+  proof pouring_exists(recipient, account, account, account, 0)
   if offered == 0 { return 0 }
   let_in = min(offered, headroom(recipient, account))
   if source is :pool and recipient.cap == account.award + let_in { account.took_in_its_cap = true }
@@ -63,7 +92,21 @@ pub fn pour(
     unused += pour_into_members(recipient, edit account, let_in, source, edit books)
   }
 
-  fund = open_route(recipient, source) else return unused
+  // Overflow from inside may have used up a cap, and so left room under it.
+  route = open_route(recipient, source)
+  spec shared = account
+  proof room_is_the_same(recipient, account, :rest_of(recipient.name), recipient.members.size)
+  proof no_true_room_is_no_room(recipient, account, :rest_of(recipient.name))
+  if route is not none and unused > 0 and room(recipient, account, :rest_of(recipient.name)) > 0 {
+    unused = pour(recipient, edit account, unused, :rest_of(recipient.name), edit books)
+    proof gains_add_up(recipient, old account, shared, account)
+  }
+
+  prove if source is :pool { is_pool_poured(recipient, old account, account, offered) } by {
+    pouring_exists(recipient, old account, shared, account, offered)
+  }
+
+  fund = route else return unused
   send_along_route(recipient, account, fund, unused, edit books)
   0
 }
@@ -93,7 +136,7 @@ fn pour_into_members(
   claim obeys(group, account)
   claim every i, member in group.members {
     share = fair_share(offered, true_bids(group, old account, source), i)
-    is_poured(member, (old account).members[i], account.members[i], share, source)
+    follows_the_rules(member, (old account).members[i], account.members[i], share, source)
   }
 
   claim if source is not :pool { identical(books.unspent, old books.unspent) }
@@ -114,6 +157,12 @@ fn pour_into_members(
     }
   }
 
+  claim if source is :pool {
+    account.award
+      == old account.award + kept_by_members(group, old account, offered, group.members.size)
+  }
+
+  claim if source is not :rest_of_floor(_) { uses_up_room(group, old account, account) }
   claim only_gains(group, old account, account)
   claim is_accounted_for(offered - result, old account, account, old books, books)
   claim if meets_guarantees(group, old account) { meets_guarantees(group, account) }
@@ -123,6 +172,7 @@ fn pour_into_members(
   }
 
   claim members_only_gain(group, old account, account)
+  decreases (Int(source is :pool), tree_size(group), 0)
 
   shares =
     books.history.share(group.name, :pouring(source), offered, bidders(group, account, source))
@@ -139,6 +189,16 @@ fn pour_into_members(
 
   for i, member in group.members {
     invariant if source is not :pool { account.award == old account.award + offered - unused }
+    invariant if source is :pool {
+      account.award == old account.award + kept_by_members(group, old account, offered, i)
+    }
+
+    invariant if source is not :rest_of_floor(_) {
+      every j in 0..i {
+        uses_up_room(group.members[j], (old account).members[j], account.members[j])
+      }
+    }
+
     invariant unused == offered - shares[..i].sum()
     invariant obeys(group, account)
     invariant every j in 0..i {
@@ -161,7 +221,13 @@ fn pour_into_members(
 
     invariant every j in i..group.members.size { account.members[j] == (old account).members[j] }
     invariant every j in 0..i {
-      is_poured(group.members[j], (old account).members[j], account.members[j], shares[j], source)
+      follows_the_rules(
+        group.members[j],
+        (old account).members[j],
+        account.members[j],
+        shares[j],
+        source,
+      )
     }
 
     invariant is_accounted_for(offered - unused, old account, account, old books, books)
@@ -169,6 +235,10 @@ fn pour_into_members(
     before = account.members[i].award
     unused -= shares[i] - pour(member, edit account.members[i], shares[i], source, edit books)
     account.award += account.members[i].award - before
+  }
+
+  prove if source is not :rest_of_floor(_) { uses_up_room(group, old account, account) } by {
+    members_use_up_room(group, old account, account)
   }
 
   unused

@@ -7,6 +7,7 @@ import ./divide { Bid, fair_share }
 import ./flow { allowance, is_poured, true_bids }
 import ./fund_flow { bids_line_up, fund_bids, is_delivered, members_bids }
 import ./history { Source }
+import ./pool_flow { Pouring, is_pool_poured, is_poured_by, pool_share, unplaced }
 import ./rules { Fund, Recipient, Rules }
 
 // No project has a receipt from a source that the rules don't let reach it.
@@ -41,10 +42,11 @@ pub spec fn keeps_to_its_paths(
   }
 }
 
-// The recipient owns the floor, or has a weight in the fund.
+// The recipient owns the floor or the route, or has a weight in the fund.
 pub spec fn enters_at(source: Source, funds: [Fund], recipient: Recipient) -> Bool {
   match source {
     :floor(owner) | :rest_of_floor(owner) => owner == recipient.name
+    :rest_of(sender) => sender == recipient.name and recipient.overflow is not none
     :fund(name) => any fund in funds {
       fund.name == name and (fund.weights.get(recipient.name) else 0) > 0
     }

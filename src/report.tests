@@ -315,6 +315,22 @@ test "a cap isn't blamed if it still had room when the rest of the pool ran out"
   expect limit_on("b", text) == "its share of pool"
 }
 
+// b would get no more from a larger pool, or with a higher cap on g.
+test "a cap above a sender is still blamed if it's why the sender's rest ran out" {
+  text = `
+    pool 200
+    faculty f cap 50 {
+      group g cap 40 overflow reserve {
+        project a request 5 overflow reserve
+        project b request 99
+      }
+    }
+    project c request 500
+    fund reserve
+    `
+  expect limit_on("b", text) == "the cap of 50 on f, part of which overflowed"
+}
+
 test "each award is traced to floors, the pool and funds, and each fund to what overflowed" {
   text = `
     pool 130

@@ -2,6 +2,7 @@
 import unicode
 import ./divide { Offer, Round }
 import ./history { Bidder, Brim, History, Sharing, Step }
+import ./rules { pool_name }
 
 pub fn describe(history: History) -> Text {
   if history.steps.is_empty() { return "There's nothing to share.\n" }
@@ -52,7 +53,8 @@ fn purpose_text(sharing: Sharing) -> Text {
     :pouring(:floor(owner)) => "by weight, toward the floor of {owner}"
     :pouring(:rest_of_floor(owner)) => "equally, to complete the floor of {owner}"
     :pouring(:fund(name)) => "by weight, from {name}"
-    :pouring(:rest_of_pool) => "by weight, from the rest of the pool"
+    :pouring(:rest_of(sender)) if sender != pool_name => "by weight, from the rest of {sender}"
+    :pouring(:rest_of(_) | :rest_of_pool) => "by weight, from the rest of the pool"
     :pouring(:pool) | :emptying_fund => "by weight"
   }
 }

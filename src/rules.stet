@@ -1,6 +1,8 @@
 // What the committee wrote.
 import ./divide { Credits, Weight }
 
+pub const pool_name = "pool"
+
 pub type Kind = pool | faculty | group | project(request: Credits)
 
 pub table Kind.keyword(self) -> Str {

@@ -44,6 +44,10 @@ fn origin(source: Source, path: [Text], funds: Map<Text, Fund>) -> Text {
       if at + 1 == path.size { "its own floor" } else { "the floor of {route(path[at..])}" }
     }
     :pool => route(path)
+    :rest_of(sender) => {
+      at = path.find(sender) else panic("a sender only pours its rest into itself")
+      "the rest of {route(path[at..])}"
+    }
     :rest_of_pool => "the rest of {route(path)}"
     :fund(name) => {
       fund = funds.get(name) else panic("only the rules' funds are poured")

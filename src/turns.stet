@@ -4,26 +4,33 @@ import ./allocate { Allocation }
 import ./history { Source }
 import ./rules { Rules }
 
-// Floors and the pool have turn 0, each fund has a turn after that, and the rest of the pool has
-// the last.
+// Floors, the pool and what's shared again ahead of a route have turn 0. Each fund has a turn after
+// that, and the rest of the pool has the last.
 pub type Turn = Int
 
-pub type Turns { of_fund: Map<Text, Turn>, with_credits: Set<Turn> }
+pub type Turns { of_fund: Map<Text, Turn>, with_credits: Set<Turn>, shared_again: Set<Text> }
 
 pub fn Turns.new(rules: Rules, allocation: Allocation) -> Turns {
-  var turns = Turns { of_fund: Map(), with_credits: Set() }
+  var turns = Turns { of_fund: Map(), with_credits: Set(), shared_again: Set() }
   for index, fund in rules.funds { turns.of_fund[fund.name] = index + 1 }
   for step in allocation.books.history.steps {
     if step is :overflow(sent) { turns.with_credits.add(turns.of(:fund(sent.fund))) }
+    if step is :sharing(sharing) and sharing.purpose is :pouring(:rest_of(sender)) {
+      turns.shared_again.add(sender)
+    }
   }
 
-  if allocation.rest_of_pool > 0 { turns.with_credits.add(turns.of(:rest_of_pool)) }
+  if allocation.rest_of_pool > 0 {
+    turns.with_credits.add(turns.of(:rest_of_pool))
+    turns.shared_again.add(rules.top.name)
+  }
+
   turns
 }
 
 fn Turns.of(self, source: Source) -> Turn {
   match source {
-    :floor(_) | :rest_of_floor(_) | :pool => 0
+    :floor(_) | :rest_of_floor(_) | :pool | :rest_of(_) => 0
     :fund(name) => @of_fund.get(name) else panic("credits only overflow into the rules' funds")
     :rest_of_pool => @of_fund.size + 1
   }
@@ -34,6 +41,9 @@ pub fn Turns.chance_from(self, source: Source) -> Turn? {
   turn = @of(source)
   if @with_credits.has(turn) { turn } else { none }
 }
+
+// Whether the pool, a faculty or a group had credits left, and offered them to its members again.
+pub fn Turns.has_shared_again(self, name: Str) -> Bool { @shared_again.has(name) }
 
 // The last turn that paid anything into an account.
 pub fn Turns.last_payment(self, account: Account) -> Turn {

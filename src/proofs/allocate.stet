@@ -76,7 +76,7 @@ proof fn stage_keeps_to_paths(source: Source, rules: Rules, stages: Stages, end:
   if k == 0 {
     blank_keeps_to_paths(source, funds, top, start, is_pool)
     floors_keep_to_paths(source, funds, top, start, floored, is_pool, credits)
-    pour_keeps_to_paths(source, funds, top, floored, after, is_pool, credits - floored.award, :pool)
+    pool_keeps_to_paths(source, funds, top, floored, after, is_pool, credits - floored.award)
     return
   }
 

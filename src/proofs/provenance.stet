@@ -80,6 +80,79 @@ pub proof fn pour_keeps_to_paths(
   }
 }
 
+pub proof fn pool_keeps_to_paths(
+  source: Source,
+  funds: [Fund],
+  top: Recipient,
+  before: Account,
+  after: Account,
+  from_above: Bool,
+  offered: Int,
+) {
+  require is_pool_poured(top, before, after, offered) and (source is not :pool or from_above)
+  claim still_keeps(source, funds, top, before, after, from_above)
+
+  prove every pouring: Pouring {
+    if is_poured_by(pouring, top, before, after, offered) {
+      still_keeps(source, funds, top, before, after, from_above)
+    }
+  } by {
+    pouring_keeps_to_paths(source, funds, top, before, after, from_above, offered, pouring)
+  }
+}
+
+proof fn pouring_keeps_to_paths(
+  source: Source,
+  funds: [Fund],
+  recipient: Recipient,
+  before: Account,
+  after: Account,
+  from_above: Bool,
+  offered: Int,
+  pouring: Pouring,
+) {
+  require is_poured_by(pouring, recipient, before, after, offered)
+  require offered <= 0 or source is not :pool or from_above
+  claim still_keeps(source, funds, recipient, before, after, from_above)
+
+  if offered <= 0 or recipient.kind is :project(_) {
+    pour_keeps_to_paths(source, funds, recipient, before, after, from_above, offered, :pool)
+    return
+  }
+
+  shared = pouring.shared
+  prove every i, member in recipient.members {
+    is_reached = reaches_member(source, funds, recipient, member, from_above)
+    still_keeps(source, funds, member, before.members[i], shared.members[i], is_reached)
+  } by {
+    is_reached = reaches_member(source, funds, recipient, member, from_above)
+    share = pool_share(recipient, before, min(offered, allowance(recipient, before)), i)
+    pouring_keeps_to_paths(
+      source,
+      funds,
+      member,
+      before.members[i],
+      shared.members[i],
+      is_reached,
+      share,
+      pouring.members[i],
+    )
+  }
+
+  if after == shared { return }
+  rest = unplaced(recipient, before, offered)
+  pour_keeps_to_paths(
+    source,
+    funds,
+    recipient,
+    shared,
+    after,
+    from_above,
+    rest,
+    :rest_of(recipient.name),
+  )
+}
+
 pub proof fn fund_keeps_to_paths(
   source: Source,
   funds: [Fund],

@@ -11,6 +11,17 @@ pub proof fn unchanged_only_gains(recipient: Recipient, account: Account) {
   }
 }
 
+pub proof fn gains_add_up(recipient: Recipient, before: Account, between: Account, after: Account) {
+  require only_gains(recipient, before, between) and only_gains(recipient, between, after)
+  claim only_gains(recipient, before, after)
+
+  prove every i in 0..recipient.members.size {
+    only_gains(recipient.members[i], before.members[i], after.members[i])
+  } by {
+    gains_add_up(recipient.members[i], before.members[i], between.members[i], after.members[i])
+  }
+}
+
 pub proof fn gains_make_no_room(fund: Fund, recipient: Recipient, before: Account, after: Account) {
   require only_gains(recipient, before, after)
   claim has_no_new_room(fund, recipient, before, after)
