@@ -1,4 +1,5 @@
 import ./allocate { allocate }
+import ./model { Outcome, Term, crowded_term }
 import ./parse { parse }
 import ./report { report }
 
@@ -167,4 +168,47 @@ test "an odd credit that would break a cap passes to the next in order" {
       2  from the overflow of donor
 
     """
+}
+
+// Every award, in the order of a term's nodes.
+fn all_awards(account: Account) -> List<Int> {
+  var awards: List<Int> = [account.award]
+  for member in account.members { awards.append(all_awards(member)) }
+  awards
+}
+
+fn awards_on(term: Term) -> List<Int> { all_awards(allocate(parse(term.text())).top) }
+
+test "what a fund gives each recipient is less than one credit from its exact share" {
+  // Fractions matter most when there are only a few credits.
+  drawn = crowded_term(u64(each(0..1000)))
+  term = Term { ..drawn, pool: each(3, 5, 8, 12, 20, drawn.pool) }
+  awards = awards_on(term)
+  start = Outcome {
+    awards: awards.map(_ => 0),
+    funds: [term.pool],
+    left_over: [0],
+    left_in_pool: 0,
+  }
+
+  for tier in term.exact_shares(start, 0) {
+    for i in tier.recipients {
+      error =
+        model.times(awards[i], tier.weight) - model.times(tier.credits, term.fund_weight(0, i))
+      expect -tier.weight < error < tier.weight
+    }
+  }
+}
+
+test "a cap that a fund doesn't fill makes no difference to how it shares" {
+  term = crowded_term(u64(each(0..2000)))
+  awards = awards_on(term)
+  for i, node in term.nodes {
+    if node.cap is none or node.cap == awards[i] { continue }
+    var uncapped = copy term
+    uncapped.nodes[i].cap = none
+    expect awards_on(uncapped) == awards
+    expect report_on(uncapped.text()).cut_text("Rounds").1
+      == report_on(term.text()).cut_text("Rounds").1
+  }
 }

@@ -137,6 +137,33 @@ fn Term.keep_unused_tags(edit self) {
   }
 }
 
+// The whole pool overflows into one fund, whose recipients are crowded under small, nested caps.
+// Those outside any group are larger, so that the others' fractions could add up in their shares.
+pub fn crowded_term(seed: u64) -> Term {
+  var dice = Dice.new(seed), open = 0
+  top = Node { parent: -1, request: none, route: 0, fund_weights: [none] }
+  var term = Term { pool: dice.credits(16), fund_routes: [none], nodes: [top] }
+  for _ in 0..dice.rng.below(25) {
+    while open > 0 and dice.one_in(6) { open = term.nodes[open].parent }
+    is_group = dice.one_in(if open == 0 { 2 } else { 6 })
+    is_covered = term.path(open).any(above => term.nodes[above].fund_weights[0] is not none)
+    is_chosen = not is_covered and dice.one_in(10) == is_group
+    scale = if open == 0 { 4 } else { 1 }
+    term.nodes.push(Node {
+      parent: open,
+      request: if is_group { none } else { dice.credits(8 * scale) },
+      weight: if open == 0 { 0 } else { 1 },
+      cap: if dice.one_in(5) != is_group { dice.credits(7) } else { none },
+      route: none,
+      fund_weights: [if is_chosen { dice.weight(4 * scale) } else { none }],
+    })
+
+    if is_group { open = term.nodes.size - 1 }
+  }
+
+  term
+}
+
 // A test gets too few seeds to reach the rarer cases with one term for each.
 pub fn random_terms(seed: u64) -> List<Term> {
   List.filled_by(10, i => random_term(seed *% 10 +% u64(i)))
@@ -415,6 +442,51 @@ fn Term.pay_floors(self, edit outcome: Outcome, needs: [Int], node: Int, credits
   for stream in [Stream.floor(node), Stream.rest_of_floor(node)] {
     _ = @pour(edit outcome, node, credits - @total(outcome, node), stream)
   }
+}
+
+// Some of a fund's recipients, whose exact shares are `credits` divided by their weights. They were
+// stopped by the room or the cap of `node`, or if that's none, by the fund running out.
+pub data Tier { node: Int?, recipients: List<Int>, credits: Int, weight: Int }
+
+pub fn Term.fund_weight(self, fund: Int, node: Int) -> Int {
+  @nodes[node].fund_weights[fund] else 0
+}
+
+fn Term.settled_in(self, tiers: [Tier], node: Int) -> Int {
+  tiers.filter(tier => tier.node is some(at) and @path(at).has(node)).sum(tier => tier.credits)
+}
+
+// Raises everyone's share together, and stops each recipient at the first limit that it meets.
+pub fn Term.exact_shares(self, outcome: Outcome, fund: Int) -> List<Tier> {
+  var rising = @indexes().filter(i => @fund_weight(fund, i) > 0), tiers = List<Tier>()
+  while not rising.is_empty() {
+    var first = Tier {
+      node: none,
+      recipients: rising,
+      credits: outcome.funds[fund] - @settled_in(tiers, 0),
+      weight: rising.sum(i => @fund_weight(fund, i)),
+    }
+
+    for node in @indexes() {
+      recipients = rising.filter(i => @path(i).has(node))
+      weight = recipients.sum(i => @fund_weight(fund, i))
+      limit = if rising.has(node) {
+        @room(outcome, node, :by_weight)
+      } else {
+        @under_cap(outcome, node)
+      }
+
+      credits = limit - @settled_in(tiers, node)
+      if weight > 0 and times(credits, first.weight) <= times(first.credits, weight) {
+        first = Tier { node, recipients, credits, weight }
+      }
+    }
+
+    rising.retain(i => not first.recipients.has(i))
+    tiers.push(first)
+  }
+
+  tiers
 }
 
 fn Term.empty_fund(self, edit outcome: Outcome, fund: Int) {
