@@ -1,13 +1,7 @@
 # Notes
 
 ## Open questions
-SPEC.md is a short brief. These are the choices that the owner is likeliest to want changed.
-
-- **May a cap that's never reached change how a fund is shared?** Here it may, since what's left under
-  the cap is split among its recipients in whole credits first. Each can lose a fraction of a credit,
-  and those add up for someone outside. Take a fund of 6 for ten projects of weight 1 in a group, and
-  one of weight 10 outside it. The outsider gets 3, but with a cap of 5 on the group it gets 4, and the
-  group only 2. The alternative is to keep those parts exact, and round once with the caps in view.
+None.
 
 ## What must always hold
 1. The awards and the unspent remainder add up to the pool exactly, in whole credits.
@@ -15,14 +9,15 @@ SPEC.md is a short brief. These are the choices that the owner is likeliest to w
    however many routes lead to it.
 3. If the guarantees can all be met, they are. Each one that isn't met is reported.
 4. Credits are shared in proportion to weight. Fractions are settled by largest remainder, and a tie
-   goes to whoever is declared first. That's so of each sharing by itself, and splitting a cap among a
-   fund's recipients is a sharing of its own.
+   goes to whoever is declared first.
 5. No credit is left unspent while a project that it could reach has room for it.
 6. The explanation is true: a project's sources add up to its award, and the limit that's named is
    one that held it back.
 7. No project loses a guarantee unnoticed through a tag that no floor names.
 8. Nobody sends credits along a route while a project inside them, with no full cap or weight of 0 in
    the way, has room for them.
+9. What a fund gives each recipient is less than one credit from its exact share, and a cap that the
+   fund doesn't fill makes no difference to how it shares what it has.
 
 ## Other rules that a user would notice
 - A fund can't top up a project whose faculty or group is at its cap.

@@ -94,14 +94,20 @@ file counts, even in another block. To keep a tag that you aren't using, write `
    they're shared inside it once more, by weight, without routes and within every cap. The report
    calls those "the rest of" it. What its members have already sent stays sent.
 3. **Each fund,** in the order that they're declared, is shared in the same way by its own weights.
-   Recipients under the same cap share what's left of it by those weights, in whole credits. What
-   nobody can take follows the fund's overflow route, or stays unspent.
+   The exact shares stay within each recipient's room and every cap above it. What nobody can take
+   follows the fund's overflow route, or stays unspent.
 4. **The rest of the pool** is shared by weight once more, without overflow routes, if anyone has
    room for it. That only happens where overflow from inside a group used up its cap in step 2.
 
 **Fractions** are exact until a sharing's last round. Then every share is rounded down, and the
 credits left over go one each to the largest fractions. A tie goes to whoever is declared first in
 the file.
+
+A fund's shares are also rounded just once. Where the exact shares fill a cap, the recipients under
+it settle their odd credits among themselves, innermost cap first, so that it ends full. The rounds
+show them as one row, with their group's name and their total weight, and then in a sharing of their
+own. All the others settle theirs together. An odd credit that would break a cap passes to the next
+in order, and the one passed over is shown as "rounded down by the cap on" the nearest such group.
 
 ## What's proved, and what's tested
 
@@ -115,9 +121,9 @@ remainders that the report is given. The claims are on `allocate`, in src/alloca
   all met. Those listed as unmet are exactly those who got less than their guarantee.
 - Each award, and what stays in the pool and in each fund, is exactly what the four steps above
   give. So every sharing uses the weights that the rules state, odd credits go to the largest
-  fractions, and a tie goes to whoever comes first. A recipient's limit is its true room, or in a
-  fund its part of a cap above it. That part is already rounded, so a fund's shares aren't always
-  within a credit of the exact ones.
+  fractions, and a tie goes to whoever comes first. A recipient's limit is its true room.
+- What a fund gives each recipient is less than one credit from its exact share, and a cap that the
+  exact shares fill ends full.
 - No credit stays in the pool or in a fund while a project that it could reach from there has room.
   It could reach one if no full cap or weight of 0 is in the way. This takes as given that every
   route leads to a fund, and a fund's to a later one. That other rules are refused is only tested.
@@ -129,12 +135,14 @@ remainders that the report is given. The claims are on `allocate`, in src/alloca
 - The rounds come to an end.
 
 The claim about the four steps restates them, and would share a mistake in them. So this is proved
-of each sharing too: nobody who has a weight and is below their limit in it is behind anyone else,
-weight for weight, by more than a credit's rounding on each side.
+of each sharing among the members of the pool or of a group too: nobody who has a weight and is below
+their limit in it is behind anyone else, weight for weight, by more than a credit's rounding on each
+side.
 
 These are only tested:
 
-- Reading the rules, including floors for tags.
+- Reading the rules, including floors for tags, and refusing a tag that has none.
+- That taking away a cap which a fund doesn't fill changes nothing in how it shares.
 - That the limit or cause which the report names is real, and which limit is named if several apply.
 - The report's text, including its totals, its rounds, its routes, what each fund is said to collect
   and the figures of a shortfall.

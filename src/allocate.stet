@@ -6,7 +6,7 @@ import ./books { Books }
 import ./divide { Credits, fair_share, max_credits }
 import ./floors { are_floors_paid, floors_keep_to_paths, pay_floors }
 import ./flow { allowance, is_rest_poured, true_bids, true_room }
-import ./fund_flow { fair_shares, fund_bids, is_emptied }
+import ./fund_flow { Payout, is_emptied, is_paid_out }
 import ./funds { empty_fund }
 import ./guarantees {
   any_solution_costs_least, guarantees_fit, least, meets_guarantees, unmet_guarantees,

@@ -291,14 +291,14 @@ test "a group's cap covers what a fund gives straight to its projects" {
   expect awards(text) == "idle=0 a=10 b=20 c=70 unspent=0"
 }
 
-// This is an open question in NOTES.md. The exact shares are 3 for c and 3 for the group.
-test "a cap is split in whole credits before a fund is shared, even if it's never reached" {
+// The exact shares are 3 for c and 3 for the group.
+test "a fund gives the same shares with a cap that's never reached as without it" {
   inside = List.filled_by(10, i => "project p{i} request 9\n").join("")
   targets = List.filled_by(10, i => "to p{i}\n").join("")
-  (cap, expected) = each(("", "c=3 unspent=0"), ("cap 5", "c=4 unspent=0"))
+  cap = each("", "cap 5")
   text = "pool 6 overflow common\ngroup g weight 0 {cap} \{\n{inside}}\n"
     + "project c request 9 weight 0\nfund common \{\n{targets}to c weight 10\n}"
-  expect awards(text).ends_with(expected)
+  expect awards(text).ends_with("c=3 unspent=0")
 }
 
 test "a fund's credits never take a recipient's route, so they can't loop" {

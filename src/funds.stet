@@ -3,15 +3,17 @@ part proofs/funds
 
 import ./account { Account, headroom, obeys }
 import ./books { Books }
-import ./divide { Bid, Credits, divide, max_credits }
-import ./flow { allowance }
+import ./divide { max_credits }
 import ./fund_flow {
-  bids_line_up, fair_shares, fitted, fund_bids, is_delivered, is_emptied, members_bids,
+  Payout, are_in_order, is_delivered, is_emptied, is_listed, is_paid_out, stands_for, takes_no_more,
 }
-import ./guarantees { meets_guarantees }
-import ./history { Bidder }
-import ./pour { bidder_for, pour }
-import ./reach { fund_reaches_room, only_gains, unchanged_only_gains }
+import ./fund_rounds
+import ./guarantees { meets_guarantees, members_only_gain }
+import ./history { Source }
+import ./levels { Claimant, can_fill }
+import ./portions { Portion, apportion, fits }
+import ./pour { brim_at, pour, room }
+import ./reach { fund_reaches_room, no_true_room_is_no_room, only_gains, unchanged_only_gains }
 import ./rules { Fund, Recipient }
 
 // What the fund's recipients can't take goes along its overflow route, or else stays in it.
@@ -29,24 +31,18 @@ pub fn empty_fund(fund: Fund, top: Recipient, edit account: Account, edit books:
   }
 
   var credits = books.withdraw_all(fund.name)
-  spec fair = fair_shares(credits, fund_bids(fund, top, account))
   if credits > 0 and not fund.weights.is_empty() {
-    shares =
-      books.history.share(fund.name, :emptying_fund, credits, bidders_within(top, account, fund))
-    prove shares == fair
-    _ = deliver(top, edit account, fund, shares, 0, edit books)
-    credits -= shares.sum()
+    claimant = claimant_for(top, account, fund, 0)
+    portion = apportion(claimant, credits)
+    books.history.note_sharings(fund_rounds.sharings(fund.name, credits, claimant, portion))
+    deliver(top, edit account, fund, claimant, portion, edit books)
+    prove is_paid_out(Payout { claimant, portion }, fund, credits, top, old account, account)
+    credits -= portion.credits
   } else {
-    prove every share in fair { share == 0 } by {
-      if credits > 0 { reserve_has_no_bids(fund, top, account, top.members.size) }
-    }
-
     proof unchanged_only_gains(top, account)
     prove if credits > 0 { not fund_reaches_room(fund, top, account) } by {
       reserve_reaches_nobody(fund, top, account)
     }
-
-    proof nothing_is_delivered(fund, top, account, fair, 0)
   }
 
   if fund.overflow is some(next) {
@@ -56,125 +52,109 @@ pub fn empty_fund(fund: Fund, top: Recipient, edit account: Account, edit books:
   }
 }
 
-// The fund's recipients at or inside this one, in the order that they're declared.
-fn bidders_within(recipient: Recipient, account: Account, fund: Fund) -> List<Bidder> {
+// Gathers the fund's recipients at or inside this one, and leaves out members who can't take any.
+fn claimant_for(recipient: Recipient, account: Account, fund: Fund, position: Size) -> Claimant {
   proved require obeys(recipient, account)
-  claim result.map(bidder => bidder.bid) == fund_bids(fund, recipient, account)
-  claim caps_are_shared(fund, recipient, account)
+  claim stands_for(result, fund, recipient, account) and result.position == position
+  claim can_fill(result) and (result.room > 0 or takes_no_more(fund, recipient, account))
 
+  source = Source.fund(fund.name)
   if fund.weights.get(recipient.name) is some(weight) {
-    return [bidder_for(recipient, account, weight, :fund(fund.name))]
+    proof no_true_room_is_no_room(recipient, account, source)
+    limit = if weight > 0 { room(recipient, account, source) } else { 0 }
+    brim = brim_at(recipient, account.award + limit, source)
+    return Claimant { name: recipient.name, position, weight, room: limit, brim }
   }
 
-  var bidders = List<Bidder>()
+  var members = List<Claimant>()
   for i, member in recipient.members {
-    invariant bidders.map(bidder => bidder.bid) == members_bids(fund, recipient, account, i)
+    invariant are_in_order(members, i) and every each in members {
+      can_fill(each)
+        and stands_for(each, fund, recipient.members[each.position], account.members[each.position])
+    }
+
     invariant every j in 0..i {
-      caps_are_shared(fund, recipient.members[j], account.members[j])
+      is_listed(members, j) or takes_no_more(fund, recipient.members[j], account.members[j])
     }
 
-    bidders.append(bidders_within(member, account.members[i], fund))
+    claimant = claimant_for(member, account.members[i], fund, i)
+    if claimant.room > 0 { members.push(claimant) }
   }
 
-  if recipient.cap is not none { fit_under_cap(edit bidders, recipient, account) }
-  bidders
+  weight = members.sum(member => member.weight)
+  limit = min(headroom(recipient, account), members.sum(member => member.room))
+  brim = brim_at(recipient, account.award + limit, source)
+  Claimant { name: recipient.name, position, weight, room: limit, brim, members }
 }
 
-// Recipients inside the same capped group compete for its headroom, by their weights in the fund.
-fn fit_under_cap(edit bidders: List<Bidder>, group: Recipient, account: Account) {
-  proved require obeys(group, account)
-  spec bids = (old bidders).map(bidder => bidder.bid)
-  claim bidders.map(bidder => bidder.bid) == fitted(allowance(group, account), bids)
-  claim is_cap_shared(allowance(group, account), bids, bidders.map(bidder => bidder.bid))
-
-  parts = divide(headroom(group, account), bidders.map(bidder => bidder.bid)).shares
-  for i, edit bidder in bidders {
-    if parts[i] < bidder.bid.limit {
-      bidder.bid.limit = parts[i]
-      bidder.brim = :part_of_cap(group.name)
-    }
-  }
-}
-
-// Carries the shares from `first` on down the tree, in the order of `bidders_within`. Returns the
-// position of the next share.
+// Carries a portion down the tree, to the fund's recipients.
 fn deliver(
   recipient: Recipient,
   edit account: Account,
   fund: Fund,
-  shares: [Credits],
-  first: Size,
+  claimant: Claimant,
+  portion: Portion,
   edit books: Books,
-) -> Size {
-  proved require obeys(recipient, account) and caps_are_shared(fund, recipient, account)
-  proved require are_within(fund_bids(fund, recipient, account), shares, first)
+) {
+  proved require obeys(recipient, account)
+  proved require stands_for(claimant, fund, recipient, account) and fits(claimant, portion)
   claim obeys(recipient, account) and identical(books.unspent, old books.unspent)
-  claim result == first + fund_bids(fund, recipient, old account).size
-  claim is_delivered(fund, recipient, old account, account, shares, first)
+  claim is_delivered(fund, recipient, old account, account, claimant, portion)
   claim only_gains(recipient, old account, account)
-  claim if are_filled(fund_bids(fund, recipient, old account), shares, first) {
-    account.award == max_credits or not fund_reaches_room(fund, recipient, account)
-  }
-
+  claim if portion.credits == claimant.room { takes_no_more(fund, recipient, account) }
   claim if meets_guarantees(recipient, old account) { meets_guarantees(recipient, account) }
 
   if fund.weights.has(recipient.name) {
-    _ = pour(recipient, edit account, shares[first], :fund(fund.name), edit books)
-    return first + 1
+    proof no_true_room_is_no_room(recipient, account, :fund(fund.name))
+    _ = pour(recipient, edit account, portion.credits, :fund(fund.name), edit books)
+    return
   }
 
-  proof total_is_within(fund_bids(fund, recipient, account), shares, first)
-  spec inside = members_bids(fund, recipient, account, recipient.members.size)
-  prove are_within(inside, shares, first)
-  var next = first
-  for i, member in recipient.members {
-    invariant next == first + members_bids(fund, recipient, old account, i).size <= shares.size
-    invariant account.award == old account.award + shares[first..next].sum()
-    invariant account.receipts == old account.receipts
-      and account.members.size == recipient.members.size
-    invariant if recipient.kind is not :project(_) {
-      account.award == account.members.sum(each => each.award)
-    }
-
-    invariant every j in 0..i {
-      only_gains(recipient.members[j], (old account).members[j], account.members[j])
-    }
-
-    invariant if are_filled(inside, shares, first) and account.award < max_credits {
-      every j in 0..i {
-        not fund_reaches_room(fund, recipient.members[j], account.members[j])
-      }
-    }
-
+  proof unchanged_only_gains(recipient, account)
+  for k, member in claimant.members {
+    invariant account.award == old account.award and account.receipts == old account.receipts
+    invariant account.members.size == recipient.members.size
+    invariant account.members.sum(each => each.award)
+      == (old account).members.sum(each => each.award)
+        + portion.members[..k].sum(each => each.credits)
     invariant identical(books.unspent, old books.unspent)
-    invariant every j in i..recipient.members.size {
-      account.members[j] == (old account).members[j]
+    invariant every i, each in recipient.members {
+      obeys(each, account.members[i])
+        and only_gains(each, (old account).members[i], account.members[i])
+        and (is_listed(claimant.members[..k], i) or account.members[i] == (old account).members[i])
     }
 
-    invariant every j in 0..i { obeys(recipient.members[j], account.members[j]) }
-    invariant every j in 0..i {
-      if meets_guarantees(recipient, old account) {
-        meets_guarantees(recipient.members[j], account.members[j])
-      }
-    }
-
-    invariant every j in 0..i {
-      start = first + members_bids(fund, recipient, old account, j).size
+    invariant members_only_gain(recipient, old account, account)
+    invariant every j in 0..k {
+      i = claimant.members[j].position
       is_delivered(
         fund,
-        recipient.members[j],
-        (old account).members[j],
-        account.members[j],
-        shares,
-        start,
+        recipient.members[i],
+        (old account).members[i],
+        account.members[i],
+        claimant.members[j],
+        portion.members[j],
       )
     }
 
-    proof bids_line_up(fund, recipient, old account, i, recipient.members.size)
-    before = account.members[i].award
-    next = deliver(member, edit account.members[i], fund, shares, next, edit books)
-    account.award += account.members[i].award - before
+    invariant every j in 0..k {
+      i = claimant.members[j].position
+      portion.members[j].credits < claimant.members[j].room
+        or takes_no_more(fund, recipient.members[i], account.members[i])
+    }
+
+    at = member.position
+    prove account.members[at] == (old account).members[at]
+    deliver(
+      recipient.members[at],
+      edit account.members[at],
+      fund,
+      member,
+      portion.members[k],
+      edit books,
+    )
   }
 
-  next
+  proof full_total_fills_each(claimant.members, portion.members)
+  account.award += portion.credits
 }

@@ -7,7 +7,6 @@ pub type Brim =
   | request
   | cap
   | members_full
-  | part_of_cap(owner: Text)
   | bottomless  // it would overflow any amount, and its limit is just the largest number
 
 pub data Bidder { name: Text, bid: Bid, brim: Brim }
@@ -21,7 +20,7 @@ pub type Source =
   | fund(name: Text)
   | rest_of_pool  // what's still in the pool after the funds
 
-pub type Purpose = guarantees | pouring(Source) | emptying_fund
+pub type Purpose = guarantees | pouring(Source) | emptying_fund | filling_cap(fund: Text)
 
 pub data Sharing {
   sharer: Text,
@@ -29,6 +28,7 @@ pub data Sharing {
   credits: Credits,
   bidders: List<Bidder>,
   division: Division,
+  passed_over: Map<Size, Text> = Map(),  // for a bidder, whose cap cost it an odd credit
 }
 
 pub data Overflow { from: Text, fund: Text, credits: Credits }
@@ -66,6 +66,10 @@ pub fn History.share(
   }
 
   shares
+}
+
+pub fn History.note_sharings(edit self, take sharings: List<Sharing>) {
+  for sharing in take sharings { @steps.push(:sharing(sharing)) }
 }
 
 pub fn History.note_overflow(edit self, take overflow: Overflow) {

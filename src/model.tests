@@ -307,18 +307,23 @@ table Stream.manner(self) -> Manner {
 pub data Payment { project: Int, credits: Int, stream: Stream }
 pub data Spill { from: Text, fund: Int, credits: Int }
 
-// One node's part in a sharing. `had` is its award beforehand, and `squeezed_by` is the outermost
-// group whose cap lowered its limit in a fund.
+// One node's part in a sharing. `had` is its award beforehand, and `stopped_by` is the group whose
+// cap kept an odd credit from it.
 pub data Part {
   node: Int,
   had: Int,
   weight: Int,
   limit: Int,
-  squeezed_by: Int? = none,
+  stopped_by: Int? = none,
   share: Int = 0,
 }
 
-pub type Occasion = guarantees(node: Int) | pouring(node: Int, Stream) | fund(Int)
+pub type Occasion =
+  | guarantees(node: Int)
+  | pouring(node: Int, Stream)
+  | fund(Int)
+  | filling_cap(node: Int, fund: Int)
+
 pub data Sharing { occasion: Occasion, credits: Int, parts: List<Part> }
 pub type Event = sharing(Sharing) | spill(Spill)
 
@@ -352,8 +357,12 @@ pub fn Outcome.spills_into(self, fund: Int) -> List<Spill> {
 fn Outcome.share(edit self, occasion: Occasion, credits: Int, take parts: List<Part>) -> List<Int> {
   shares = share(credits, parts.map(part => part.weight), parts.map(part => part.limit))
   for at, edit part in parts { part.share = shares[at] }
-  if credits > 0 { @events.push(:sharing(Sharing { occasion, credits, parts })) }
+  @note(occasion, credits, parts)
   shares
+}
+
+fn Outcome.note(edit self, occasion: Occasion, credits: Int, take parts: List<Part>) {
+  if credits > 0 { @events.push(:sharing(Sharing { occasion, credits, parts })) }
 }
 
 fn Term.part(self, outcome: Outcome, node: Int, weight: Int, limit: Int) -> Part {
@@ -489,25 +498,73 @@ pub fn Term.exact_shares(self, outcome: Outcome, fund: Int) -> List<Tier> {
   tiers
 }
 
-fn Term.empty_fund(self, edit outcome: Outcome, fund: Int) {
-  weights = @nodes.map(node => node.fund_weights[fund] else 0)
-  var parts = @indexes().map(i => @part(outcome, i, weights[i], @room(outcome, i, :by_weight)))
-  for group in reverse 0..@nodes.size {
-    inside = @indexes().map(i => if i != group and @path(i).has(group) { weights[i] } else { 0 })
-    for i, limit in share(@under_cap(outcome, group), inside, parts.map(part => part.limit)) {
-      if inside[i] > 0 and limit < parts[i].limit {
-        parts[i] = Part { ..parts[i], limit, squeezed_by: group }
-      }
+// Has a part for every node. Each tier settles its own odd credits, one at a time.
+fn Term.round_once(self, outcome: Outcome, fund: Int, tiers: [Tier]) -> List<Part> {
+  var parts =
+    @indexes().map(i => @part(outcome, i, @fund_weight(fund, i), @room(outcome, i, :by_weight)))
+  for tier in tiers {
+    for i in tier.recipients {
+      parts[i].share = Int(times(tier.credits, parts[i].weight) / tier.weight)
     }
   }
 
-  is_reserve = @nodes.all(node => node.fund_weights[fund] is none)
-  for i, part in outcome.share(
-    :fund(fund),
-    if is_reserve { 0 } else { outcome.funds[fund] },
-    parts,
-  ) {
-    outcome.funds[fund] -= @pour(edit outcome, i, part, :fund(fund, i))
+  for tier in tiers {
+    fractions = parts.map(part => times(tier.credits, part.weight) % tier.weight)
+    for i in tier.recipients.sorted_by(i => -fractions[i]) {
+      if tier.recipients.sum(j => parts[j].share) == tier.credits { break }
+      shares = parts.map(part => part.share)
+      parts[i].stopped_by =
+        @path(i).first_where(above => @sum_in(shares, above) == @under_cap(outcome, above))
+      if parts[i].stopped_by is none { parts[i].share += 1 }
+    }
+  }
+
+  parts
+}
+
+// The parts that the fund's own sharing shows, or the one inside `group`. Recipients under a filled
+// cap are shown as one.
+fn Term.shown_parts(
+  self,
+  outcome: Outcome,
+  parts: [Part],
+  filled: [Int],
+  group: Int,
+) -> List<Part> {
+  var shown = Map<Int, Part>()
+  for part in parts {
+    path = @path(part.node)
+    if part.weight == 0 or part.limit == 0 or not path.has(group) { continue }
+    if path.any(above => @under_cap(outcome, above) == 0) { continue }
+    if path.last_where(above => above > group and filled.has(above)) is some(capped) {
+      edit joined =
+        shown.get_or_insert(capped, @part(outcome, capped, 0, @under_cap(outcome, capped)))
+      joined.weight += part.weight
+      joined.share += part.share
+    } else {
+      shown[part.node] = part
+    }
+  }
+
+  shown.values()
+}
+
+fn Term.empty_fund(self, edit outcome: Outcome, fund: Int) {
+  credits = outcome.funds[fund]
+  if credits > 0 and @nodes.any(node => node.fund_weights[fund] is not none) {
+    tiers = @exact_shares(outcome, fund)
+    parts = @round_once(outcome, fund, tiers)
+    filled = @indexes()
+      .filter(i => parts[i].weight == 0 and 0 < @under_cap(outcome, i) <= @settled_in(tiers, i))
+    outcome.note(:fund(fund), credits, @shown_parts(outcome, parts, filled, 0))
+    for group in filled {
+      shown = @shown_parts(outcome, parts, filled, group)
+      outcome.note(:filling_cap(group, fund), @under_cap(outcome, group), shown)
+    }
+
+    for i, part in parts {
+      outcome.funds[fund] -= @pour(edit outcome, i, part.share, :fund(fund, i))
+    }
   }
 
   outcome.left_over[fund] = outcome.funds[fund]

@@ -134,6 +134,7 @@ fn heading(sharing: Sharing) -> Text {
   shares = "shares {sharing.credits.with_commas()}"
   match sharing.occasion {
     :fund(fund) => "f{fund} {shares} by weight"
+    :filling_cap(node, fund) => "n{node} {shares} by the weights in f{fund}, to fill its cap"
     :guarantees(node) => {
       needed = sharing.parts.sum(part => part.limit).with_commas()
       "{name_of(node)} {shares} in proportion to guarantees of {needed}"
@@ -182,7 +183,6 @@ fn sharing_lines(term: Term, sharing: Sharing) -> List<Text> {
 
 fn brim(term: Term, sharing: Sharing, part: Part) -> Text {
   if sharing.occasion is :guarantees(_) { return "reaches its guarantee" }
-  if part.squeezed_by is some(group) { return "reaches its part of the cap on n{group}" }
   if term.nodes[part.node].request == part.had + part.share { return "reaches its request" }
   if term.nodes[part.node].cap == part.had + part.share { "reaches its cap" } else { "fills up" }
 }
@@ -209,5 +209,6 @@ fn Level.answer(self, part: Part, at_brim: Str, is_last: Bool) -> Text {
   if @fills(part) and spare == 0 { return "{takes} and {at_brim}" }
   if @fills(part) { return "{takes} and {at_brim}, freeing {@amount(spare)}" }
   if not is_last { return "has room for more" }
+  if part.stopped_by is some(group) { return "{takes}, rounded down by the cap on n{group}" }
   if spare == 0 { takes } else { "{takes}, rounded {if spare > 0 { "down" } else { "up" }}" }
 }

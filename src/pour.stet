@@ -267,12 +267,7 @@ fn bidders(group: Recipient, account: Account, source: Source) -> List<Bidder> {
   })
 }
 
-pub fn bidder_for(
-  recipient: Recipient,
-  account: Account,
-  weight: Weight,
-  source: Source,
-) -> Bidder {
+fn bidder_for(recipient: Recipient, account: Account, weight: Weight, source: Source) -> Bidder {
   proved require obeys(recipient, account)
   claim result.bid.weight == weight and result.bid.limit == true_room(recipient, account, source)
   claim if source is :rest_of_floor(_) { result.bid.limit == most(recipient) - account.award }
@@ -296,7 +291,7 @@ fn is_bottomless(recipient: Recipient, source: Source) -> Bool {
     and recipient.members.any(member => member.weight > 0 and is_bottomless(member, source))
 }
 
-fn brim_at(recipient: Recipient, award: Int, source: Source) -> Brim {
+pub fn brim_at(recipient: Recipient, award: Int, source: Source) -> Brim {
   if award >= max_credits and is_bottomless(recipient, source) { return :bottomless }
   if recipient.kind is :project(request) and award == request { return :request }
   if recipient.cap is some(cap) and award == cap { :cap } else { :members_full }

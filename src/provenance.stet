@@ -5,9 +5,11 @@ part proofs/provenance
 import ./account { Account, has_no_receipts }
 import ./divide { Bid, fair_share }
 import ./flow { allowance, is_poured, true_bids }
-import ./fund_flow { bids_line_up, fund_bids, is_delivered, members_bids }
+import ./fund_flow { is_delivered, stands_for }
 import ./history { Source }
+import ./levels { Claimant }
 import ./pool_flow { Pouring, is_pool_poured, is_poured_by, pool_share, unplaced }
+import ./portions { Portion, fits }
 import ./rules { Fund, Recipient, Rules }
 
 // No project has a receipt from a source that the rules don't let reach it.

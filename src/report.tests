@@ -201,9 +201,13 @@ test "a fund's rounds name the cap that its recipients share" {
 
     common shares 10 by weight
       round 1: 10 over a total weight of 2
-        h  weight 1  offered 5  takes 3 and reaches its part of the cap on g, freeing 2
-        b  weight 1  offered 5  takes 3 and reaches its part of the cap on g, freeing 2
+        g  weight 2  offered 10  takes 6 and reaches its cap, freeing 4
       4 left over
+
+    g shares 6 by the weights in common, to fill its cap
+      round 1: 6 over a total weight of 2
+        h  weight 1  offered 3  takes 3
+        b  weight 1  offered 3  takes 3
 
     h shares 3 by weight, from common
       round 1: 3 over a total weight of 1

@@ -56,6 +56,7 @@ fn purpose_text(sharing: Sharing) -> Text {
     :pouring(:rest_of(sender)) if sender != pool_name => "by weight, from the rest of {sender}"
     :pouring(:rest_of(_) | :rest_of_pool) => "by weight, from the rest of the pool"
     :pouring(:pool) | :emptying_fund => "by weight"
+    :filling_cap(fund) => "by the weights in {fund}, to fill its cap"
   }
 }
 
@@ -67,6 +68,8 @@ fn offer_rows(sharing: Sharing, round: Round, is_last: Bool) -> List<List<Text>>
     share = sharing.division.shares[i]
     outcome = if round.fills(i, bidder.bid) and brim_text(bidder.brim) is some(brim) {
       "takes {share.with_commas()} and {brim}{freeing(offer, share, round)}"
+    } else if is_last and sharing.passed_over.get(i) is some(owner) {
+      "takes {share.with_commas()}, rounded down by the cap on {owner}"
     } else if is_last {
       "takes {share.with_commas()}{rounding(offer, share)}"
     } else {
@@ -85,12 +88,11 @@ fn offer_rows(sharing: Sharing, round: Round, is_last: Bool) -> List<List<Text>>
 }
 
 table brim_text(brim: Brim) -> Text? {
-  :guarantee          => "reaches its guarantee"
-  :request            => "reaches its request"
-  :cap                => "reaches its cap"
-  :members_full       => "fills up"
-  :part_of_cap(owner) => "reaches its part of the cap on {owner}"
-  :bottomless         => none
+  :guarantee    => "reaches its guarantee"
+  :request      => "reaches its request"
+  :cap          => "reaches its cap"
+  :members_full => "fills up"
+  :bottomless   => none
 }
 
 fn freeing(offer: Offer, share: Int, round: Round) -> Text {

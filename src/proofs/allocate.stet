@@ -83,6 +83,12 @@ proof fn stage_keeps_to_paths(source: Source, rules: Rules, stages: Stages, end:
   stage_keeps_to_paths(source, rules, stages, end, k - 1)
   fund = funds[k - 1]
   before = funded[k - 1]
-  shares = fair_shares(before.books.held_by(fund.name), fund_bids(fund, top, before.top))
-  fund_keeps_to_paths(source, funds, top, before.top, after, is_pool, k - 1, shares, 0)
+  prove every payout: Payout {
+    if is_paid_out(payout, fund, before.books.held_by(fund.name), top, before.top, after) {
+      keeps_to_its_paths(source, funds, top, after, is_pool)
+    }
+  } by {
+    Payout { claimant, portion } = payout
+    fund_keeps_to_paths(source, funds, top, before.top, after, is_pool, k - 1, claimant, portion)
+  }
 }

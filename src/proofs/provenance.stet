@@ -161,15 +161,12 @@ pub proof fn fund_keeps_to_paths(
   after: Account,
   from_above: Bool,
   which: Int,
-  shares: [Int],
-  first: Int,
+  claimant: Claimant,
+  portion: Portion,
 ) {
-  require 0 <= which < funds.size
-    and is_delivered(funds[which], recipient, before, after, shares, first)
-  require every i, bid in fund_bids(funds[which], recipient, before) {
-    bid.weight > 0 or shares[first + i] == 0
-  }
-
+  require 0 <= which < funds.size and fits(claimant, portion)
+  require stands_for(claimant, funds[which], recipient, before)
+  require is_delivered(funds[which], recipient, before, after, claimant, portion)
   claim still_keeps(source, funds, recipient, before, after, from_above)
 
   fund = funds[which]
@@ -181,29 +178,30 @@ pub proof fn fund_keeps_to_paths(
       before,
       after,
       from_above,
-      shares[first],
+      portion.credits,
       :fund(fund.name),
     )
     return
   }
 
-  prove every i, member in recipient.members {
+  prove every k in 0..claimant.members.size {
+    i = claimant.members[k].position
+    member = recipient.members[i]
     is_reached = reaches_member(source, funds, recipient, member, from_above)
     still_keeps(source, funds, member, before.members[i], after.members[i], is_reached)
   } by {
-    is_reached = reaches_member(source, funds, recipient, member, from_above)
-    start = first + members_bids(fund, recipient, before, i).size
-    bids_line_up(fund, recipient, before, i, recipient.members.size)
+    i = claimant.members[k].position
+    is_reached = reaches_member(source, funds, recipient, recipient.members[i], from_above)
     fund_keeps_to_paths(
       source,
       funds,
-      member,
+      recipient.members[i],
       before.members[i],
       after.members[i],
       is_reached,
       which,
-      shares,
-      start,
+      claimant.members[k],
+      portion.members[k],
     )
   }
 }
