@@ -82,10 +82,10 @@ pub fn apportion(top: Claimant, credits: Credits) -> Portion {
   given = min(credits, top.room)
   level = top.level_for(given)
   proof rounding_brackets_the_share(top, level)
-  portion_of(top, level, given)
+  portion_of(top, level, given, level.weight)
 }
 
-fn portion_of(claimant: Claimant, level: Level, credits: Credits) -> Portion {
+fn portion_of(claimant: Claimant, level: Level, credits: Credits, outer_bar: Int) -> Portion {
   proved require can_fill(claimant)
   proved require rounded(claimant, level, level.weight) <= credits <= rounded(claimant, level, 0)
   claim result.credits == credits and fits(claimant, result) and is_fair(claimant, level, result)
@@ -93,7 +93,8 @@ fn portion_of(claimant: Claimant, level: Level, credits: Credits) -> Portion {
   if claimant.members.is_empty() { return Portion { credits, level } }
   inner = if claimant.is_full_at(level) { claimant.level_for(credits) } else { level }
   proof rounding_brackets_the_offer(claimant, inner)
-  shares = settle(claimant.members, inner, credits)
+  bar = find_bar(claimant.members, inner, credits, outer_bar)
+  shares = settle(claimant.members, inner, credits, bar)
   var members = List<Portion>()
   for i, member in claimant.members {
     invariant members.size == i and every j in 0..i {
@@ -102,7 +103,7 @@ fn portion_of(claimant: Claimant, level: Level, credits: Credits) -> Portion {
         and is_fair(claimant.members[j], inner, members[j])
     }
 
-    members.push(portion_of(member, inner, shares[i]))
+    members.push(portion_of(member, inner, shares[i], bar))
   }
 
   prove members.map(member => member.credits) == shares
@@ -113,17 +114,19 @@ spec fn all_rounded(members: [Claimant], level: Level, bar: Int) -> Int {
   members.sum(member => rounded(member, level, bar))
 }
 
-fn settle(members: [Claimant], level: Level, credits: Credits) -> List<Credits> {
-  proved require all_rounded(members, level, level.weight)
-    <= credits
-    <= all_rounded(members, level, 0)
+spec fn run_out_at(members: [Claimant], level: Level, credits: Int, bar: Int) -> Bool {
+  0 < bar <= level.weight
+    and all_rounded(members, level, bar) <= credits <= all_rounded(members, level, bar - 1)
+}
+
+fn settle(members: [Claimant], level: Level, credits: Credits, bar: Int) -> List<Credits> {
+  proved require run_out_at(members, level, credits, bar)
   claim result.size == members.size and result.sum() == credits
-  claim any some_bar: Int { are_settled(members, level, some_bar, result) }
+  claim are_settled(members, level, bar, result)
   claim every i, member in members {
     rounded(member, level, level.weight) <= result[i] <= rounded(member, level, 0)
   }
 
-  bar = find_bar(members, level, credits)
   prove every member in members {
     rounded(member, level, level.weight)
       <= rounded(member, level, bar)
@@ -153,17 +156,22 @@ fn settle(members: [Claimant], level: Level, credits: Credits) -> List<Credits> 
     for_ties -= ties_won
   }
 
-  prove are_settled(members, level, bar, shares)
   shares
 }
 
 // Bisects for the fraction at which the odd credits run out.
-fn find_bar(members: [Claimant], level: Level, credits: Credits) -> Int {
+fn find_bar(members: [Claimant], level: Level, credits: Credits, outer_bar: Int) -> Int {
   proved require all_rounded(members, level, level.weight)
     <= credits
     <= all_rounded(members, level, 0)
-  claim 0 < result <= level.weight
-  claim all_rounded(members, level, result) <= credits <= all_rounded(members, level, result - 1)
+  claim run_out_at(members, level, credits, result)
+
+  // Only a group that ends full needs a bar of its own.
+  if 0 < outer_bar <= level.weight
+      and total_share(members, level, outer_bar).whole <= credits
+      and credits <= total_share(members, level, outer_bar - 1).whole {
+    return outer_bar
+  }
 
   var low = 0, high = level.weight
   while high - low > 1 {
