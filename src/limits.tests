@@ -61,10 +61,15 @@ fn with_cap(term: Term, node: Int, cap: Int?) -> Term {
 // come back by another, so raising a cap that did stop credits may not help.
 test "no cap is blamed where raising it wouldn't help, and a larger pool would" {
   drawn = term_without_ties(u64(each(0..1000)))
+  keeps_routes = each(false, true)
   for group in drawn.indexes()[1..].filter(i => drawn.nodes[i].request is none) {
-    // Without routes at or above the group, what its cap turns away can stay in the pool.
+    // Without routes at or above the group, what its cap turns away can stay in the pool. With
+    // them, it's shared again before it's sent.
     var uncapped = with_cap(drawn, group, none)
-    for i in drawn.path(group) { uncapped.nodes[i].route = none }
+    if not keeps_routes {
+      for i in drawn.path(group) { uncapped.nodes[i].route = none }
+    }
+
     uncapped.pool = min(drawn.pool, model.largest / 10)
 
     // The closest calls are a cap near to what the group would get anyway, and a pool that only

@@ -41,3 +41,22 @@ awk 'BEGIN {
   for (g = 0; g < 100; g++) print "}"
 }' > deep.rules
 check deep.rules 1000000000 10000
+
+# The same depth with a route at every level, into a fund that fills the caps in one branch.
+awk 'BEGIN {
+  print "pool 1000000000"
+  for (g = 0; g < 100; g++) {
+    print "group s" g " weight 99 cap " (100 - g) * 900000 " overflow common {"
+    print "project idle" g " request 5 overflow common\nproject busy" g " request 900000000"
+  }
+  for (g = 0; g < 100; g++) print "}"
+  for (g = 0; g < 100; g++) {
+    print "group g" g " weight 0 cap " (100 - g) * (100 - g) * 1009 " {"
+    for (p = 0; p < 100; p++) print "project p" g "_" p " request " (g * 131 + p * 9770) % 900000
+  }
+  for (g = 0; g < 100; g++) print "}"
+  print "fund common {"
+  for (g = 0; g < 100; g++) for (p = 0; p < 100; p++) print "to p" g "_" p " weight " (p * 7919 + 1)
+  print "}"
+}' > funded.rules
+check funded.rules 1000000000 10200
