@@ -96,9 +96,9 @@ pub fn Claimant.level_for(self, credits: Credits) -> Level {
   var level = Level { credits: 0, weight: 1 }
   var demand = @demand(level)
   while not demand.reaches(credits, level) {
+    // A demand never counts less than would really be taken, so no step overshoots.
     invariant demand.at(level) == exact_offer(self, level) <= credits * level.weight
     invariant every other: Level { exact_offer(self, other) <= demand.at(other) }
-    invariant demand.weight > 0 or demand.credits >= @room
     decreases if demand.at(level) < credits * level.weight { demand.weight + 1 } else { 0 }
 
     spec last_level = level

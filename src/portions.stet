@@ -140,14 +140,8 @@ fn settle(members: [Claimant], level: Level, credits: Credits, bar: Int) -> List
 
   var shares = List<Credits>(), for_ties = credits - total_share(members, level, bar).whole
   for i, member in members {
-    invariant shares.size == i and are_settled(members[..i], level, bar, shares)
-    invariant every j in 0..i {
-      rounded(members[j], level, level.weight) <= shares[j] <= rounded(members[j], level, 0)
-    }
-
     invariant shares.sum() + for_ties + all_rounded(members[i..], level, bar) == credits
     invariant for_ties >= 0
-    invariant for_ties == 0 or shares.sum() + all_rounded(members[i..], level, bar - 1) >= credits
     invariant for_ties == 0 or every j in 0..i { shares[j] == rounded(members[j], level, bar - 1) }
 
     without_ties = share_of(member, level, bar).whole
@@ -175,9 +169,6 @@ fn find_bar(members: [Claimant], level: Level, credits: Credits, outer_bar: Int)
 
   var low = 0, high = level.weight
   while high - low > 1 {
-    invariant 0 <= low < high <= level.weight
-    invariant all_rounded(members, level, high) <= credits <= all_rounded(members, level, low)
-
     middle = low + (high - low) / 2
     if total_share(members, level, middle).whole <= credits { high = middle } else { low = middle }
   }

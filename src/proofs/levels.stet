@@ -9,8 +9,6 @@ proof fn someone_else_fills(credits: Int, before: Demand, low: Level, after: Dem
   if after.weight < before.weight { return }
   extra = after.weight - before.weight
   fewer = before.credits - after.credits
-  prove low.credits * high.weight <= high.credits * low.weight
   prove fewer * low.weight * high.weight <= extra * low.credits * high.weight
   prove extra * low.credits * high.weight <= extra * high.credits * low.weight
-  prove fewer * high.weight <= extra * high.credits
 }

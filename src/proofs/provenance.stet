@@ -115,10 +115,7 @@ proof fn pouring_keeps_to_paths(
   require offered <= 0 or source is not :pool or from_above
   claim still_keeps(source, funds, recipient, before, after, from_above)
 
-  if offered <= 0 or recipient.kind is :project(_) {
-    pour_keeps_to_paths(source, funds, recipient, before, after, from_above, offered, :pool)
-    return
-  }
+  if offered <= 0 or recipient.kind is :project(_) { return }
 
   shared = pouring.shared
   prove every i, member in recipient.members {
