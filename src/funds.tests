@@ -1,13 +1,8 @@
 import ./allocate { allocate }
+import ./helpers { all_awards, report_on }
 import ./model { Outcome, Term, Tier, crowded_term }
 import ./model_report { without_layout }
 import ./parse { parse }
-import ./report { report }
-
-fn report_on(text: Str) -> Text {
-  parsed = parse(text)
-  report(parsed, allocate(parsed))
-}
 
 test "a cap that's never reached doesn't change a fund's shares" {
   text = `
@@ -189,13 +184,6 @@ test "someone who's passed over is shown with the nearest cap that the credit wo
     + "fund f \{\nto a\nto b\nto c\nto d\nto e\n}"
   expect without_layout(report_on(text))
     .has("b weight 1 offered 2/5 takes 0, rounded down by the cap on {blamed}")
-}
-
-// Every award, in the order of a term's nodes.
-fn all_awards(account: Account) -> List<Int> {
-  var awards: List<Int> = [account.award]
-  for member in account.members { awards.append(all_awards(member)) }
-  awards
 }
 
 fn awards_on(term: Term) -> List<Int> { all_awards(allocate(parse(term.text())).top) }

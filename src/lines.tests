@@ -1,6 +1,6 @@
 import unicode
-import ./account { Account }
 import ./allocate { allocate }
+import ./helpers { all_awards }
 import ./parse { parse }
 
 const spring: [u8] = embed "../examples/spring.rules"
@@ -14,12 +14,6 @@ test "however a line ends, the next is either read or refused, and never lost" {
   commented[at] = commented[at].replace("\n", "{each(line_ends.char_list())}")
   read_rules = parse(commented.join("")) catch _ { return }
   expect read_rules == parse(spring)
-}
-
-fn all_awards(account: Account) -> List<Int> {
-  var awards: List<Int> = [account.award]
-  for member in account.members { awards.append(all_awards(member)) }
-  awards
 }
 
 fn awards_on(text: Str) -> List<Int> { all_awards(allocate(parse(text)).top) }

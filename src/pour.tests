@@ -1,12 +1,7 @@
 import ./allocate { allocate }
+import ./helpers { report_on }
 import ./model { random_term }
 import ./parse { parse }
-import ./report { report }
-
-fn report_on(text: Str) -> Text {
-  parsed = parse(text)
-  report(parsed, allocate(parsed))
-}
 
 test "the pool shares its rest once more before it overflows" {
   text = `

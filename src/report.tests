@@ -1,6 +1,6 @@
+import ./helpers { report_on }
 import ./model { random_terms }
 import ./model_report { without_layout }
-import ./parse
 
 // Returns the body of one section of the report on these rules.
 fn section_of(title: Str, text: Str) -> Text {
@@ -443,11 +443,6 @@ test "a floor of 0, or one in another block, lets a project keep its tag" {
 
 const spring: [u8] = embed "../examples/spring.rules"
 const spring_report: [u8] = embed "../examples/spring.txt"
-
-fn report_on(file: [u8]) -> Text {
-  parsed = parse.parse(file)
-  report(parsed, allocate.allocate(parsed))
-}
 
 test "the example's report is up to date" { expect report_on(spring) == spring_report.utf8_lossy() }
 
