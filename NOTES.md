@@ -1,7 +1,10 @@
 # Notes
 
 ## Open questions
-None.
+- **If a sender's rest runs out because of a cap further up, which limit is named?** Say that a
+  faculty lets in its whole cap of 50, and a group in it shares its rest again but stays below its own
+  cap. Here a project in that group is held back by the faculty's cap, "part of which overflowed", and
+  not by its share. That follows rule 6, since a slightly larger pool wouldn't help it.
 
 ## What must always hold
 1. The awards and the unspent remainder add up to the pool exactly, in whole credits.

@@ -144,15 +144,16 @@ These are only tested:
 - Reading the rules, including floors for tags, and refusing a tag that has none.
 - That taking away a cap which a fund doesn't fill changes nothing in how it shares.
 - That the limit or cause which the report names is real, and which limit is named if several apply.
-- The report's text, including its totals, its rounds, its routes, what each fund is said to collect
-  and the figures of a shortfall.
+- The report's text, including its totals, its rounds, who's shown as rounded down by a cap, its
+  routes, what each fund is said to collect and the figures of a shortfall.
 - The exit codes.
 
 Besides examples, the tests compare every section of the report with a slow model's, on generated
 terms. Those have up to 13 recipients and five funds, tags and their floors, funds that go to the
 pool, and numbers up to 10^18. The layout of columns, the wording of a shortfall's cause and the
 messages for mistakes are only tested on examples. For projects with a single source, another test
-raises each cap that's blamed, to see that it isn't really the pool that's too small.
+raises each cap that's blamed, to see that it isn't really the pool that's too small. Funds are also
+compared on terms that crowd up to 24 recipients under small, nested caps.
 
 Arithmetic and indexes that aren't proved safe are checked at run time, so a bug there would stop
 the program before it printed any award.

@@ -319,7 +319,7 @@ test "a cap isn't blamed if it still had room when the rest of the pool ran out"
   expect limit_on("b", text) == "its share of pool"
 }
 
-// b would get no more from a larger pool, or with a higher cap on g.
+// b would get no more from a slightly larger pool, or with a higher cap on g.
 test "a cap above a sender is still blamed if it's why the sender's rest ran out" {
   text = `
     pool 200
