@@ -3,7 +3,7 @@
 part proofs/provenance
 
 import ./account { Account, has_no_receipts }
-import ./divide { Bid, fair_share }
+import ./divide { fair_share }
 import ./flow { allowance, is_poured, true_bids }
 import ./fund_flow { is_delivered, stands_for }
 import ./history { Source }
