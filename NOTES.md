@@ -1,10 +1,7 @@
 # Notes
 
 ## Open questions
-- **If a sender's rest runs out because of a cap further up, which limit is named?** Say that a
-  faculty lets in its whole cap of 50, and a group in it shares its rest again but stays below its own
-  cap. Here a project in that group is held back by the faculty's cap, "part of which overflowed", and
-  not by its share. That follows rule 6, since a slightly larger pool wouldn't help it.
+None.
 
 ## What must always hold
 1. The awards and the unspent remainder add up to the pool exactly, in whole credits.
@@ -13,7 +10,8 @@
 3. If the guarantees can all be met, they are. Each one that isn't met is reported.
 4. Credits are shared in proportion to weight. Fractions are settled by largest remainder, and a tie
    goes to whoever is declared first.
-5. No credit is left unspent while a project that it could reach has room for it.
+5. No credit is left unspent while a project that it could reach has room for it. One that's left out
+   for its minimum has no room, here or in rule 8.
 6. The explanation is true: a project's sources add up to its award, and the limit that's named is
    one that held it back.
 7. No project loses a guarantee unnoticed through a tag that no floor names.
@@ -21,6 +19,10 @@
    the way, has room for them.
 9. What a fund gives each recipient is less than one credit from its exact share, and a cap that the
    fund doesn't fill makes no difference to how it shares what it has.
+10. Every project gets at least its minimum or nothing, unless a floor needs it, and then the report
+    says so.
+11. No project is left out if bringing it alone back would leave nobody short.
+12. A minimum never costs anyone a guarantee.
 
 ## Other rules that a user would notice
 - A fund can't top up a project whose faculty or group is at its cap.
@@ -39,13 +41,23 @@
 - If several floors apply to a project, the highest counts.
 - A floor above a cap isn't a mistake in the rules. The cap wins, and the guarantee is reported.
 - When the pool is too small, a floor that a cap already cuts is weighed at the capped amount.
-- If several limits hold a project back, the first of these is named: its own cap, a weight of 0 that
-  cuts it off from every source, the nearest full cap above it, the nearest cap that overflow used up,
-  and its share.
+- If several limits hold a project back, the first of these is named: its minimum if it's left out,
+  its own cap, a weight of 0 that cuts it off from every source, the nearest full cap above it, the
+  nearest cap that overflow used up, and its share.
+- If a sender's rest runs out because overflow used up a cap further up, that outer cap is named, and
+  not the project's share.
 - A full cap only holds a project back if it filled by the time that the pool was poured, or a later
   source that had credits and reaches the project. A cap that overflow used up doesn't hold it back
   if its group, or anyone above that, shared their rest again. Raising a named cap doesn't always
   help, since what it turned away may have come back through a fund.
+- Guarantees are measured against the requests as written, so leaving a project out never hides or
+  shrinks one that's unmet.
+- A minimum above a cap isn't a mistake in the rules, and the cap doesn't lower it. The project gets
+  nothing, unless a floor needs it.
+- When a project comes back, the pass goes on to those left out before it. Those left out after it are
+  tried again in the next pass.
+- A project that would get 0 isn't short, so it can come back, and then has its usual limit.
+- A `minimum … each` that covers no project is accepted. Like any line, it can't come before `pool`.
 - A fund can't go to both a group and something inside it, or to anyone twice.
 - A `floor … for` that covers no project is refused, since its tag is probably misspelled.
 - Only one mistake in a file is reported, which isn't always the earliest, and then nothing is awarded.
