@@ -13,6 +13,15 @@ data Target { line: Int, name: Text, fund: Size }
 // A line such as `floor 300 for newcomer`.
 data TagFloor { line: Int, tag: Text, credits: Credits }
 
+type Percent = Int where 0 <= it <= 100
+type Minimum = credits(Credits) | percent(Percent)
+
+// A line such as `minimum 25% each`.
+data BlockMinimum { line: Int, minimum: Minimum }
+
+// The lines that cover a whole block wherever they stand, and so are applied at its end.
+data BlockRules { floors: List<TagFloor> = [], minimum: BlockMinimum? = none }
+
 type Parser {
   lines: List<Line>,
   next: Size = 0,
@@ -21,8 +30,9 @@ type Parser {
   funds: List<Fund> = [],
   routes: List<Route> = [],
   targets: List<Target> = [],
-  first_tagged_on: Map<Text, Int> = Map(),  // by the tag as it was typed
-  tags_with_floors: Set<Text> = Set(),      // by their appearance
+  first_tagged_on: Map<Text, Int> = Map(),    // by the tag as it was typed
+  tags_with_floors: Set<Text> = Set(),        // by their appearance
+  projects_with_minimums: Set<Text> = Set(),  // even of 0
   total_requests: Int = 0,
   total_weights: Int = 0,
 }
@@ -37,9 +47,9 @@ pub fn parse(file: [u8]) -> Rules {
   overflow = parser.read_route(first, first.settings(["overflow"]))
 
   var top = Recipient { name: pool_name, kind: :pool, overflow }
-  var floors = List<TagFloor>()
-  while parser.next_line() is some(line) { parser.read_statement(line, edit top, edit floors, 0) }
-  apply_floors(floors, edit top)
+  var block = BlockRules {}
+  while parser.next_line() is some(line) { parser.read_statement(line, edit top, edit block, 0) }
+  parser.apply_block_rules(block, edit top)
   parser.check_routes()
   for target in parser.targets { parser.check_target(target) }
   parser.check_tags()
@@ -66,19 +76,20 @@ fn Parser.read_statement(
   edit self,
   line: Line,
   edit parent: Recipient,
-  edit floors: List<TagFloor>,
+  edit block: BlockRules,
   depth: Int,
 ) {
   match line.keyword() {
     "faculty" | "group" => @adopt(edit parent, @read_group(line, depth + 1))
     "project" => @adopt(edit parent, @read_project(line))
-    "floor" => floors.push(@read_tag_floor(line))
+    "floor" => block.floors.push(@read_tag_floor(line))
+    "minimum" => read_block_minimum(line, edit block)
     "fund" if depth > 0 => fail line.mistake("a fund can't be inside {parent.name}")
     "fund" => @funds.push(@read_fund(line))
     "pool" => fail line.mistake("there's only one pool")
     "}" => fail line.mistake("this `}` closes nothing")
     else => fail line.mistake(
-      "expected faculty, group, project, floor or fund, but found `{line.keyword()}`"
+      "expected faculty, group, project, floor, minimum or fund, but found `{line.keyword()}`"
     )
   }
 }
@@ -96,22 +107,32 @@ fn Parser.read_group(edit self, line: Line, depth: Int) -> Recipient {
     fail line.mistake("expected `\{`, and then {group.name}'s members")
   }
 
-  var floors = List<TagFloor>()
+  var block = BlockRules {}
   while @next_in_block(line) is some(inner) {
-    @read_statement(inner, edit group, edit floors, depth)
+    @read_statement(inner, edit group, edit block, depth)
   }
 
-  apply_floors(floors, edit group)
+  @apply_block_rules(block, edit group)
   group
+}
+
+fn Parser.apply_block_rules(edit self, block: BlockRules, edit group: Recipient) {
+  apply_floors(block.floors, edit group)
+  if block.minimum is some(stated) { @apply_minimum(stated.minimum, edit group) }
 }
 
 fn Parser.read_project(edit self, line: Line) -> Recipient {
   refuse_block(line)
-  settings = line.settings(["request", "weight", "floor", "cap", "overflow", "tag"])
+  settings = line.settings(["request", "weight", "floor", "cap", "overflow", "tag", "minimum"])
   request = settings.number("request")
     else fail line.mistake("a project needs a name and a request, as in `project NAME request 500`")
   add_to_total(edit @total_requests, request, "requests", line)
-  @read_recipient(line, :project(request), settings)
+  var project = @read_recipient(line, :project(request), settings)
+  if settings.word("minimum") is some(word) {
+    @apply_minimum(read_minimum(line, word), edit project)
+  }
+
+  project
 }
 
 fn Parser.read_recipient(edit self, line: Line, kind: rules.Kind, settings: Settings) -> Recipient {
@@ -172,6 +193,43 @@ fn raise_floors(floor: TagFloor, edit recipient: Recipient) -> Int {
 
   for edit member in recipient.members { covered += raise_floors(floor, edit member) }
   covered
+}
+
+fn read_block_minimum(line: Line, edit block: BlockRules) {
+  refuse_block(line)
+  [_, amount, "each"] =
+    line.words else fail line.mistake("expected `minimum CREDITS each` or `minimum PERCENT% each`")
+  if block.minimum is some(earlier) {
+    fail line.mistake("this block already has a `minimum … each`, on line {earlier.line}")
+  }
+
+  block.minimum = BlockMinimum { line: line.number, minimum: read_minimum(line, amount) }
+}
+
+fn read_minimum(line: Line, word: Str) -> Minimum {
+  digits = word.strip_suffix("%") else return :credits(line.read_number(word))
+  if digits.parse_digits(10) is some(number) and Percent.of(number) is some(percent) {
+    return :percent(percent)
+  }
+
+  fail line.mistake("expected a whole percentage from 0% to 100%, but found `{word}`")
+}
+
+// A project keeps the first minimum that it's given, which is its own or else the nearest block's.
+fn Parser.apply_minimum(edit self, minimum: Minimum, edit recipient: Recipient) {
+  if recipient.kind is :project(request) and not @projects_with_minimums.has(recipient.name) {
+    @projects_with_minimums.add(recipient.name)
+    recipient.minimum = minimum.in_credits(request)
+  }
+
+  for edit member in recipient.members { @apply_minimum(minimum, edit member) }
+}
+
+fn Minimum.in_credits(self, request: Credits) -> Credits {
+  match self {
+    :credits(credits) => min(credits, request)
+    :percent(percent) => Int((i128(request) * percent + 99) / 100)
+  }
 }
 
 fn Parser.read_fund(edit self, line: Line) -> Fund {

@@ -85,7 +85,7 @@ test "settings are checked" {
   expect mistake_after_pool("group g request 1 \{\n}")
     == "2: `request` isn't a setting of `group`, which has weight, floor, cap, overflow"
   expect mistake_after_pool("projet a")
-    == "2: expected faculty, group, project, floor or fund, but found `projet`"
+    == "2: expected faculty, group, project, floor, minimum or fund, but found `projet`"
 }
 
 test "names are unique and safe to print" {
@@ -216,4 +216,77 @@ fn first_stray_tag(text: Str) -> (Int, Text)? {
   }
 
   none
+}
+
+fn minimums_in(recipient: Recipient) -> List<Int> {
+  if recipient.kind is :project(_) { return [recipient.minimum] }
+  recipient.members.flat_map(member => minimums_in(member))
+}
+
+fn minimum_of(request: Int, amount: Str) -> Int {
+  parse("pool 1\nproject a minimum {amount} request {request}").top.members[0].minimum
+}
+
+test "a minimum is no more than the request, and a percentage of it rounds up" {
+  expect minimum_of(5000, "1,200") == 1200 and minimum_of(300, "1,200") == 300
+  expect minimum_of(4000, "25%") == 1000 and minimum_of(4001, "25%") == 1001
+  expect minimum_of(7, "0%") == 0 and minimum_of(7, "1%") == 1 and minimum_of(7, "100%") == 7
+  expect minimum_of(0, each("5", "100%")) == 0
+  expect minimum_of(max_credits - 1, "99%") == max_credits / 100 * 99
+}
+
+test "a project's own minimum wins, even 0, and then the nearest block's, wherever that stands" {
+  text = `
+    pool 999
+    project a request 200
+    faculty f {
+      group inherits {
+        project b request 200
+      }
+      minimum 30 each
+      project c request 200 minimum 0
+      project d request 200 minimum 5%
+      group exempt {
+        project e request 200
+        minimum 0 each
+      }
+    }
+    minimum 25% each
+    group g {
+      project h request 80
+    }
+    group empty {
+      minimum 1 each
+    }
+    `
+  expect minimums_in(parse(text).top) == [50, 30, 0, 10, 0, 20]
+}
+
+test "a percentage is whole, and from 0 to 100" {
+  word = each("101%", "-1%", "+1%", "2.5%", "%", "5%%", "0,050%", "99999999999999999999999%")
+  expect mistake_after_pool(each("minimum {word} each", "project a request 9 minimum {word}"))
+    == "2: expected a whole percentage from 0% to 100%, but found `{word}`"
+}
+
+test "a block has one minimum at most, and a fund has none" {
+  expect mistake_after_pool(
+    "group lab \{\nminimum 25% each\nproject a request 80\nminimum 30 each\n}"
+  ) == "5: this block already has a `minimum … each`, on line 3"
+  expect mistake_after_pool("minimum 0 each\ngroup g \{\nminimum 1 each\n}\nminimum 0 each")
+    == "6: this block already has a `minimum … each`, on line 2"
+  expect mistake_after_pool("fund f \{\nminimum 5 each\n}")
+    == "3: expected `to NAME`, but found `minimum`"
+  expect mistake_after_pool("minimum 5 each \{\n}") == "2: `minimum` doesn't take a `\{`"
+  expect mistake_after_pool(each("minimum", "minimum 5", "minimum 5 % each", "minimum 5 for new"))
+    == "2: expected `minimum CREDITS each` or `minimum PERCENT% each`"
+}
+
+test "only a project takes the setting, and only once" {
+  problem = "`minimum` isn't a setting of"
+  expect mistake_in("pool 9 minimum 5").starts_with("1: {problem} `pool`")
+  expect mistake_after_pool("fund f \{\nto pool minimum 5\n}").starts_with("3: {problem} `to`")
+  expect mistake_after_pool("project a request 9 minimum 1 minimum 1")
+    == "2: `minimum` is given twice"
+  keyword = each("faculty", "group", "fund")
+  expect mistake_after_pool("{keyword} g minimum 5 \{\n}").starts_with("2: {problem} `{keyword}`")
 }

@@ -17,6 +17,7 @@ pub data Recipient {
   name: Text,
   kind: Kind,
   weight: Weight = 1,
+  minimum: Credits = 0,  // only a project has one, and it's no more than the request
   floor: Credits = 0,
   cap: Credits? = none,
   overflow: Text? = none,  // the fund that gets what it can't use of its weighted share
