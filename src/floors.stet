@@ -15,13 +15,14 @@ import ./rules { Fund, Recipient }
 pub fn capacity(recipient: Recipient) -> Credits {
   claim result == most(recipient)
 
-  wanted = if recipient.kind is :project(request) {
-    request
-  } else {
-    recipient.members.sum(member => capacity(member))
-  }
-
+  wanted = demand(recipient)
   min(wanted, recipient.cap else wanted)
+}
+
+// What the recipient could take if it had no cap of its own.
+pub fn demand(recipient: Recipient) -> Int {
+  if recipient.kind is :project(request) { return request }
+  recipient.members.sum(member => capacity(member))
 }
 
 // What it takes to meet the floors at or inside this recipient, as far as its capacity allows.
