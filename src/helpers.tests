@@ -1,12 +1,12 @@
 // Ways to look at an allocation that several modules' tests share.
 import ./account { Account }
-import ./allocate { allocate }
 import ./parse { parse }
 import ./report { report }
+import ./selection { select }
 
 pub fn report_on(file: [u8]) -> Text {
   parsed = parse(file)
-  report(parsed, allocate(parsed))
+  report(parsed, select(parsed))
 }
 
 // In the order of the rules, beginning with the account's own.

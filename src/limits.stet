@@ -1,11 +1,13 @@
 // Finds the limit that held each project back from its whole request.
 import ./account { Account }
-import ./allocate { Allocation }
+import ./deficits { Deficit }
 import ./divide { Credits }
 import ./rules { Recipient, Rules }
+import ./selection { Selection }
 import ./turns { Turn, Turns }
 
 pub type Limit =
+  | minimum(credits: Credits)  // it's left out
   | cap(owner: Text, credits: Credits)
   | cap_with_overflow(owner: Text, credits: Credits)  // some of what it let in went to a fund
   | no_weight(owner: Text)
@@ -24,7 +26,8 @@ data Upstream {
 }
 
 // Has an entry for each project that got less than it asked for.
-pub fn limits(rules: Rules, allocation: Allocation) -> Map<Text, Limit> {
+pub fn limits(rules: Rules, selection: Selection) -> Map<Text, Limit> {
+  allocation = selection.allocation
   var funds_of = Map<Text, List<Text>>()
   for fund in rules.funds {
     for name, weight in fund.weights {
@@ -39,7 +42,7 @@ pub fn limits(rules: Rules, allocation: Allocation) -> Map<Text, Limit> {
   }
 
   var found = Map<Text, Limit>()
-  find_limits(rules.top, allocation.top, upstream, funds_of, turns, edit found)
+  find_limits(rules.top, allocation.top, upstream, funds_of, turns, selection.left_out, edit found)
   found
 }
 
@@ -49,8 +52,14 @@ fn find_limits(
   above: Upstream,
   funds_of: Map<Text, List<Text>>,
   turns: Turns,
+  left_out: Map<Text, Deficit>,
   edit found: Map<Text, Limit>,
 ) {
+  if left_out.has(recipient.name) {
+    found[recipient.name] = :minimum(recipient.minimum)
+    return
+  }
+
   var here = copy above
   if turns.has_shared_again(recipient.name) { here.is_shared_again = true }
   if recipient.cap is some(cap) {
@@ -86,7 +95,7 @@ fn find_limits(
   }
 
   for i, member in recipient.members {
-    find_limits(member, account.members[i], here, funds_of, turns, edit found)
+    find_limits(member, account.members[i], here, funds_of, turns, left_out, edit found)
   }
 }
 

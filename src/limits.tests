@@ -1,6 +1,6 @@
-import ./allocate { allocate }
 import ./model { Term, name_of, random_term, term_without_ties }
 import ./parse { parse }
+import ./selection { select }
 
 fn capped_above(term: Term, project: Int, owner: Str, cap: Int) -> Int {
   term.path(project).first_where(node => name_of(node) == owner and term.nodes[node].cap == cap)
@@ -13,13 +13,14 @@ test "every project that's short has a limit, and that limit is real" {
   term = random_term(u64(each(0..2000)))  // It takes this many to reach the rarest limit often.
   outcome = term.outcome()
   parsed = parse(term.text())
-  found = limits(parsed, allocate(parsed))
+  found = limits(parsed, select(parsed))
   for project, node in term.nodes {
     request = node.request else continue
     expect found.has(name_of(project)) == (outcome.awards[project] < request)
     limit = found.get(name_of(project)) else continue
     sources = term.sources_reaching(outcome, project)
     match limit {
+      :minimum(_) => panic("these terms have no minimums")
       :cap(owner, cap) => {
         group = capped_above(term, project, owner, cap)
         expect term.total(outcome, group) == cap
@@ -89,7 +90,7 @@ test "no cap is blamed where raising it wouldn't help, and a larger pool would" 
 fn check_blamed_caps(term: Term) {
   outcome = term.outcome()
   parsed = parse(term.text())
-  found = limits(parsed, allocate(parsed))
+  found = limits(parsed, select(parsed))
   for project in term.projects().filter(i => term.sources_reaching(outcome, i).size == 1) {
     limit = found.get(name_of(project)) else continue
     (:cap(owner, cap) | :cap_with_overflow(owner, cap)) = limit else continue
@@ -103,7 +104,7 @@ test "generated terms run into every kind of limit" {
   var kinds = Set<Text>()
   for seed in 0..500 {
     parsed = parse(random_term(u64(seed)).text())
-    for _, limit in limits(parsed, allocate(parsed)) { kinds.add("{limit}".cut('(').0) }
+    for _, limit in limits(parsed, select(parsed)) { kinds.add("{limit}".cut('(').0) }
   }
 
   expect kinds.size == 4

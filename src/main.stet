@@ -1,9 +1,9 @@
 import cli
 import io
 import system
-import ./allocate { allocate }
 import ./parse { parse }
 import ./report { report }
+import ./selection { select }
 
 // Divides a pool of computing credits by the rules in a file, and explains each award.
 data Options {
@@ -30,12 +30,12 @@ fn main() -> u8 {
     return complain(bad_input, "line {mistake.line}: {mistake.message}")
   }
 
-  allocation = allocate(rules)
-  io.write_stdout(report(rules, allocation)) catch e {
+  selection = select(rules)
+  io.write_stdout(report(rules, selection)) catch e {
     return complain(lost_output, "the report is incomplete: {e}")
   }
 
-  unmet = allocation.shortfalls.size
+  unmet = selection.allocation.shortfalls.size
   if unmet == 0 { return 0 }
   complain(unmet_guarantees, "{unmet.with_noun("guarantee", "guarantees")} can't be met")
 }

@@ -55,3 +55,25 @@ test "a misspelled tag is refused, and doesn't cost its project a guarantee" wit
     expect run.stderr.starts_with("downhill: line 4: ") and run.stderr.contains("Newcomer")
   })
 }
+
+const minimum_examples = embed "../examples/minimums/"
+
+test "each example of minimums prints the report beside it, and exits with 0" with scenarios {
+  files = Map.of(minimum_examples, ((name, bytes)) => (copy name, bytes.utf8_lossy()))
+  with_tool(() => {
+    for name, text in files {
+      stem = name.strip_suffix(".rules") else continue
+      expected = files.get("{stem}.txt") else panic("{name} has a report")
+      expect run_command("-", input: text) == CommandResult { exit_code: 0, stdout: expected }
+    }
+  })
+}
+
+test "a second minimum in a block is refused" with scenarios {
+  with_tool(() => {
+    text =
+      "pool 100\ngroup lab \{\n  minimum 25% each\n  project a request 80\n  minimum 30 each\n}\n"
+    run = run_command("-", input: text)
+    expect run.exit_code == 2 and run.stdout == "" and run.stderr.starts_with("downhill: line 5: ")
+  })
+}
