@@ -5,6 +5,7 @@ import random
 pub const largest = 1_000_000_000_000_000_000
 
 pub data TagFloor { tag: Int, credits: Int }
+pub type Amount = credits(Int) | percent(Int)
 
 // Node 0 is the pool, and each other is named n and its index. Funds are f0, f1 and so on, and tags
 // are t0, t1 and t2.
@@ -18,6 +19,7 @@ pub data Node {
   fund_weights: List<Int?> = [],
   tags: List<Int> = [],
   tag_floors: List<TagFloor> = [],
+  minimum: Amount? = none,  // a project's setting, or a block's line
 }
 
 // `fund_routes` has an entry for each fund.
@@ -164,6 +166,45 @@ pub fn crowded_term(seed: u64) -> Term {
   term
 }
 
+// Many projects of very different weights compete for a few credits, so that those left out often
+// come back, and a group's floor often needs only some of its projects.
+fn contested_term(edit dice: Dice) -> Term {
+  top = Node { parent: -1, request: none, route: none }
+  var term = Term { pool: dice.credits(60), fund_routes: [], nodes: [top] }, open = 0
+  for _ in 0..dice.rng.between(6, 13) {
+    while open > 0 and dice.one_in(4) { open = term.nodes[open].parent }
+    is_group = dice.one_in(6)
+    term.nodes.push(Node {
+      parent: open,
+      request: if is_group { none } else { dice.credits(30) },
+      weight: dice.weight(if dice.one_in(3) { 40 } else { 4 }),
+      floor: if is_group and dice.one_in(2) { dice.credits(50) } else { 0 },
+      cap: if dice.one_in(4) { dice.credits(30) } else { none },
+      route: none,
+    })
+
+    if is_group { open = term.nodes.size - 1 }
+  }
+
+  term
+}
+
+pub fn term_with_minimums(seed: u64) -> Term {
+  var dice = Dice { ..Dice.new(seed), rng: random.new(~seed) }
+  var term = if dice.one_in(2) { random_term(seed) } else { contested_term(edit dice) }
+  if dice.one_in(3) { term.pool = term.asked(0) / dice.rng.between(2, 5) }
+  for edit node in term.nodes {
+    if dice.one_in(3) { continue }
+    node.minimum = if dice.one_in(2) {
+      :credits(dice.credits_or_largest(50))
+    } else {
+      :percent(dice.rng.below(101))
+    }
+  }
+
+  term
+}
+
 // A test gets too few seeds to reach the rarer cases with one term for each.
 pub fn random_terms(seed: u64) -> List<Term> {
   List.filled_by(10, i => random_term(seed *% 10 +% u64(i)))
@@ -190,7 +231,9 @@ pub fn Term.path(self, node: Int) -> List<Int> {
   path
 }
 
-fn Term.members(self, node: Int) -> List<Int> { @indexes().filter(i => @nodes[i].parent == node) }
+pub fn Term.members(self, node: Int) -> List<Int> {
+  @indexes().filter(i => @nodes[i].parent == node)
+}
 
 pub fn Term.asked(self, node: Int) -> Int {
   @indexes().filter(i => @path(i).has(node)).sum(i => @nodes[i].request else 0)
@@ -215,6 +258,13 @@ fn setting_with_default(node: Int, key: Str, value: Int, usual: Int) -> Text {
 
 fn route_setting(route: Int?) -> Text { route.map(fund => " overflow f{fund}") else "" }
 
+fn Amount.spelled(self) -> Text {
+  match self {
+    :credits(credits) => spelled(credits)
+    :percent(percent) => "{percent}%"
+  }
+}
+
 fn Term.node_text(self, i: Int) -> Text {
   node = @nodes[i]
   line = "{@keyword(i)} n{i}"
@@ -224,12 +274,18 @@ fn Term.node_text(self, i: Int) -> Text {
     + route_setting(node.route)
     + node.tags.map(tag => " tag t{tag}").join("")
     + setting("request", node.request)
-  if node.request is none { "{line} \{\n{@block_text(i)}}\n" } else { "{line}\n" }
+  if node.request is none { return "{line} \{\n{@block_text(i)}}\n" }
+  if node.minimum is some(amount) { "{line} minimum {amount.spelled()}\n" } else { "{line}\n" }
 }
 
-// Floors for tags go both above and below the projects that they cover.
+// Minimums and floors for tags go both above and below the projects that they cover.
 fn Term.block_text(self, group: Int) -> Text {
   var text = @members(group).map(i => @node_text(i)).join("")
+  if @nodes[group].minimum is some(amount) {
+    line = "minimum {amount.spelled()} each\n"
+    text = if @members(group).size % 2 == 0 { line + text } else { text + line }
+  }
+
   for at, floor in @nodes[group].tag_floors {
     line = "floor {spelled(floor.credits)} for t{floor.tag}\n"
     text = if at % 2 == 0 { line + text } else { text + line }

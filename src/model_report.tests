@@ -1,17 +1,25 @@
 // What the report should say about the model's outcome. Like the model, this calls none of the
 // program's code. Columns aren't lined up, so compare by `without_layout`.
 import ./model { Outcome, Part, Payment, Sharing, Term, name_of, times }
+import ./model_minimums { Ruling, furthest_short, is_short, minimum_of, needing_floor, without }
 
 pub fn without_layout(text: Str) -> List<Text> {
   text.lines().filter(line => not line.is_blank()).map(line => line.words().list().join(" "))
 }
 
-pub fn award_rows(term: Term, outcome: Outcome) -> List<Text> {
+fn figure(credits: Int) -> Text {
+  if credits > 0 { credits.with_commas() } else { "-" }
+}
+
+pub fn award_rows(term: Term, outcome: Outcome, left_out: [Int] = []) -> List<Text> {
+  has_column = term.projects().any(i => minimum_of(term, i) > 0)
   term.indexes()[1..].map(i => {
-    floor = if term.floor(i) > 0 { term.floor(i).with_commas() } else { "-" }
+    minimum = if has_column { " {figure(minimum_of(term, i))}" } else { "" }
+    floor = figure(term.floor(i))
     cap = term.nodes[i].cap.map(credits => credits.with_commas()) else "-"
     award = term.total(outcome, i).with_commas()
-    row = "{term.keyword(i)} n{i} {term.asked(i).with_commas()} {floor} {cap} {award}"
+    row = "{term.keyword(i)} n{i} {term.asked(i).with_commas()}{minimum} {floor} {cap} {award}"
+    if left_out.has(i) { return "{row} its minimum of{minimum}" }
     if term.nodes[i].request is none { row } else { "{row} {held_back_by(term, outcome, i)}" }
   })
 }
@@ -84,6 +92,30 @@ pub fn shortfall_rows(term: Term, outcome: Outcome) -> List<Text> {
   }
 
   rows
+}
+
+pub fn minimums(term: Term, ruling: Ruling) -> List<Text> {
+  var lines = List<Text>()
+  for i in term.projects() {
+    if ruling.left_out.has(i) {
+      trial = without(term, ruling.left_out.filter(other => other != i))
+      awards = trial.outcome().awards
+      furthest = furthest_short(trial, awards) else panic("n{i} would have come back")
+      who = if is_short(trial, awards, i) { i } else { furthest }
+      lines.push("n{i} is left out: with it, n{who} would get {against_minimum(term, awards, who)}")
+    } else if 0 < ruling.outcome.awards[i] < minimum_of(term, i) {
+      owner = needing_floor(without(term, ruling.left_out), i) else panic("n{i} is short")
+      floor = if owner == i { "its own floor" } else { "the floor of n{owner}" }
+      figures = against_minimum(term, ruling.outcome.awards, i)
+      lines.push("n{i} is kept for {floor}, and gets {figures}")
+    }
+  }
+
+  lines
+}
+
+fn against_minimum(term: Term, awards: [Int], project: Int) -> Text {
+  "{awards[project].with_commas()} of its minimum of {minimum_of(term, project).with_commas()}"
 }
 
 fn route(term: Term, start: Int, project: Int) -> Text {

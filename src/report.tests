@@ -1,5 +1,6 @@
 import ./helpers { report_on }
-import ./model { random_terms }
+import ./model { random_terms, term_with_minimums }
+import ./model_minimums
 import ./model_report { without_layout }
 
 // Returns the body of one section of the report on these rules.
@@ -511,4 +512,36 @@ test "the printed rounds and overflows are the slow model's" (seed: u64) {
     expect without_layout(section_of("Rounds", term.text()))
       == model_report.rounds(term, term.outcome())
   }
+}
+
+test "with minimums, every section is the slow model's" {
+  term = term_with_minimums(u64(each(0..1000)))
+  ruling = model_minimums.rule_on(term)
+  outcome = ruling.outcome
+  text = term.text()
+  expect without_layout(section_of("Awards", text))[1..]
+    == model_report.award_rows(term, outcome, ruling.left_out) + model_report.totals(term, outcome)
+
+  unmet = without_layout(section_of("Unmet guarantees", text))
+  expect unmet[1..].map(row => row.words().list()[..4].join(" "))
+    == model_report.shortfall_rows(term, outcome)
+
+  lines = model_report.minimums(term, ruling)
+  expect section_of("Minimums", text)
+    == if lines.is_empty() { "no such section" } else { lines.join("\n") }
+
+  poured = model_minimums.without(term, ruling.left_out)
+  expect without_layout(section_of("Rounds", text)) == model_report.rounds(poured, outcome)
+  expect without_layout(section_of("Sources", text)) == model_report.sources(term, outcome)
+}
+
+test "Minimums comes after any unmet guarantees, and just before Rounds" {
+  text = report_on("pool 5\nproject a request 9 floor 6 minimum 7")
+  titles = ["Awards", "Unmet guarantees", "Minimums", "Rounds", "Sources"]
+  expect text.lines().filter(line => titles.has(line)) == titles
+}
+
+test "minimums that all come to 0 leave the report as it was" {
+  expect report_on("pool 5\nminimum 9 each\nproject a request 0\nproject b request 9 minimum 0%")
+    == report_on("pool 5\nproject a request 0\nproject b request 9")
 }

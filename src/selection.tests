@@ -1,4 +1,5 @@
 import ./helpers { all_awards }
+import ./model { term_with_minimums }
 import ./parse { parse }
 
 // Every award below the pool's, and then those left out, earliest first.
@@ -39,6 +40,29 @@ test "the latest to be left out has the first chance to come back" {
   expect selected(text) == "0 80 0, without [a c]"
 }
 
+test "a pass goes on to the earlier ones after a project comes back, and doesn't start again" {
+  text = `
+    pool 6
+    project a request 9 minimum 9
+    project b request 5 minimum 4 weight 8
+    project c request 6 minimum 2 weight 4
+    project d request 9 minimum 7
+    project e request 6 minimum 2 weight 8
+    `
+  expect selected(text) == "0 0 2 0 4, without [b d]"
+}
+
+test "the passes repeat until nobody comes back, even one who would get 0" {
+  text = `
+    pool 4
+    project a request 8 weight 9
+    project b request 5 minimum 2 weight 4
+    project c request 4 minimum 3 weight 2
+    project d request 2 minimum 2 weight 7
+    `
+  expect selected(text) == "2 0 0 2, without [b]"
+}
+
 test "a project that's left out has no room for a fund, and its route still carries its share" {
   text = `
     pool 90
@@ -69,4 +93,9 @@ test "leaving a project out doesn't hide or shrink a guarantee that a cap defeat
   expect selected(text) == "50 50 0, without [b]"
   [unmet] = select(parse(text)).allocation.shortfalls else panic("one guarantee is unmet")
   expect unmet.guarantee == 100 and unmet.award == 50 and unmet.cause == :cap("lab", 50)
+}
+
+test "the unmet guarantees, their awards and their causes are the same without minimums" {
+  parsed = parse(term_with_minimums(u64(each(0..2000))).text())
+  expect select(parsed).allocation.shortfalls == allocate(parsed).shortfalls
 }
