@@ -29,7 +29,25 @@ pub fn demand(recipient: Recipient) -> Int {
 fn need(recipient: Recipient) -> Credits {
   claim result == least(recipient)
 
-  min(max(recipient.floor, recipient.members.sum(member => need(member))), capacity(recipient))
+  bounds(recipient).need
+}
+
+data Bounds { need: Credits, capacity: Credits }
+
+// Finds both in one walk, since asking for the capacity at each level is slow in a deep tree.
+fn bounds(recipient: Recipient) -> Bounds {
+  claim result.need == least(recipient) and result.capacity == most(recipient)
+
+  inner = recipient.members.map(member => bounds(member))
+  wanted = if recipient.kind is :project(request) {
+    request
+  } else {
+    inner.sum(member => member.capacity)
+  }
+
+  allowed = min(wanted, recipient.cap else wanted)
+  floors = max(recipient.floor, inner.sum(member => member.need))
+  Bounds { need: min(floors, allowed), capacity: allowed }
 }
 
 // The states that an account passes through while its floors are paid.
