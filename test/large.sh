@@ -60,3 +60,46 @@ awk 'BEGIN {
   print "}"
 }' > funded.rules
 check funded.rules 1000000000 10200
+
+# Checks that every project has its minimum or nothing, or is said to be kept for a floor, and that
+# at least 200 are left out, each with its line.
+check_minimums() {
+  "$PROGRAM" "$1" > report
+  tr -d , < report | awk '
+    $1 == "project" && $7 > 0 && $4 != "-" && $7 < $4 { below[$2] = 1 }
+    $1 == "project" && $9 == "minimum" { out[$2] = 1; left_out++; if ($7 > 0) bad = 1 }
+    $3 == "kept" { delete below[$1] }
+    $3 == "left" { delete out[$1] }
+    $1 == "Rounds" { exit }
+    END {
+      for (name in below) bad = 1
+      for (name in out) bad = 1
+      exit bad || left_out < 200
+    }
+  ' || { echo "the minimums for $1 are wrong"; exit 1; }
+}
+
+# 2,000 projects with minimums, in groups with floors, caps and routes to a fund.
+awk 'BEGIN {
+  print "pool 4500000\nfloor 50 for newcomer\nminimum 25% each"
+  for (g = 0; g < 40; g++) {
+    print "group g" g " weight " (g % 7 + 1) " floor 20000 cap 170000 overflow common {"
+    for (p = 0; p < 50; p++)
+      print "project p" g "_" p " request " (g * 131 + p * 977) % 12000 (p % 9 ? "" : " tag newcomer")
+    print "}"
+  }
+  print "fund common {\nto pool\n}"
+}' > minimums.rules
+check_minimums minimums.rules
+
+# As many at the deepest nesting, with a cap at every level and a floor at every tenth.
+awk 'BEGIN {
+  print "pool 4200000\nminimum 25% each"
+  for (g = 0; g < 100; g++) {
+    floor = g % 10 ? 0 : (100 - g) * 1000
+    print "group g" g " weight " (100 - g) * 20 " floor " floor " cap " (100 - g) * 50000 " {"
+    for (p = 0; p < 20; p++) print "project p" g "_" p " request " (g * 131 + p * 977) % 12000
+  }
+  for (g = 0; g < 100; g++) print "}"
+}' > deep_minimums.rules
+check_minimums deep_minimums.rules
