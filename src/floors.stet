@@ -21,6 +21,13 @@ pub fn capacity(recipient: Recipient) -> Credits {
 
 // What the recipient could take if it had no cap of its own.
 pub fn demand(recipient: Recipient) -> Int {
+  claim result
+    == if recipient.kind is :project(request) {
+      request
+    } else {
+      recipient.members.sum(member => most(member))
+    }
+
   if recipient.kind is :project(request) { return request }
   recipient.members.sum(member => capacity(member))
 }
