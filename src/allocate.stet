@@ -4,7 +4,9 @@ part proofs/allocate
 import ./account { Account, has_no_receipts, obeys }
 import ./books { Books }
 import ./divide { Credits, fair_share, max_credits }
-import ./floors { are_floors_paid, floors_keep_to_paths, pay_floors }
+import ./floors {
+  are_floors_paid, floors_keep_to_paths, gains_keep_floor_shares, has_floor_shares, pay_floors,
+}
 import ./flow { allowance, is_rest_poured, true_bids, true_room }
 import ./fund_flow { Payout, is_emptied, is_paid_out }
 import ./funds { empty_fund }
@@ -79,6 +81,7 @@ pub fn allocate(rules: Rules) -> Allocation {
   }
 
   claim receipts_are_possible(rules, result.top)
+  claim has_floor_shares(rules.top, result.top, rules.credits)
 
   // No credit is left unspent while a project that it could reach has room for it.
   claim if routes_run_downhill(rules) {
@@ -115,6 +118,7 @@ pub fn allocate(rules: Rules) -> Allocation {
   after_floors = pay_floors(rules.top, edit top, rules.credits, edit books)
   spec floored = top
   after_weights = pour(rules.top, edit top, after_floors, :pool, edit books)
+  proof gains_keep_floor_shares(rules.top, floored, top, rules.credits)
   spec var funded: List<Stage> = [Stage { top, books }]
   spec poured = funded[0]
   prove every holder: Text {
@@ -137,15 +141,18 @@ pub fn allocate(rules: Rules) -> Allocation {
       and identical(funded[0], poured)
       and identical(funded[k], Stage { top, books })
     invariant are_funds_emptied(rules, funded)
+    invariant has_floor_shares(rules.top, top, rules.credits)
 
     empty_fund(fund, rules.top, edit top, edit books)
     proof dead_ends_stay_so(rules, funded[k].top, top)
+    proof gains_keep_floor_shares(rules.top, funded[k].top, top, rules.credits)
     spec funded += [Stage { top, books }]
   }
 
   unwanted = pour_rest_of_pool(rules.top, edit top, after_weights, edit books)
   books.deposit(rules.top.name, unwanted)
   proof dead_ends_stay_so(rules, funded[rules.funds.size].top, top)
+  proof gains_keep_floor_shares(rules.top, funded[rules.funds.size].top, top, rules.credits)
   proof steps_give_possible_receipts(rules, Stages { start, floored, funded }, Stage { top, books })
 
   Allocation { shortfalls: shortfalls(rules.top, top), top, books, rest_of_pool: after_weights }

@@ -5,10 +5,14 @@ import ./account { Account, headroom, obeys }
 import ./books { Books, is_accounted_for }
 import ./divide { Bid, Credits, fair_share }
 import ./flow { allowance, is_poured }
-import ./guarantees { guarantees_fit, least, meets_guarantees, most }
+import ./guarantees {
+  award_is_within_most, guarantees_fit, least, meets_guarantees, most, promised,
+  pay_guarantees_alike,
+}
 import ./history { Bidder, Source }
 import ./pour { pour }
 import ./provenance { pour_keeps_to_paths, reaches_member, still_keeps }
+import ./reach { only_gains }
 import ./rules { Fund, Recipient }
 
 // The most that the requests and caps at or inside this recipient let it have.
@@ -130,6 +134,27 @@ spec fn share_by_need(group: Recipient, budget: Int, member: Int) -> Int {
   fair_share(min(budget, group.members.sum(each => least(each))), needs_of(group), member)
 }
 
+spec fn shares_by_need(group: Recipient, budget: Int) -> [Int] {
+  range_list(0, group.members.size).map(i => share_by_need(group, budget, i))
+}
+
+// The members' shares are within their needs, and use up the budget unless they meet them all.
+spec fn is_divided_in_full(group: Recipient, budget: Int) -> Bool {
+  shares_by_need(group, budget).sum() == min(budget, group.members.sum(member => least(member)))
+    and every i, member in group.members { share_by_need(group, budget, i) <= least(member) }
+}
+
+// Everyone at or inside the recipient has at least their share of what's offered for floors.
+pub spec fn has_floor_shares(recipient: Recipient, account: Account, offered: Int) -> Bool {
+  budget = min(offered, least(recipient))
+  account.members.size == recipient.members.size
+    and account.award >= budget
+    and is_divided_in_full(recipient, budget)
+    and every i, member in recipient.members {
+      has_floor_shares(member, account.members[i], share_by_need(recipient, budget, i))
+    }
+}
+
 // Pays the floors at or inside a recipient that has nothing yet, and returns the unused credits.
 // If there's too little, the members' needs are cut in proportion.
 pub fn pay_floors(
@@ -143,6 +168,7 @@ pub fn pay_floors(
   claim are_floors_paid(recipient, old account, account, offered)
   claim is_accounted_for(offered - result, old account, account, old books, books)
   claim identical(books.unspent, old books.unspent)
+  claim if old account.award == 0 { has_floor_shares(recipient, account, offered) }
   claim if old account.award == 0 and guarantees_fit(recipient) and offered >= least(recipient) {
     meets_guarantees(recipient, account)
       and account.award == least(recipient)
@@ -159,6 +185,8 @@ pub fn pay_floors(
     for_members = min(budget, bidders.sum(bidder => bidder.bid.limit))
     shares = books.history.share(recipient.name, :guarantees, for_members, bidders)
     prove for_members == min(budget, recipient.members.sum(member => least(member)))
+    prove shares == shares_by_need(recipient, budget)
+    prove is_divided_in_full(recipient, budget)
     prove if can_pay_all {
       every i, member in recipient.members { shares[i] == least(member) }
     }
@@ -169,8 +197,14 @@ pub fn pay_floors(
         every j in 0..i { meets_guarantees(recipient.members[j], account.members[j]) }
       }
 
-      invariant if can_pay_all {
+      invariant if old account.award == 0 {
         every j in i..recipient.members.size { account.members[j].award == 0 }
+      }
+
+      invariant if old account.award == 0 {
+        every j in 0..i {
+          has_floor_shares(recipient.members[j], account.members[j], shares[j])
+        }
       }
 
       invariant every j in i..recipient.members.size {
@@ -203,6 +237,16 @@ pub fn pay_floors(
   spec with_weights = account
   unpaid = pour(recipient, edit account, unpaid, :rest_of_floor(recipient.name), edit books)
   proof stages_exist(recipient, old account, with_members, with_weights, account, offered, budget)
+  prove every i, member in recipient.members {
+    if old account.award == 0 {
+      has_floor_shares(member, account.members[i], share_by_need(recipient, budget, i))
+    }
+  } by {
+    share = share_by_need(recipient, budget, i)
+    gains_keep_floor_shares(member, with_members.members[i], with_weights.members[i], share)
+    gains_keep_floor_shares(member, with_weights.members[i], account.members[i], share)
+  }
+
   offered - budget + unpaid
 }
 

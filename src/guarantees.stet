@@ -29,6 +29,15 @@ pub spec fn unmet_before(recipient: Recipient, account: Account, count: Int) -> 
   if account.award < promised(recipient) { [recipient.name] } else { [] }
 }
 
+// Everyone gets just as much of their guarantee in both.
+pub spec fn pay_guarantees_alike(recipient: Recipient, one: Account, other: Account) -> Bool {
+  one.members.size == other.members.size == recipient.members.size
+    and min(one.award, promised(recipient)) == min(other.award, promised(recipient))
+    and every i, member in recipient.members {
+      pay_guarantees_alike(member, one.members[i], other.members[i])
+    }
+}
+
 // Every member whose guarantees were met still has them met.
 pub spec fn members_only_gain(group: Recipient, before: Account, after: Account) -> Bool {
   before.members.size == group.members.size

@@ -169,3 +169,81 @@ proof fn stages_keep_to_paths(
     :rest_of_floor(recipient.name),
   )
 }
+
+pub proof fn gains_keep_floor_shares(
+  recipient: Recipient,
+  before: Account,
+  after: Account,
+  offered: Int,
+) {
+  require has_floor_shares(recipient, before, offered) and only_gains(recipient, before, after)
+  claim has_floor_shares(recipient, after, offered)
+
+  budget = min(offered, least(recipient))
+  prove every i, member in recipient.members {
+    has_floor_shares(member, after.members[i], share_by_need(recipient, budget, i))
+  } by {
+    gains_keep_floor_shares(
+      member,
+      before.members[i],
+      after.members[i],
+      share_by_need(recipient, budget, i),
+    )
+  }
+}
+
+// Floors are only cut where the pool or a cap is used up, so there nobody gets more than their
+// share.
+pub proof fn floor_shares_decide_guarantees(
+  recipient: Recipient,
+  one: Account,
+  other: Account,
+  offered: Int,
+) {
+  require obeys(recipient, one) and has_floor_shares(recipient, one, offered)
+  require obeys(recipient, other) and has_floor_shares(recipient, other, offered)
+  require if offered < least(recipient) { one.award <= offered and other.award <= offered }
+  claim pay_guarantees_alike(recipient, one, other)
+
+  award_is_within_most(recipient, one)
+  award_is_within_most(recipient, other)
+  budget = min(offered, least(recipient))
+  prove every i, member in recipient.members {
+    pay_guarantees_alike(member, one.members[i], other.members[i])
+  } by {
+    cut_share_is_all(recipient, one, offered, i)
+    cut_share_is_all(recipient, other, offered, i)
+    floor_shares_decide_guarantees(
+      member,
+      one.members[i],
+      other.members[i],
+      share_by_need(recipient, budget, i),
+    )
+  }
+}
+
+proof fn cut_share_is_all(group: Recipient, account: Account, offered: Int, at: Int) {
+  require obeys(group, account)
+    and has_floor_shares(group, account, offered)
+    and 0 <= at < group.members.size
+  require if offered < least(group) { account.award <= offered }
+
+  spec share = share_by_need(group, min(offered, least(group)), at)
+  claim if share < least(group.members[at]) { account.members[at].award <= share }
+
+  award_is_within_most(group, account)
+  shares = shares_by_need(group, min(offered, least(group)))
+  needs = group.members.map(member => least(member))
+  awards = account.members.map(member => Int(member.award))
+  prove every i in 0..shares.size { shares[i] <= needs[i] and shares[i] <= awards[i] }
+  gap_is_within_total(shares, needs, at, shares.size)
+  gap_is_within_total(shares, awards, at, shares.size)
+}
+
+proof fn gap_is_within_total(low: [Int], high: [Int], at: Int, count: Int) {
+  require low.size == high.size and every i in 0..low.size { low[i] <= high[i] }
+  require 0 <= at < low.size and 0 <= count <= low.size
+  claim high[..count].sum() - low[..count].sum() >= if at < count { high[at] - low[at] } else { 0 }
+
+  if count > 0 { gap_is_within_total(low, high, at, count - 1) }
+}
