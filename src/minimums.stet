@@ -67,3 +67,17 @@ pub spec fn is_needed_by(recipient: Recipient, name: Text, owner: Text) -> Bool 
   (recipient.name == owner and floor_needs(recipient, [name]))
     or any member in recipient.members { is_needed_by(member, name, owner) }
 }
+
+// The two are the same, except that in `reduced` these projects request nothing.
+pub spec fn is_withdrawn(written: Recipient, reduced: Recipient, names: [Text]) -> Bool {
+  is_out = written.kind is :project(_) and names.has(written.name)
+  (if is_out { reduced.kind is :project(0) } else { reduced.kind == written.kind })
+    and reduced.name == written.name
+    and reduced.weight == written.weight
+    and reduced.minimum == written.minimum
+    and reduced.floor == written.floor
+    and reduced.cap == written.cap
+    and reduced.overflow == written.overflow
+    and reduced.members.size == written.members.size
+    and every i, member in written.members { is_withdrawn(member, reduced.members[i], names) }
+}

@@ -247,3 +247,35 @@ proof fn gap_is_within_total(low: [Int], high: [Int], at: Int, count: Int) {
 
   if count > 0 { gap_is_within_total(low, high, at, count - 1) }
 }
+
+pub spec fn has_same_needs(one: Recipient, other: Recipient) -> Bool {
+  least(one) == least(other)
+    and one.members.size == other.members.size
+    and every i, member in one.members { has_same_needs(member, other.members[i]) }
+}
+
+pub proof fn same_needs_give_same_shares(
+  one: Recipient,
+  other: Recipient,
+  account: Account,
+  offered: Int,
+) {
+  require has_same_needs(one, other) and has_floor_shares(one, account, offered)
+  claim has_floor_shares(other, account, offered)
+
+  budget = min(offered, least(one))
+  prove every i, member in one.members { least(member) == least(other.members[i]) }
+  prove needs_of(one) == needs_of(other)
+  prove one.members.sum(member => least(member)) == other.members.sum(member => least(member))
+  prove shares_by_need(one, budget) == shares_by_need(other, budget)
+  prove every i, member in other.members {
+    has_floor_shares(member, account.members[i], share_by_need(other, budget, i))
+  } by {
+    same_needs_give_same_shares(
+      one.members[i],
+      member,
+      account.members[i],
+      share_by_need(one, budget, i),
+    )
+  }
+}
