@@ -69,9 +69,6 @@ fn stakes_in(recipient: Recipient, account: Account) -> List<Stake> {
   for i, member in recipient.members {
     invariant i > 0 or stakes == own
     invariant every stake in stakes { is_stake_below(stake, recipient, account) }
-    invariant every j in 0..i {
-      has_minimums_except(recipient.members[j], account.members[j], names_of(stakes))
-    }
 
     spec earlier = stakes
     inner = stakes_in(member, account.members[i])
@@ -83,18 +80,7 @@ fn stakes_in(recipient: Recipient, account: Account) -> List<Stake> {
   if stakes.is_empty() { return stakes }
 
   wanted = demand(recipient)
-  spec below = stakes
-  for i in 0..stakes.size {
-    invariant stakes.size == below.size
-    invariant every j in i..stakes.size { stakes[j] == below[j] }
-    invariant every j in 0..i {
-      is_stake_in(stakes[j], recipient, account) and stakes[j].deficit.name == below[j].deficit.name
-    }
-
-    stakes[i].pass_through(recipient, wanted)
-  }
-
-  prove names_of(stakes) == names_of(below)
+  for edit stake in stakes { stake.pass_through(recipient, wanted) }
   stakes
 }
 

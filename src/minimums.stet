@@ -1,4 +1,4 @@
-// What it means for a floor to need a project, for claims to use. None of this is built.
+// What it means to leave a project out, and for a floor to need one. This is only for claims.
 import ./account { Account }
 import ./divide { max_credits }
 import ./guarantees { most }

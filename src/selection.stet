@@ -4,10 +4,8 @@ part proofs/selection
 import ./account { Account, obeys }
 import ./allocate { Allocation, allocate }
 import ./deficits { Deficit, deficits, furthest_short, has_minimums_except, is_accurate }
-import ./floors {
-  floor_shares_decide_guarantees, has_floor_shares, has_same_needs, same_needs_give_same_shares,
-}
-import ./guarantees { least, meets_guarantees, most, pay_guarantees_alike, unmet_guarantees }
+import ./floors { floor_shares_decide_guarantees, has_same_needs, same_needs_give_same_shares }
+import ./guarantees { least, most, pay_guarantees_alike, unmet_guarantees }
 import ./minimums {
   floor_needs, has_figures, has_project, has_unique_names, is_needed, is_withdrawn, most_without,
 }
@@ -51,7 +49,7 @@ pub fn select(rules: Rules) -> Selection {
   claim result.allocation.top.award + result.allocation.books.total_unspent() == rules.credits
   claim obeys(rules.top, result.allocation.top)
 
-  // So all that's proved of `allocate` holds here, with those left out requesting nothing.
+  // All that's proved of `allocate` holds here, with those left out requesting nothing.
   claim any last: Pouring {
     last.leaves_out(rules, result.left_out.keys())
       and identical(result.allocation, Allocation {
@@ -87,6 +85,8 @@ pub fn select(rules: Rules) -> Selection {
   proof leaving_nobody_out_changes_nothing(rules.top, left_out.keys())
   while furthest_short(pouring.deficits) is some(deficit) {
     invariant pouring.leaves_out(rules, left_out.keys())
+
+    // Only a project that no floor needs is left out.
     invariant if has_unique_names(rules.top) { are_floors_intact(rules.top, left_out.keys()) }
     decreases count_still_in(rules.top, left_out.keys())
 
@@ -105,9 +105,6 @@ pub fn select(rules: Rules) -> Selection {
   }
 
   loop {
-    invariant pouring.leaves_out(rules, left_out.keys())
-    invariant if has_unique_names(rules.top) { are_floors_intact(rules.top, left_out.keys()) }
-    invariant pouring.has_nobody_short()
     decreases left_out.size
 
     spec earlier = left_out.keys()
@@ -156,8 +153,6 @@ fn bring_back(rules: Rules, edit left_out: Map<Text, Deficit>, edit pouring: Pou
   names = left_out.keys()
   for at, name in reverse names {
     invariant pouring.leaves_out(rules, left_out.keys())
-    invariant every other, _ in left_out { (old left_out).has(other) }
-    invariant if (old pouring).has_nobody_short() { pouring.has_nobody_short() }
     invariant left_out.size <= names.size and every i in 0..at { left_out.has(names[i]) }
     invariant if left_out.size == names.size {
       left_out.keys() == names and every i in at..names.size {

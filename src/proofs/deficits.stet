@@ -47,7 +47,6 @@ proof fn stake_moves_up(stake: Stake, group: Recipient, account: Account, at: In
 
   if not has_unique_names(group) { return }
   name = stake.deficit.name
-  prove has_project(group.members[at], name)
   prove every j, member in group.members {
     if j != at {
       most_without(member, [name]) == most(member) and not is_needed(member, name)
@@ -55,18 +54,6 @@ proof fn stake_moves_up(stake: Stake, group: Recipient, account: Account, at: In
   } by {
     outsider_is_not_missed(member, name)
   }
-
-  only_one_loses(group.members, [name], at, group.members.size)
-}
-
-proof fn only_one_loses(members: [Recipient], names: [Text], at: Int, count: Int) {
-  require 0 <= at < members.size and 0 <= count <= members.size
-  require every j, member in members { j == at or most_without(member, names) == most(member) }
-  claim members[..count].sum(member => most(member))
-      - members[..count].sum(member => most_without(member, names))
-    == if at < count { most(members[at]) - most_without(members[at], names) } else { 0 }
-
-  if count > 0 { only_one_loses(members, names, at, count - 1) }
 }
 
 proof fn more_exceptions_suffice(
@@ -107,7 +94,6 @@ proof fn stakes_join(
     has_minimums_except(group.members[j], account.members[j], names_of(earlier + inner))
   } by {
     fewer = names_of(if j < at { earlier } else { inner })
-    prove names_of(earlier + inner) == names_of(earlier) + names_of(inner)
     more_exceptions_suffice(group.members[j], account.members[j], fewer, names_of(earlier + inner))
   }
 }

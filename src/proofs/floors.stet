@@ -212,7 +212,7 @@ pub proof fn floor_shares_decide_guarantees(
     pay_guarantees_alike(member, one.members[i], other.members[i])
   } by {
     cut_share_is_all(recipient, one, offered, i)
-    cut_share_is_all(recipient, other, offered, i)
+    cut_share_is_all(recipient, other, offered, i)  // So a cut member gets the same in both.
     floor_shares_decide_guarantees(
       member,
       one.members[i],
@@ -235,7 +235,6 @@ proof fn cut_share_is_all(group: Recipient, account: Account, offered: Int, at: 
   shares = shares_by_need(group, min(offered, least(group)))
   needs = group.members.map(member => least(member))
   awards = account.members.map(member => Int(member.award))
-  prove every i in 0..shares.size { shares[i] <= needs[i] and shares[i] <= awards[i] }
   gap_is_within_total(shares, needs, at, shares.size)
   gap_is_within_total(shares, awards, at, shares.size)
 }
