@@ -2,8 +2,8 @@
 
 `downhill` divides a university's pool of computing credits among faculties, groups and projects, by
 rules that a committee writes. It prints the awards, the limit that held each project back, any
-guarantee that can't be met, every round of redistribution, and where each project's credits came
-from.
+guarantee that can't be met, who's left out for want of their minimum, every round of redistribution,
+and where each project's credits came from.
 
     stet release -o out/downhill
     out/downhill examples/spring.rules
@@ -65,8 +65,9 @@ the file. Numbers are whole, and may have commas.
 | `pool CREDITS` | The credits to divide. This comes first. | overflow |
 | `faculty NAME {` … `}` | Holds groups and projects. Its award is the sum of theirs. | weight, floor, cap, overflow |
 | `group NAME {` … `}` | The same as a faculty. | weight, floor, cap, overflow |
-| `project NAME request CREDITS` | Receives credits. | weight, floor, cap, overflow, tag |
+| `project NAME request CREDITS` | Receives credits. | weight, floor, cap, overflow, tag, minimum |
 | `floor CREDITS for TAG` | A floor for each project with that tag, anywhere inside the block that this line is in. | |
+| `minimum AMOUNT each` | A minimum for each project anywhere inside the block that this line is in, or at top level for the whole file. It may stand anywhere there, but only once, and not in a fund. | |
 | `fund NAME {` … `}` | A common pool, declared outside any group. Without a block, it's a reserve that stays unspent. | overflow |
 | `to NAME` | In a fund: a faculty, group or project that it goes to, or `pool` for everyone. | weight |
 
@@ -77,6 +78,7 @@ the file. Numbers are whole, and may have commas.
 | `cap CREDITS` | It never gets more. A group's cap covers all that its projects get, by any route. |
 | `overflow FUND` | What it can't use goes to that fund, and not back to its neighbors. A fund can only overflow into one that's declared after it. |
 | `tag WORD` | A label for `floor … for`. A project may have several. |
+| `minimum AMOUNT` | The project gets this much or nothing, unless a floor needs it. See [Minimums](#minimums). |
 
 A tag that no `floor … for` names is refused, since it's probably misspelled. A floor anywhere in the
 file counts, even in another block. To keep a tag that you aren't using, write `floor 0 for TAG`.
@@ -109,10 +111,51 @@ show them as one row, with their group's name and their total weight, and then i
 own. All the others settle theirs together. An odd credit that would break a cap passes to the next
 in order, and the one passed over is shown as "rounded down by the cap on" the nearest such group.
 
+## Minimums
+
+A minimum is a number of credits, as in `minimum 600`, or a whole percentage of the project's request
+from 0 to 100, as in `minimum 25%`, which rounds up. One above the request counts as the request. A
+project's own setting wins, even 0, and then the nearest block's `minimum … each`.
+
+A project is **short** if its whole award is above 0 and below its minimum, unless a floor needs it.
+A floor **needs** it if, without it, the projects still in could take less of that floor, within their
+requests and the caps on or inside the floor's owner. So its own floor above 0 always does.
+
+1. All four steps above are poured.
+2. While anyone is short, the one furthest short is left out, and everything is poured again from the
+   start. That's the one with the smallest exact fraction of its minimum, or in a tie the one declared
+   last.
+3. Those left out are tried again, latest first, and each comes back if nobody would then be short.
+   This repeats until none comes back.
+
+A project that's left out is poured as if it requested 0. It has no room, even for a fund, and any
+route of its own still carries its share. Minimums aren't guarantees, so they never cause exit code 1.
+
+The report shows the final pouring, with the requests as written. If any minimum is above 0, Awards
+has a column of them, in credits. A project that's left out is held back by "its minimum of 60", and
+one that merely gets 0 keeps its usual limit. Just before Rounds, a section has a line for each
+project that's left out or kept below its minimum, in file order:
+
+    Minimums
+    ========
+    a is kept for its own floor, and gets 40 of its minimum of 60
+    b is kept for the floor of lab, and gets 50 of its minimum of 60
+    c is kept for the floor of lab, and gets 50 of its minimum of 60
+    d is left out: with it, d would get 33 of its minimum of 60
+
+A kept project's line names the nearest floor that needs it. For one left out, it tells what bringing
+it alone back would do: to that project if it would be short, and otherwise to whoever would be
+furthest short. [examples/minimums](examples/minimums) has whole reports.
+
+Each project that's left out costs at least two more pourings. A term of 2,000 projects that leaves
+out 200 usually takes under a second, and longer if its groups nest very deep.
+
 ## What's proved, and what's tested
 
 These are proved for every set of rules, from the rules as they were read to the awards, sources and
-remainders that the report is given. The claims are on `allocate`, in src/allocate.stet.
+remainders that the report is given. The claims are on `allocate`, in src/allocate.stet, which pours
+once, and on `select`, in src/selection.stet, which picks the final pouring. In the four steps, and
+wherever room is meant, a project that's left out counts as requesting 0.
 
 - The awards and the unspent remainder add up to the pool exactly, in whole credits.
 - No project gets more than its request, and no project, group or faculty gets more than its cap,
@@ -132,7 +175,17 @@ remainders that the report is given. The claims are on `allocate`, in src/alloca
 - The amounts of a project's sources add up to its award, and each names the floor, the pool, the
   sender's rest or the fund whose pouring paid it. None names a source that the rules don't let
   reach that project.
-- The rounds come to an end.
+- The rounds come to an end, and so do leaving projects out and bringing them back.
+
+These are proved of minimums. They take as given that no two projects have the same name, and once a
+project is left out, so does meeting all the guarantees. That other rules are refused is only tested.
+
+- Every project gets at least its minimum or nothing, unless it's listed as kept, with its true
+  figures and a floor that needs it.
+- No project is left out if bringing it alone back would leave nobody short. The one that's listed as
+  standing in its way would be short, with just those figures.
+- Everyone gets exactly as much of their guarantee as if nobody were left out, even when the
+  guarantees can't all be met.
 
 The claim about the four steps restates them, and would share a mistake in them. So this is proved
 of each sharing among the members of the pool or of a group too: nobody who has a weight and is below
@@ -141,7 +194,10 @@ side.
 
 These are only tested:
 
-- Reading the rules, including floors for tags, and refusing a tag that has none.
+- Reading the rules, including floors for tags, refusing a tag that has none, and working out each
+  project's minimum in credits.
+- The order in which projects are left out and brought back, that the floor named for a kept project
+  is the nearest, and whose figures are given if several would be short.
 - That taking away a cap which a fund doesn't fill changes nothing in how it shares.
 - That the limit or cause which the report names is real, and which limit is named if several apply.
 - The report's text, including its totals, its rounds, who's shown as rounded down by a cap, its
@@ -153,7 +209,8 @@ terms. Those have up to 13 recipients and five funds, tags and their floors, fun
 pool, and numbers up to 10^18. The layout of columns, the wording of a shortfall's cause and the
 messages for mistakes are only tested on examples. For projects with a single source, another test
 raises each cap that's blamed, to see that it isn't really the pool that's too small. Funds are also
-compared on terms that crowd up to 24 recipients under small, nested caps.
+compared on terms that crowd up to 24 recipients under small, nested caps, and minimums on terms
+where many projects compete for a few credits.
 
 Arithmetic and indexes that aren't proved safe are checked at run time, so a bug there would stop
 the program before it printed any award.
