@@ -1,7 +1,10 @@
 # Notes
 
 ## Open questions
-None.
+- What should happen when the pool can't cover both the floors and the budgets? The ticket for budgets
+  doesn't say, and taking them in full could break rule 3. For now the floors are paid as if there were
+  no budgets, even where the fund would have gone to the same projects. The budgets get what's left, in
+  the order that the funds are declared. Should they be cut in proportion instead, or the rules refused?
 
 ## What must always hold
 1. The awards and the unspent remainder add up to the pool exactly, in whole credits.
@@ -23,6 +26,8 @@ None.
     says so.
 11. No project is left out if bringing it alone back would leave nobody short.
 12. A minimum never costs anyone a guarantee.
+13. No credit that's set aside for a fund reaches a project except through that fund or along its
+    overflow route.
 
 ## Other rules that a user would notice
 - A fund can't top up a project whose faculty or group is at its cap.
@@ -30,6 +35,9 @@ None.
   share.
 - If the guarantees can't all be met, everyone who competes for the missing credits is cut in
   proportion, and the awards are still made.
+- Budgets that the pool can't cover aren't a mistake in the rules, even if they're above the whole pool,
+  and don't change the exit code. Rounds says how far short each one is, even if it gets 0. Sources
+  lists only what was set aside.
 - Someone with an overflow route shares in later rounds once they're full, so part of what their
   neighbors free also ends up in the fund.
 - Overflow from inside a capped group uses up its cap while the pool's weighted shares are poured.
