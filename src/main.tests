@@ -77,3 +77,14 @@ test "a second minimum in a block is refused" with scenarios {
     expect run.exit_code == 2 and run.stdout == "" and run.stderr.starts_with("downhill: line 5: ")
   })
 }
+
+test "a budget on a faculty, or a second one on a fund, is refused" with scenarios {
+  text = each(
+    "pool 100\nfaculty science budget 20 \{\n  project a request 80\n}\n",
+    "pool 100\nproject a request 80\nfund emergencies budget 10 budget 20\n",
+  )
+  with_tool(() => {
+    run = run_command("-", input: text)
+    expect run.exit_code == 2 and run.stdout == "" and run.stderr.contains("`budget`")
+  })
+}

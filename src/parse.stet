@@ -233,8 +233,14 @@ fn Minimum.in_credits(self, request: Credits) -> Credits {
 }
 
 fn Parser.read_fund(edit self, line: Line) -> Fund {
-  settings = line.settings(["overflow"])
-  var fund = Fund { name: @declare(line), weights: Map(), overflow: @read_route(line, settings) }
+  settings = line.settings(["overflow", "budget"])
+  var fund = Fund {
+    name: @declare(line),
+    budget: settings.number("budget") else 0,
+    weights: Map(),
+    overflow: @read_route(line, settings),
+  }
+
   if fund.overflow is some(next) and @declared_on.has(appearance(next)) {
     fail line.mistake("credits only run downhill, so `{next}` has to be a fund further down")
   }

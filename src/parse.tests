@@ -290,3 +290,22 @@ test "only a project takes the setting, and only once" {
   keyword = each("faculty", "group", "fund")
   expect mistake_after_pool("{keyword} g minimum 5 \{\n}").starts_with("2: {problem} `{keyword}`")
 }
+
+test "a fund's budget is written like any other number, and 0 is the same as none" {
+  funds = parse("pool 9\nfund a budget 2,000 overflow b \{\nto pool\n}\nfund b budget 150").funds
+  expect funds.map(fund => fund.budget) == [2000, 150]
+  expect parse("pool 9\nfund a budget 0") == parse("pool 9\nfund a")
+  word = each("10%", "-1", "1.5", "0,500")
+  expect mistake_after_pool("fund a budget {word}")
+    == "2: expected a whole number such as 1500 or 1,500, but found `{word}`"
+}
+
+test "only a fund takes a budget, and only once" {
+  problem = "`budget` isn't a setting of"
+  expect mistake_in("pool 9 budget 5").starts_with("1: {problem} `pool`")
+  expect mistake_after_pool("fund f \{\nto pool budget 5\n}").starts_with("3: {problem} `to`")
+  expect mistake_after_pool("project a request 9 budget 5").starts_with("2: {problem} `project`")
+  expect mistake_after_pool("fund f budget 0 budget 0") == "2: `budget` is given twice"
+  keyword = each("faculty", "group")
+  expect mistake_after_pool("{keyword} g budget 5 \{\n}").starts_with("2: {problem} `{keyword}`")
+}

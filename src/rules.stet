@@ -27,7 +27,7 @@ pub data Recipient {
 
 // A common pool. None of the recipients in `weights` is inside another of them, and `overflow`
 // names a later fund.
-pub data Fund { name: Text, weights: Map<Text, Weight>, overflow: Text? }
+pub data Fund { name: Text, budget: Credits, weights: Map<Text, Weight>, overflow: Text? }
 
 // The top of the tree is the pool itself, whose members are those that aren't inside anything else.
 pub data Rules { credits: Credits, top: Recipient, funds: List<Fund> }
