@@ -3,6 +3,7 @@ part proofs/allocate
 
 import ./account { Account, has_no_receipts, obeys }
 import ./books { Books }
+import ./budgets { set_aside_budgets }
 import ./divide { Credits, fair_share, max_credits }
 import ./floors {
   are_floors_paid, floors_keep_to_paths, gains_keep_floor_shares, has_floor_shares, pay_floors,
@@ -117,7 +118,10 @@ pub fn allocate(rules: Rules) -> Allocation {
   spec start = top
   after_floors = pay_floors(rules.top, edit top, rules.credits, edit books)
   spec floored = top
-  after_weights = pour(rules.top, edit top, after_floors, :pool, edit books)
+
+  // The floors have been paid already, so that a budget can't cost anyone a guarantee.
+  after_budgets = set_aside_budgets(rules.funds, after_floors, edit books)
+  after_weights = pour(rules.top, edit top, after_budgets, :pool, edit books)
   proof gains_keep_floor_shares(rules.top, floored, top, rules.credits)
   spec var funded: List<Stage> = [Stage { top, books }]
   spec poured = funded[0]

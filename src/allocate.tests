@@ -354,6 +354,55 @@ test "a tie in a fund goes to whoever is declared first, not listed first" {
   expect awards(text) == "a=1 b=0 unspent=0"
 }
 
+test "a budget that its fund can't place follows the fund's route, and never returns to the pool" {
+  text = `
+    pool 100
+    project a request 99
+    project b request 10 weight 0
+    project c request 5 weight 0
+    fund first budget 40 overflow second {
+      to b
+    }
+    fund second {
+      to c
+    }
+    `
+  expect awards(text) == "a=60 b=10 c=5 unspent=25"
+}
+
+test "a budget gives way to the floors, but no further than they need" {
+  rest = "project a request 99 floor 80\nfund reserve budget 30"
+  expect awards("pool 111\n{rest}") == "a=81 unspent=30"
+  expect awards("pool 110\n{rest}") == "a=80 unspent=30"
+  expect awards("pool 109\n{rest}") == "a=80 unspent=29"
+  expect awards("pool 79\n{rest}") == "a=79 unspent=0"
+
+  limit = each("request 60", "request 99 cap 60")
+  expect awards("pool 100\nproject a floor 99 {limit}\nproject b request 99\nfund f budget 30")
+    == "a=60 b=10 unspent=30"
+}
+
+test "budgets that are above the pool are met in the order that the funds are declared" {
+  text = `
+    pool 100
+    project a request 99
+    project b request 99
+    fund first budget 70 {
+      to b
+    }
+    fund second budget 70 {
+      to a
+    }
+    `
+  expect awards(text) == "a=30 b=70 unspent=0"
+}
+
+test "budgets may add up to more than an Int holds" {
+  funds = List.filled_by(10, i => "fund f{i} budget {max_credits}\n").join("")
+  expect awards("pool {max_credits}\nproject a request 9 floor 1\n{funds}")
+    == "a=1 unspent={max_credits - 1}"
+}
+
 test "the awards and remainders match a slow model's" (seed: u64) {
   term = random_term(seed)
   expected = term.outcome()

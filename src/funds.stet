@@ -1,4 +1,5 @@
-// Shares out what has overflowed into a fund, among recipients anywhere in the tree.
+// Shares out a fund's budget and what has overflowed into it, among recipients anywhere in the
+// tree.
 part proofs/funds
 
 import ./account { Account, headroom, obeys }
