@@ -35,7 +35,10 @@ pub data Overflow { from: Text, fund: Text, credits: Credits }
 
 pub type Step = sharing(Sharing) | overflow(Overflow)
 
-pub type History { pub readonly steps: List<Step> = [] }
+// What was set aside for a fund, which is less than its budget if the pool ran out.
+pub data Grant { fund: Text, credits: Credits, budget: Credits }
+
+pub type History { pub readonly grants: List<Grant> = [], pub readonly steps: List<Step> = [] }
 
 pub fn History.new() -> History { History {} }
 
@@ -75,3 +78,5 @@ pub fn History.note_sharings(edit self, take sharings: List<Sharing>) {
 pub fn History.note_overflow(edit self, take overflow: Overflow) {
   @steps.push(:overflow(overflow))
 }
+
+pub fn History.note_grant(edit self, take grant: Grant) { @grants.push(grant) }

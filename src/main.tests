@@ -57,9 +57,18 @@ test "a misspelled tag is refused, and doesn't cost its project a guarantee" wit
 }
 
 const minimum_examples = embed "../examples/minimums/"
+const budget_examples = embed "../examples/budgets/"
 
 test "each example of minimums prints the report beside it, and exits with 0" with scenarios {
-  files = Map.of(minimum_examples, ((name, bytes)) => (copy name, bytes.utf8_lossy()))
+  check_examples(minimum_examples)
+}
+
+test "each example of budgets prints the report beside it, and exits with 0" with scenarios {
+  check_examples(budget_examples)
+}
+
+fn check_examples(examples: [(Str, [u8])]) {
+  files = Map.of(examples, ((name, bytes)) => (copy name, bytes.utf8_lossy()))
   with_tool(() => {
     for name, text in files {
       stem = name.strip_suffix(".rules") else continue

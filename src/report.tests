@@ -545,3 +545,35 @@ test "minimums that all come to 0 leave the report as it was" {
   expect report_on("pool 5\nminimum 9 each\nproject a request 0\nproject b request 9 minimum 0%")
     == report_on("pool 5\nproject a request 0\nproject b request 9")
 }
+
+test "a budget that the pool can't cover is said to be short, even if it gets nothing" {
+  text = `
+    pool 10,000
+    project a request 9,000 floor 8,500
+    fund first budget 3,000
+    fund second budget 150
+    `
+  expect section_of("Unmet guarantees", text) == "no such section"
+  expect section_of("Rounds", text) == """
+    pool sets aside 1,500 for first
+      1,500 short of its budget of 3,000, because of too small a pool
+
+    pool sets aside 0 for second
+      150 short of its budget of 150, because of too small a pool
+
+    pool sets aside 8,500 for guarantees
+        a  8,500
+    """
+  expect section_of("Sources", text) == """
+    project a gets 8,500
+      8,500  from its own floor
+    fund first collects 1,500
+      1,500  from its budget
+    fund second collects 0
+    """
+}
+
+test "a budget may take the whole pool" {
+  expect section_of("Rounds", "pool 9\nproject a request 9\nfund reserve budget 9")
+    == "pool sets aside 9 for reserve"
+}

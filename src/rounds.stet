@@ -1,12 +1,22 @@
 // Puts the history of an allocation into words.
 import unicode
 import ./divide { Offer, Round }
-import ./history { Bidder, Brim, History, Sharing, Step }
+import ./history { Bidder, Brim, Grant, History, Sharing, Step }
 import ./rules { pool_name }
 
 pub fn describe(history: History) -> Text {
-  if history.steps.is_empty() { return "There's nothing to share.\n" }
-  history.steps.map(describe_step).join("\n")
+  paragraphs = history.grants.map(describe_grant) + history.steps.map(describe_step)
+  if paragraphs.is_empty() { "There's nothing to share.\n" } else { paragraphs.join("\n") }
+}
+
+fn describe_grant(grant: Grant) -> Text {
+  var text = "{pool_name} sets aside {grant.credits.with_commas()} for {grant.fund}\n"
+  if grant.credits < grant.budget {
+    text += "  {(grant.budget - grant.credits).with_commas()} short"
+    text += " of its budget of {grant.budget.with_commas()}, because of too small a pool\n"
+  }
+
+  text
 }
 
 fn describe_step(step: Step) -> Text {

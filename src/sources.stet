@@ -62,6 +62,10 @@ fn route(path: [Text]) -> Text { path.join(" > ") }
 
 fn add_funds(edit text: Text, funds: [Fund], history: History) {
   var inflows = Map<Text, List<(Int, Text)>>()
+  for grant in history.grants {
+    if grant.credits > 0 { inflows[grant.fund] = [(grant.credits, "its budget")] }
+  }
+
   for step in history.steps {
     if step is :overflow(sent) {
       inflows.get_or_insert(sent.fund, []).push((sent.credits, "the overflow of {sent.from}"))
