@@ -577,3 +577,21 @@ test "a budget may take the whole pool" {
   expect section_of("Rounds", "pool 9\nproject a request 9\nfund reserve budget 9")
     == "pool sets aside 9 for reserve"
 }
+
+test "a budget that gets nothing doesn't put the blame on a cap that filled before its turn" {
+  text = `
+    pool 10
+    group g cap 10 {
+      project a request 99
+      project b request 99
+    }
+    fund first budget 10 {
+      to a
+    }
+    fund second budget 10 {
+      to b
+    }
+    `
+  expect without_layout(section_of("Awards", text))
+    .has("project b 99 - - 0 its share of pool and second")
+}

@@ -13,6 +13,10 @@ pub type Turns { of_fund: Map<Text, Turn>, with_credits: Set<Turn>, shared_again
 pub fn Turns.new(rules: Rules, allocation: Allocation) -> Turns {
   var turns = Turns { of_fund: Map(), with_credits: Set(), shared_again: Set() }
   for index, fund in rules.funds { turns.of_fund[fund.name] = index + 1 }
+  for grant in allocation.books.history.grants {
+    if grant.credits > 0 { turns.with_credits.add(turns.of(:fund(grant.fund))) }
+  }
+
   for step in allocation.books.history.steps {
     if step is :overflow(sent) { turns.with_credits.add(turns.of(:fund(sent.fund))) }
     if step is :sharing(sharing) and sharing.purpose is :pouring(:rest_of(sender)) {
@@ -31,7 +35,7 @@ pub fn Turns.new(rules: Rules, allocation: Allocation) -> Turns {
 fn Turns.of(self, source: Source) -> Turn {
   match source {
     :floor(_) | :rest_of_floor(_) | :pool | :rest_of(_) => 0
-    :fund(name) => @of_fund.get(name) else panic("credits only overflow into the rules' funds")
+    :fund(name) => @of_fund.get(name) else panic("credits only go into the rules' funds")
     :rest_of_pool => @of_fund.size + 1
   }
 }
