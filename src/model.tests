@@ -23,7 +23,12 @@ pub data Node {
 }
 
 // `fund_routes` has an entry for each fund.
-pub data Term { pool: Int, fund_routes: List<Int?>, nodes: List<Node> }
+pub data Term {
+  pool: Int,
+  fund_routes: List<Int?>,
+  budgets: Map<Int, Int> = Map(),  // by fund
+  nodes: List<Node>,
+}
 
 // A term's numbers are small multiples of its two units, so that at any size floors, caps, requests
 // and ties all interact.
@@ -205,6 +210,22 @@ pub fn term_with_minimums(seed: u64) -> Term {
   term
 }
 
+// The budgets are sized by the pool, so that it often covers them, and often only some of them.
+pub fn term_with_budgets(seed: u64) -> Term {
+  var dice = Dice.new(seed +% (1 << 32))
+  var term = if dice.one_in(2) { random_term(seed) } else { term_with_minimums(seed) }
+  for fund in term.funds() {
+    if dice.one_in(3) { continue }
+    term.budgets[fund] = match dice.rng.below(15) {
+      0 => 0
+      1 => largest
+      else => dice.rng.below(term.pool / 2 + 2)
+    }
+  }
+
+  term
+}
+
 // A test gets too few seeds to reach the rarer cases with one term for each.
 pub fn random_terms(seed: u64) -> List<Term> {
   List.filled_by(10, i => random_term(seed *% 10 +% u64(i)))
@@ -297,7 +318,7 @@ fn Term.block_text(self, group: Int) -> Text {
 pub fn Term.text(self) -> Text {
   var text = "pool {spelled(@pool)}{route_setting(@nodes[0].route)}\n{@block_text(0)}"
   for fund, route in @fund_routes {
-    text += "fund f{fund}{route_setting(route)} \{\n"
+    text += "fund f{fund}{setting("budget", @budgets.get(fund))}{route_setting(route)} \{\n"
     for i, node in reverse @nodes {
       weight = node.fund_weights[fund] else continue
       text += "to {name_of(i)}{setting_with_default(i, "weight", weight, 1)}\n"
@@ -390,6 +411,7 @@ pub data Outcome {
   funds: List<Int>,
   left_over: List<Int>,
   left_in_pool: Int,
+  set_aside: List<Int> = [],
   payments: List<Payment> = [],
   events: List<Event> = [],
   after_pool: List<Int> = [],
@@ -630,6 +652,16 @@ fn Term.empty_fund(self, edit outcome: Outcome, fund: Int) {
   }
 }
 
+// Starts from the budgets as they were voted, and cuts the last funds' until they fit.
+fn Term.set_aside(self, spare: Int) -> List<Int> {
+  var amounts = @funds().map(fund => @budgets.get(fund) else 0)
+  for fund in reverse 0..amounts.size {
+    amounts[fund] -= (amounts.sum() - spare).clamp(0, amounts[fund])
+  }
+
+  amounts
+}
+
 pub fn Term.outcome(self) -> Outcome {
   var outcome = Outcome {
     awards: List.filled(@nodes.size, 0),
@@ -640,8 +672,11 @@ pub fn Term.outcome(self) -> Outcome {
 
   needs = @indexes().map(i => @need(outcome, i))
   for_floors = min(@pool, needs[0])
+  outcome.set_aside = @set_aside(@pool - for_floors)
+  outcome.funds = outcome.set_aside
   @pay_floors(edit outcome, needs, 0, for_floors)
-  outcome.left_in_pool = @pool - for_floors - @pour(edit outcome, 0, @pool - for_floors, :pool)
+  by_weight = @pool - outcome.set_aside.sum() - for_floors
+  outcome.left_in_pool = by_weight - @pour(edit outcome, 0, by_weight, :pool)
   outcome.after_pool = outcome.awards
   for fund in @funds() {
     has_credits = outcome.funds[fund] > 0
@@ -707,4 +742,20 @@ test "generated terms put every part of the language to work" {
     outcome = term.outcome()
     term.indexes().any(i => times(outcome.awards[i], term.nodes[i].weight) > Int.max_value())
   })
+}
+
+test "generated budgets are often met, cut, passed along a route and left unspent" {
+  var met = 0, cut = 0, passed_on = 0, unspent = 0
+  for seed in 0..1000 {
+    term = term_with_budgets(u64(seed))
+    outcome = term.outcome()
+    for fund, budget in term.budgets {
+      if outcome.set_aside[fund] == 0 { continue }
+      if outcome.set_aside[fund] == budget { met += 1 } else { cut += 1 }
+      if outcome.left_over[fund] == 0 or not outcome.spills_into(fund).is_empty() { continue }
+      if term.fund_routes[fund] is none { unspent += 1 } else { passed_on += 1 }
+    }
+  }
+
+  expect met > 500 and cut > 100 and passed_on > 50 and unspent > 50
 }

@@ -145,7 +145,10 @@ pub fn sources(term: Term, outcome: Outcome) -> List<Text> {
 
   for fund in term.funds() {
     spills = outcome.spills_into(fund)
-    lines.push("fund f{fund} collects {spills.sum(spill => spill.credits).with_commas()}")
+    set_aside = outcome.set_aside[fund]
+    collected = set_aside + spills.sum(spill => spill.credits)
+    lines.push("fund f{fund} collects {collected.with_commas()}")
+    if set_aside > 0 { lines.push("{set_aside.with_commas()} from its budget") }
     for spill in spills {
       lines.push("{spill.credits.with_commas()} from the overflow of {spill.from}")
     }
@@ -154,9 +157,27 @@ pub fn sources(term: Term, outcome: Outcome) -> List<Text> {
   if lines.is_empty() { ["There are no projects."] } else { lines }
 }
 
+fn budget_lines(term: Term, outcome: Outcome) -> List<Text> {
+  var lines = List<Text>()
+  for fund, credits in outcome.set_aside {
+    budget = term.budgets.get(fund) else 0
+    if budget > 0 {
+      lines.push("pool sets aside {credits.with_commas()} for f{fund}")
+    }
+
+    if credits < budget {
+      short = "{(budget - credits).with_commas()} short of its budget of {budget.with_commas()}"
+      lines.push("{short}, because of too small a pool")
+    }
+  }
+
+  lines
+}
+
 pub fn rounds(term: Term, outcome: Outcome) -> List<Text> {
-  if outcome.events.is_empty() { return ["There's nothing to share."] }
-  outcome.events.flat_map(event => match event {
+  budgets = budget_lines(term, outcome)
+  if budgets.is_empty() and outcome.events.is_empty() { return ["There's nothing to share."] }
+  budgets + outcome.events.flat_map(event => match event {
     :sharing(sharing) => sharing_lines(term, sharing)
     :spill(spill) => ["{spill.from} overflows {spill.credits.with_commas()} into f{spill.fund}"]
   })

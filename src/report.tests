@@ -1,5 +1,5 @@
 import ./helpers { report_on }
-import ./model { random_terms, term_with_minimums }
+import ./model { Term, random_terms, term_with_budgets, term_with_minimums }
 import ./model_minimums
 import ./model_report { without_layout }
 
@@ -515,7 +515,21 @@ test "the printed rounds and overflows are the slow model's" (seed: u64) {
 }
 
 test "with minimums, every section is the slow model's" {
-  term = term_with_minimums(u64(each(0..1000)))
+  check_every_section(term_with_minimums(u64(each(0..1000))))
+}
+
+test "with budgets, every section is the slow model's" {
+  check_every_section(term_with_budgets(u64(each(0..1000))))
+}
+
+// This doesn't use the model, which would share a mistake in the rule for cutting budgets.
+test "the unmet guarantees, their awards and their causes are the same without budgets" {
+  term = term_with_budgets(u64(each(0..1000)))
+  expect section_of("Unmet guarantees", term.text())
+    == section_of("Unmet guarantees", Term { ..term, budgets: Map() }.text())
+}
+
+fn check_every_section(term: Term) {
   ruling = model_minimums.rule_on(term)
   outcome = ruling.outcome
   text = term.text()
