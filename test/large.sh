@@ -31,6 +31,15 @@ awk 'BEGIN {
 }' > wide.rules
 check wide.rules 400000000 100000
 
+# The same with 20 budgets to share out, and 10,000 reserves that use up the pool.
+awk '{ print } END {
+  for (f = 0; f < 20; f++) print "fund voted" f " budget 1000000 {\nto g" f "\n}"
+  for (f = 0; f < 10000; f++) print "fund reserve" f " budget 40000"
+}' wide.rules > budgets.rules
+check budgets.rules 400000000 100000
+[ "$(grep -Ec '^pool sets aside .* for (voted|reserve)' report)" = 10020 ] ||
+  { echo "a budget has no line in Rounds"; exit 1; }
+
 # The deepest nesting, with a floor and a cap at every level.
 awk 'BEGIN {
   print "pool 1000000000"
