@@ -3,7 +3,7 @@ part proofs/allocate
 
 import ./account { Account, has_no_receipts, obeys }
 import ./books { Books }
-import ./budgets { set_aside_budgets }
+import ./budgets { set_aside_budgets, set_aside_for, total_budget }
 import ./divide { Credits, fair_share, max_credits }
 import ./floors {
   are_floors_paid, floors_keep_to_paths, gains_keep_floor_shares, has_floor_shares, pay_floors,
@@ -47,14 +47,17 @@ spec fn follows_the_steps(rules: Rules, stages: Stages, end: Stage) -> Bool {
   poured = stages.funded[0]
   funded = stages.funded[rules.funds.size]
   after_floors = rules.credits - stages.floored.award
-  after_weights = max(0, after_floors - true_room(top, stages.floored, :pool))
+  after_budgets = max(0, after_floors - total_budget(rules.funds))
+  after_weights = max(0, after_budgets - true_room(top, stages.floored, :pool))
   obeys(top, stages.start)
     and stages.start.award == 0
     and has_no_receipts(stages.start)
     and are_floors_paid(top, stages.start, stages.floored, rules.credits)
-    and is_pool_poured(top, stages.floored, poured.top, after_floors)
+    and is_pool_poured(top, stages.floored, poured.top, after_budgets)
     and (every fund: Text {
-      poured.books.held_by(fund) == overflow_into(fund, top, stages.floored, after_floors)
+      poured.books.held_by(fund)
+        == set_aside_for(fund, rules.funds, after_floors)
+          + overflow_into(fund, top, stages.floored, after_budgets)
     })
     and are_funds_emptied(rules, stages.funded)
     and is_rest_poured(top, funded.top, end.top, after_weights, :rest_of_pool)
@@ -130,7 +133,7 @@ pub fn allocate(rules: Rules) -> Allocation {
       books.held_by(holder) == 0
     }
   } by {
-    let_in = min(after_floors, allowance(rules.top, floored))
+    let_in = min(after_budgets, allowance(rules.top, floored))
     overflow_only_goes_to_funds(
       rules.funds, holder, rules.top, floored, let_in, rules.top.members.size,
     )

@@ -52,7 +52,8 @@ proof fn steps_give_possible_receipts(rules: Rules, stages: Stages, end: Stage) 
 
   top = rules.top
   funded = stages.funded[rules.funds.size].top
-  rest = max(0, rules.credits - stages.floored.award - true_room(top, stages.floored, :pool))
+  after_budgets = max(0, rules.credits - stages.floored.award - total_budget(rules.funds))
+  rest = max(0, after_budgets - true_room(top, stages.floored, :pool))
   prove every source: Source {
     keeps_to_its_paths(source, rules.funds, top, end.top, source is :pool | :rest_of_pool)
   } by {
@@ -76,7 +77,8 @@ proof fn stage_keeps_to_paths(source: Source, rules: Rules, stages: Stages, end:
   if k == 0 {
     blank_keeps_to_paths(source, funds, top, start, is_pool)
     floors_keep_to_paths(source, funds, top, start, floored, is_pool, credits)
-    pool_keeps_to_paths(source, funds, top, floored, after, is_pool, credits - floored.award)
+    after_budgets = max(0, credits - floored.award - total_budget(funds))
+    pool_keeps_to_paths(source, funds, top, floored, after, is_pool, after_budgets)
     return
   }
 
