@@ -5,6 +5,7 @@ import ./account { Account, has_no_receipts, obeys }
 import ./books { Books }
 import ./budgets { set_aside_budgets, set_aside_for, total_budget }
 import ./divide { Credits, fair_share, max_credits }
+import ./earmarks { emptying_leaks_nothing, no_route_leaves, paid_or_held, pour_is_traced }
 import ./floors {
   are_floors_paid, floors_keep_to_paths, gains_keep_floor_shares, has_floor_shares, pay_floors,
 }
@@ -76,6 +77,18 @@ spec fn are_funds_emptied(rules: Rules, funded: [Stage]) -> Bool {
   }
 }
 
+// Take any funds that no route leads out of. All that the floors leave for their budgets either has
+// been paid by one of them or is still in one.
+spec fn keeps_earmarks(rules: Rules, top: Account, books: Books) -> Bool {
+  spare = max(0, rules.credits - least(rules.top))
+  every names: List<Text> {
+    if no_route_leaves(names, rules.funds) {
+      paid_or_held(names, rules.top, top, books)
+        >= names.sum(name => set_aside_for(name, rules.funds, spare))
+    }
+  }
+}
+
 pub fn allocate(rules: Rules) -> Allocation {
   claim terminates
   claim result.top.award + result.books.total_unspent() == rules.credits
@@ -86,6 +99,9 @@ pub fn allocate(rules: Rules) -> Allocation {
 
   claim receipts_are_possible(rules, result.top)
   claim has_floor_shares(rules.top, result.top, rules.credits)
+
+  // No credit that's set aside for a fund reaches a project except through it or along its route.
+  claim keeps_earmarks(rules, result.top, result.books)
 
   // No credit is left unspent while a project that it could reach has room for it.
   claim if routes_run_downhill(rules) {
@@ -128,6 +144,7 @@ pub fn allocate(rules: Rules) -> Allocation {
   proof gains_keep_floor_shares(rules.top, floored, top, rules.credits)
   spec var funded: List<Stage> = [Stage { top, books }]
   spec poured = funded[0]
+  proof held_budgets_keep_earmarks(rules, poured, after_floors)
   prove every holder: Text {
     if routes_run_downhill(rules) and not is_fund_from(rules.funds, 0, holder) {
       books.held_by(holder) == 0
@@ -149,10 +166,12 @@ pub fn allocate(rules: Rules) -> Allocation {
       and identical(funded[k], Stage { top, books })
     invariant are_funds_emptied(rules, funded)
     invariant has_floor_shares(rules.top, top, rules.credits)
+    invariant keeps_earmarks(rules, top, books)
 
     empty_fund(fund, rules.top, edit top, edit books)
     proof dead_ends_stay_so(rules, funded[k].top, top)
     proof gains_keep_floor_shares(rules.top, funded[k].top, top, rules.credits)
+    proof fund_keeps_earmarks(rules, k, funded[k], Stage { top, books })
     spec funded += [Stage { top, books }]
   }
 
@@ -160,6 +179,7 @@ pub fn allocate(rules: Rules) -> Allocation {
   books.deposit(rules.top.name, unwanted)
   proof dead_ends_stay_so(rules, funded[rules.funds.size].top, top)
   proof gains_keep_floor_shares(rules.top, funded[rules.funds.size].top, top, rules.credits)
+  proof rest_keeps_earmarks(rules, funded[rules.funds.size], Stage { top, books }, after_weights)
   proof steps_give_possible_receipts(rules, Stages { start, floored, funded }, Stage { top, books })
 
   Allocation { shortfalls: shortfalls(rules.top, top), top, books, rest_of_pool: after_weights }

@@ -169,6 +169,7 @@ pub fn pay_floors(
   claim is_accounted_for(offered - result, old account, account, old books, books)
   claim identical(books.unspent, old books.unspent)
   claim if old account.award == 0 { has_floor_shares(recipient, account, offered) }
+  claim if old account.award == 0 { result == max(0, offered - least(recipient)) }
   claim if old account.award == 0 and guarantees_fit(recipient) and offered >= least(recipient) {
     meets_guarantees(recipient, account)
       and account.award == least(recipient)

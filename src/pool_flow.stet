@@ -86,6 +86,8 @@ pub spec fn kept_by_members(group: Recipient, account: Account, let_in: Int, cou
 // All that overflows into a fund, from a recipient or from inside it, when it's offered this share
 // of the pool.
 pub spec fn overflow_into(fund: Text, recipient: Recipient, account: Account, offered: Int) -> Int {
+  claim result >= 0
+
   if offered <= 0 { return 0 }
   let_in = min(offered, allowance(recipient, account))
   at_first = if recipient.kind is :project(_) {
@@ -112,6 +114,8 @@ pub spec fn overflow_of_members(
   let_in: Int,
   count: Int,
 ) -> Int {
+  claim result >= 0
+
   if not (0 < count <= min(group.members.size, account.members.size)) { return 0 }
   share = pool_share(group, account, let_in, count - 1)
   overflow_of_members(fund, group, account, let_in, count - 1)

@@ -94,3 +94,46 @@ proof fn stage_keeps_to_paths(source: Source, rules: Rules, stages: Stages, end:
     fund_keeps_to_paths(source, funds, top, before.top, after, is_pool, k - 1, claimant, portion)
   }
 }
+
+proof fn held_budgets_keep_earmarks(rules: Rules, stage: Stage, spare: Int) {
+  require spare == max(0, rules.credits - least(rules.top))
+  require every name: Text {
+    stage.books.held_by(name) >= set_aside_for(name, rules.funds, spare)
+  }
+
+  claim keeps_earmarks(rules, stage.top, stage.books)
+}
+
+proof fn fund_keeps_earmarks(rules: Rules, k: Int, before: Stage, after: Stage) {
+  require 0 <= k < rules.funds.size and obeys(rules.top, before.top) and obeys(rules.top, after.top)
+  require is_emptied(rules.funds[k], rules.top, before.top, after.top, before.books, after.books)
+  require keeps_earmarks(rules, before.top, before.books)
+  claim keeps_earmarks(rules, after.top, after.books)
+
+  Rules { top, funds, .. } = rules
+  prove every names: List<Text> {
+    if no_route_leaves(names, funds) {
+      paid_or_held(names, top, after.top, after.books)
+        >= paid_or_held(names, top, before.top, before.books)
+    }
+  } by {
+    emptying_leaks_nothing(names, funds, k, top, before.top, after.top, before.books, after.books)
+  }
+}
+
+proof fn rest_keeps_earmarks(rules: Rules, before: Stage, after: Stage, credits: Int) {
+  require obeys(rules.top, before.top) and obeys(rules.top, after.top)
+  require is_rest_poured(rules.top, before.top, after.top, credits, :rest_of_pool)
+  require every name: Text { after.books.held_by(name) >= before.books.held_by(name) }
+  require keeps_earmarks(rules, before.top, before.books)
+  claim keeps_earmarks(rules, after.top, after.books)
+
+  prove every names: List<Text> {
+    paid_or_held(names, rules.top, after.top, after.books)
+      >= paid_or_held(names, rules.top, before.top, before.books)
+  } by {
+    if true_room(rules.top, before.top, :rest_of_pool) > 0 {
+      pour_is_traced(names, rules.top, before.top, after.top, credits, :rest_of_pool)
+    }
+  }
+}
