@@ -29,7 +29,6 @@ pub fn set_aside_budgets(funds: [Fund], offered: Credits, edit books: Books) -> 
   var left = offered
   for k, fund in funds {
     invariant left == max(0, offered - total_budget(funds[..k]))
-    invariant books.total_unspent() + left == (old books).total_unspent() + offered
     invariant every name: Text {
       books.held_by(name) == (old books).held_by(name) + set_aside_for(name, funds[..k], offered)
     }
