@@ -68,7 +68,7 @@ the file. Numbers are whole, and may have commas.
 | `project NAME request CREDITS` | Receives credits. | weight, floor, cap, overflow, tag, minimum |
 | `floor CREDITS for TAG` | A floor for each project with that tag, anywhere inside the block that this line is in. | |
 | `minimum AMOUNT each` | A minimum for each project anywhere inside the block that this line is in, or at top level for the whole file. It may stand anywhere there, but only once, and not in a fund. | |
-| `fund NAME {` … `}` | A common pool, declared outside any group. Without a block, it's a reserve that stays unspent. | overflow |
+| `fund NAME {` … `}` | A common pool, declared outside any group. Without a block, it's a reserve that stays unspent. | overflow, budget |
 | `to NAME` | In a fund: a faculty, group or project that it goes to, or `pool` for everyone. | weight |
 
 | Setting | Meaning |
@@ -79,6 +79,7 @@ the file. Numbers are whole, and may have commas.
 | `overflow FUND` | What it can't use goes to that fund, and not back to its neighbors. A fund can only overflow into one that's declared after it. |
 | `tag WORD` | A label for `floor … for`. A project may have several. |
 | `minimum AMOUNT` | The project gets this much or nothing, unless a floor needs it. See [Minimums](#minimums). |
+| `budget CREDITS` | The fund gets this much off the top of the pool. See [Budgets](#budgets). |
 
 A tag that no `floor … for` names is refused, since it's probably misspelled. A floor anywhere in the
 file counts, even in another block. To keep a tag that you aren't using, write `floor 0 for TAG`.
@@ -88,7 +89,8 @@ file counts, even in another block. To keep a tag that you aren't using, write `
 1. **Floors** are paid first, off the top of the pool. Members' floors count toward their group's,
    and the rest of a group's floor is shared in it by weight. (If only members of weight 0 have room
    for that, they share it equally.) Where the pool or a cap is too small, those directly under it
-   are cut in proportion to what their floors need, and so on down.
+   are cut in proportion to what their floors need, and so on down. The funds' **budgets** are set
+   aside from what the floors leave.
 2. **The pool** is then shared by weight, one level at a time. In each round, everyone whose
    offer reaches their request or cap takes just that and drops out. The next round shares all the
    rest among the others. Someone with an overflow route never drops out: they go on taking their
@@ -110,6 +112,31 @@ it settle their odd credits among themselves, innermost cap first, so that it en
 show them as one row, with their group's name and their total weight, and then in a sharing of their
 own. All the others settle theirs together. An odd credit that would break a cap passes to the next
 in order, and the one passed over is shown as "rounded down by the cap on" the nearest such group.
+
+## Budgets
+
+A committee can vote a fund a fixed sum, in whole credits and not as a percentage:
+
+    fund climate budget 2,000 {
+      to ocean
+      to ice weight 2
+    }
+    fund emergencies budget 150
+
+The budget comes off the top of the pool, so there's that much less to share by weight. It's added to
+whatever overflows into the fund, and all of that is shared together in the fund's usual turn. What
+its recipients can't take follows its overflow route, or else stays unspent in it, and doesn't return
+to the pool. These credits count toward a project's minimum. `budget 0` is the same as none.
+
+Rounds begins with a line for each budget, and Sources lists it first in what the fund collects.
+[examples/budgets](examples/budgets) has whole reports.
+
+A budget never costs anyone a guarantee. If the pool can't cover both, the floors are paid as usual,
+and each fund, in the order that they're declared, gets as much of its budget as is left. That doesn't
+change the exit code, but Rounds says so:
+
+    pool sets aside 100 for emergencies
+      50 short of its budget of 150, because of too small a pool
 
 ## Minimums
 
@@ -177,6 +204,14 @@ wherever room is meant, a project that's left out counts as requesting 0.
   reach that project.
 - The rounds come to an end, and so do leaving projects out and bringing them back.
 
+These are proved of budgets. All of the above holds with them too, including meeting the guarantees
+whenever the whole pool could.
+
+- Each fund gets its whole budget, or all that the floors and the earlier funds' budgets leave.
+- Take a fund together with those along its overflow route. What projects got from them and what
+  stays in them add up to at least what was set aside for them. Only the claim about the four steps
+  gives the exact amounts, with overflow.
+
 These are proved of minimums. They take as given that no two projects have the same name, and once a
 project is left out, so does meeting all the guarantees. That other rules are refused is only tested.
 
@@ -198,10 +233,11 @@ These are only tested:
   project's minimum in credits.
 - The order in which projects are left out and brought back, that the floor named for a kept project
   is the nearest, and whose figures are given if several would be short.
+- That budgets change no shortfall when the guarantees can't all be met.
 - That taking away a cap which a fund doesn't fill changes nothing in how it shares.
 - That the limit or cause which the report names is real, and which limit is named if several apply.
 - The report's text, including its totals, its rounds, who's shown as rounded down by a cap, its
-  routes, what each fund is said to collect and the figures of a shortfall.
+  routes, its lines for budgets, what each fund is said to collect and the figures of a shortfall.
 - The exit codes.
 
 Besides examples, the tests compare every section of the report with a slow model's, on generated
@@ -209,8 +245,8 @@ terms. Those have up to 13 recipients and five funds, tags and their floors, fun
 pool, and numbers up to 10^18. The layout of columns, the wording of a shortfall's cause and the
 messages for mistakes are only tested on examples. For projects with a single source, another test
 raises each cap that's blamed, to see that it isn't really the pool that's too small. Funds are also
-compared on terms that crowd up to 24 recipients under small, nested caps, and minimums on terms
-where many projects compete for a few credits.
+compared on terms that crowd up to 24 recipients under small, nested caps, minimums on terms where
+many projects compete for a few credits, and budgets on terms whose pool often can't cover them all.
 
 Arithmetic and indexes that aren't proved safe are checked at run time, so a bug there would stop
 the program before it printed any award.
