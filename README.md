@@ -179,41 +179,41 @@ out 200 usually takes under a second, and longer if its groups nest very deep.
 
 ## What's proved, and what's tested
 
-These are proved for every set of rules, from the rules as they were read to the awards, sources and
-remainders that the report is given. The claims are on `allocate`, in src/allocate.stet, which pours
-once, and on `select`, in src/selection.stet, which picks the final pouring. In the four steps, and
-wherever room is meant, a project that's left out counts as requesting 0.
+The proofs run from the rules as they were read to the figures that the report is given. Reading the
+file and writing the report are only tested. The proofs take as given that names are unique, that
+every route leads to a fund, and that a fund's route leads to a later one. That other rules are
+refused is only tested too.
+
+These are proved, with or without budgets and minimums. A project that's left out for its minimum
+counts as requesting 0, so it has no room. Guarantees still go by the requests as written.
 
 - The awards and the unspent remainder add up to the pool exactly, in whole credits.
 - No project gets more than its request, and no project, group or faculty gets more than its cap,
   with all routes added together.
-- If there's any way to meet all the guarantees within the pool, the requests and the caps, they're
-  all met. Those listed as unmet are exactly those who got less than their guarantee.
-- Each award, and what stays in the pool and in each fund, is exactly what the four steps above
-  give. So every sharing uses the weights that the rules state, odd credits go to the largest
-  fractions, and a tie goes to whoever comes first. A recipient's limit is its true room.
+- If there's any way to meet all the guarantees within the whole pool, the requests and the caps,
+  they're all met. Those listed as unmet are exactly those who got less than their guarantee.
+- Each award, and what stays in the pool and in each fund, is exactly what the
+  [four steps](#how-the-credits-are-poured) give, down to who gets each odd credit.
+- Each time the pool or a group shares credits by weight, its members get them in proportion to their
+  weights, to within a credit each. Only one that can't take any more falls further behind.
 - What a fund gives each recipient is less than one credit from its exact share, and a cap that the
   exact shares fill ends full.
 - No credit stays in the pool or in a fund while a project that it could reach from there has room.
-  It could reach one if no full cap or weight of 0 is in the way. This takes as given that every
-  route leads to a fund, and a fund's to a later one. That other rules are refused is only tested.
+  It could reach one if no full cap or weight of 0 is in the way.
 - Nobody sends credits along a route while a project inside them has room for them, with no full cap
-  or weight of 0 in the way. This one is on `send_along_route`, in src/pour.stet.
+  or weight of 0 in the way.
 - The amounts of a project's sources add up to its award, and each names the floor, the pool, the
-  sender's rest or the fund whose pouring paid it. None names a source that the rules don't let
-  reach that project.
+  sender's rest or the fund that paid it. None names a source that the rules don't let reach that
+  project.
 - The rounds come to an end, and so do leaving projects out and bringing them back.
 
-These are proved of budgets. All of the above holds with them too, including meeting the guarantees
-whenever the whole pool could.
+These are proved of budgets:
 
 - Each fund gets its whole budget, or all that the floors and the earlier funds' budgets leave.
-- Take a fund together with those along its overflow route. What projects got from them and what
-  stays in them add up to at least what was set aside for them. Only the claim about the four steps
-  gives the exact amounts, with overflow.
+- What's set aside for a fund is paid out by that fund or by one along its overflow route, or else
+  stays unspent in one of them.
 
-These are proved of minimums. They take as given that no two projects have the same name, and once a
-project is left out, so does meeting all the guarantees. That other rules are refused is only tested.
+These are proved of minimums:
 
 - Every project gets at least its minimum or nothing, unless it's listed as kept, with its true
   figures and a floor that needs it.
@@ -222,20 +222,22 @@ project is left out, so does meeting all the guarantees. That other rules are re
 - Everyone gets exactly as much of their guarantee as if nobody were left out, even when the
   guarantees can't all be met.
 
-The claim about the four steps restates them, and would share a mistake in them. So this is proved
-of each sharing among the members of the pool or of a group too: nobody who has a weight and is below
-their limit in it is behind anyone else, weight for weight, by more than a credit's rounding on each
-side.
+Most of the claims are on `allocate`, in src/allocate.stet, which pours once, and on `select`, in
+src/selection.stet, which picks the final pouring. The one about a single sharing is on `divide`, in
+src/divide.stet, and the one about sending is on `send_along_route`, in src/pour.stet.
 
 These are only tested:
 
-- Reading the rules, including floors for tags, refusing a tag that has none, and working out each
-  project's minimum in credits.
-- The order in which projects are left out and brought back, that the floor named for a kept project
-  is the nearest, and whose figures are given if several would be short.
+- Reading the rules, including budgets, floors for tags, refusing a tag that has none, and working
+  out each project's minimum in credits.
+- Which projects are left out: that only one that was short ever is, and the order in which they're
+  left out and brought back.
+- That the floor named for a kept project is the nearest, and whose figures are given if several
+  would be short.
 - That budgets change no shortfall when the guarantees can't all be met.
 - That taking away a cap which a fund doesn't fill changes nothing in how it shares.
-- That the limit or cause which the report names is real, and which limit is named if several apply.
+- What the report names under "held back by" and "because of": that it's real, and which is named if
+  several apply. [REVIEWS.md](REVIEWS.md) has a case where a cap is wrongly blamed.
 - The report's text, including its totals, its rounds, who's shown as rounded down by a cap, its
   routes, its lines for budgets, what each fund is said to collect and the figures of a shortfall.
 - The exit codes.
