@@ -133,6 +133,13 @@ test "members of weight 0 get only the part of a group's floor that the others c
   expect awards(text) == "a=10 b=30 unspent=10"
 }
 
+test "a group of weight 0 shares an outer floor by its own members' weights" {
+  start =
+    "pool 100\nfaculty arts floor 100 \{\ngroup lab weight 0 \{\nproject a request 500 weight 9"
+  expect awards("{start}\nproject b request 500\n}\n}") == "a=90 b=10 unspent=0"
+  expect awards("{start}\nproject b request 500 weight 0\n}\n}") == "a=100 b=0 unspent=0"
+}
+
 test "a small pool cuts guarantees in proportion, whatever the weights" {
   text = `
     pool 30

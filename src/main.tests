@@ -56,8 +56,13 @@ test "a misspelled tag is refused, and doesn't cost its project a guarantee" wit
   })
 }
 
+const floor_examples = embed "../examples/floors/"
 const minimum_examples = embed "../examples/minimums/"
 const budget_examples = embed "../examples/budgets/"
+
+test "each example of floors prints the report beside it, and exits with 0" with scenarios {
+  check_examples(floor_examples)
+}
 
 test "each example of minimums prints the report beside it, and exits with 0" with scenarios {
   check_examples(minimum_examples)
