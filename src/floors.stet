@@ -155,6 +155,23 @@ pub spec fn has_floor_shares(recipient: Recipient, account: Account, offered: In
     }
 }
 
+// At every depth, a member of weight 0 has no more than its own floors need, unless all its
+// neighbors with weight are full.
+spec fn puts_weights_first(group: Recipient, account: Account) -> Bool {
+  account.members.size == group.members.size and every i, member in group.members {
+    puts_weights_first(member, account.members[i])
+      and (member.weight > 0
+        or account.members[i].award <= least(member)
+        or are_weighted_full(group, account))
+  }
+}
+
+spec fn are_weighted_full(group: Recipient, account: Account) -> Bool {
+  account.members.size == group.members.size and every i, member in group.members {
+    member.weight == 0 or account.members[i].award >= most(member)
+  }
+}
+
 // Pays the floors at or inside a recipient that has nothing yet, and returns the unused credits.
 // If there's too little, the members' needs are cut in proportion.
 pub fn pay_floors(
@@ -169,6 +186,7 @@ pub fn pay_floors(
   claim is_accounted_for(offered - result, old account, account, old books, books)
   claim identical(books.unspent, old books.unspent)
   claim if old account.award == 0 { has_floor_shares(recipient, account, offered) }
+  claim if old account.award == 0 { puts_weights_first(recipient, account) }
   claim if old account.award == 0 { result == max(0, offered - least(recipient)) }
   claim if old account.award == 0 and guarantees_fit(recipient) and offered >= least(recipient) {
     meets_guarantees(recipient, account)

@@ -226,6 +226,32 @@ pub fn term_with_budgets(seed: u64) -> Term {
   term
 }
 
+// Groups nest deep, and often have floors and weights of 0, so that a floor often has to pass
+// several of those. The pool is often too small for the floors.
+pub fn term_with_floors(seed: u64) -> Term {
+  var dice = Dice.new(seed +% (2 << 32)), open = 0
+  var term = Term { pool: dice.credits(300), fund_routes: [none], nodes: [] }
+  if dice.one_in(2) { term.budgets[0] = dice.credits(30) }
+  term.add(Node { parent: -1, request: none, route: none }, edit dice)
+  for _ in 0..dice.rng.between(6, 13) {
+    while open > 0 and dice.one_in(5) { open = term.nodes[open].parent }
+    is_group = dice.one_in(if open == 0 { 1 } else { 3 })
+    node = Node {
+      parent: open,
+      request: if is_group { none } else { dice.credits(60) },
+      weight: if dice.one_in(3) { 0 } else { dice.weight(9) },
+      floor: if dice.one_in(if open == 0 { 1 } else { 5 }) { dice.credits(150) } else { 0 },
+      cap: if dice.one_in(6) { dice.credits(90) } else { none },
+      route: none,
+    }
+
+    if is_group { open = term.nodes.size }
+    term.add(node, edit dice)
+  }
+
+  term
+}
+
 // A test gets too few seeds to reach the rarer cases with one term for each.
 pub fn random_terms(seed: u64) -> List<Term> {
   List.filled_by(10, i => random_term(seed *% 10 +% u64(i)))
