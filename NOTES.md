@@ -28,6 +28,8 @@
 12. A minimum never costs anyone a guarantee.
 13. No credit that's set aside for a fund reaches a project except through that fund or along its
     overflow route.
+14. A floor's credits follow the weights at every depth: a member of weight 0 gets none of the rest of
+    a floor while a neighbor with weight has room.
 
 ## Other rules that a user would notice
 - A fund can't top up a project whose faculty or group is at its cap.

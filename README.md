@@ -87,10 +87,9 @@ file counts, even in another block. To keep a tag that you aren't using, write `
 ## How the credits are poured
 
 1. **Floors** are paid first, off the top of the pool. Members' floors count toward their group's,
-   and the rest of a group's floor is shared in it by weight. (If only members of weight 0 have room
-   for that, they share it equally.) Where the pool or a cap is too small, those directly under it
-   are cut in proportion to what their floors need, and so on down. The funds' **budgets** are set
-   aside from what the floors leave.
+   and the rest of a group's floor is [shared in it](#the-rest-of-a-floor). Where the pool or a cap is
+   too small, those directly under it are cut in proportion to what their floors need, and so on
+   down. The funds' **budgets** are set aside from what the floors leave.
 2. **The pool** is then shared by weight, one level at a time. In each round, everyone whose
    offer reaches their request or cap takes just that and drops out. The next round shares all the
    rest among the others. Someone with an overflow route never drops out: they go on taking their
@@ -112,6 +111,19 @@ it settle their odd credits among themselves, innermost cap first, so that it en
 show them as one row, with their group's name and their total weight, and then in a sharing of their
 own. All the others settle theirs together. An odd credit that would break a cap passes to the next
 in order, and the one passed over is shown as "rounded down by the cap on" the nearest such group.
+
+## The rest of a floor
+
+What its members' floors don't cover of a group's floor goes in three steps, each of which shares
+what the one before it left:
+
+1. By weight, as far down as the weights reach. Rounds says "by weight, toward the floor of arts".
+2. By weight, among members of weight above 0 that still have room, behind a weight of 0 further in.
+   Rounds says "by weight, to complete the floor of arts", but only if there's such a member.
+3. Equally, among members of weight 0. Rounds says "equally, to complete the floor of arts".
+
+A member group shares what it gets in the last two steps by the same three, as if the floor were its
+own. [examples/floors](examples/floors) has whole reports.
 
 ## Budgets
 
@@ -196,6 +208,8 @@ counts as requesting 0, so it has no room. Guarantees still go by the requests a
   [four steps](#how-the-credits-are-poured) give, down to who gets each odd credit.
 - Each time the pool or a group shares credits by weight, its members get them in proportion to their
   weights, to within a credit each. Only one that can't take any more falls further behind.
+- At every depth, the floors give a member of weight 0 no more than the floors at or inside it need,
+  unless all its neighbors with weight are full.
 - What a fund gives each recipient is less than one credit from its exact share, and a cap that the
   exact shares fill ends full.
 - No credit stays in the pool or in a fund while a project that it could reach from there has room.
@@ -224,7 +238,8 @@ These are proved of minimums:
 
 Most of the claims are on `allocate`, in src/allocate.stet, which pours once, and on `select`, in
 src/selection.stet, which picks the final pouring. The one about a single sharing is on `divide`, in
-src/divide.stet, and the one about sending is on `send_along_route`, in src/pour.stet.
+src/divide.stet, the one about floors and weights of 0 is on `pay_floors`, in src/floors.stet, and the
+one about sending is on `send_along_route`, in src/pour.stet.
 
 These are only tested:
 
@@ -248,7 +263,8 @@ pool, and numbers up to 10^18. The layout of columns, the wording of a shortfall
 messages for mistakes are only tested on examples. For projects with a single source, another test
 raises each cap that's blamed, to see that it isn't really the pool that's too small. Funds are also
 compared on terms that crowd up to 24 recipients under small, nested caps, minimums on terms where
-many projects compete for a few credits, and budgets on terms whose pool often can't cover them all.
+many projects compete for a few credits, budgets on terms whose pool often can't cover them all, and
+floors on terms that nest groups of weight 0.
 
 Arithmetic and indexes that aren't proved safe are checked at run time, so a bug there would stop
 the program before it printed any award.

@@ -3,16 +3,20 @@ part proofs/floors
 
 import ./account { Account, headroom, obeys }
 import ./books { Books, is_accounted_for }
-import ./divide { Bid, Credits, fair_share }
-import ./flow { allowance, is_poured }
+import ./divide { Bid, Credits, fair_share, total_room }
+import ./floor_flow {
+  are_weighted_full, completing_bids, floor_keeps_to_paths, is_completed, is_floor_poured,
+  pour_keeps_weights_first, puts_weights_first, steps_exist,
+}
+import ./flow { allowance }
 import ./guarantees {
   award_is_within_most, guarantees_fit, least, meets_guarantees, most, promised,
   pay_guarantees_alike,
 }
-import ./history { Bidder, Source }
-import ./pour { pour }
-import ./provenance { pour_keeps_to_paths, reaches_member, still_keeps }
-import ./reach { only_gains }
+import ./history { Bidder, Completion, Source }
+import ./pour { brim_at, pour, tree_size }
+import ./provenance { reaches_member, still_keeps }
+import ./reach { gains_add_up, only_gains, unchanged_only_gains }
 import ./rules { Fund, Recipient }
 
 // The most that the requests and caps at or inside this recipient let it have.
@@ -62,7 +66,7 @@ fn bounds(recipient: Recipient) -> Bounds {
 }
 
 // The states that an account passes through while its floors are paid.
-spec data Stages { with_members: Account, with_weights: Account, members: List<Stages> }
+spec data Stages { with_members: Account, members: List<Stages> }
 
 pub spec fn are_floors_paid(
   recipient: Recipient,
@@ -74,7 +78,7 @@ pub spec fn are_floors_paid(
 }
 
 // The members' floors are paid first. The rest of the recipient's own is then poured into it under
-// its name, by weight as far as that goes, and after that equally.
+// its name.
 spec fn are_paid_in(
   stages: Stages,
   recipient: Recipient,
@@ -83,15 +87,10 @@ spec fn are_paid_in(
   offered: Int,
 ) -> Bool {
   budget = min(offered, min(least(recipient), allowance(recipient, before)))
+  rest = before.award + budget - stages.with_members.award
   only_members_change(recipient, before, stages.with_members)
     and stages.members.size == recipient.members.size
-    and is_topped_up(
-      recipient,
-      stages.with_members,
-      stages.with_weights,
-      after,
-      before.award + budget,
-    )
+    and is_floor_poured(recipient, stages.with_members, after, rest, recipient.name)
     and every i in 0..recipient.members.size {
       share = share_by_need(recipient, budget, i)
       are_paid_in(
@@ -112,17 +111,6 @@ spec fn only_members_change(recipient: Recipient, before: Account, after: Accoun
     } else {
       after.award == after.members.sum(member => member.award)
     }
-}
-
-spec fn is_topped_up(
-  recipient: Recipient,
-  before: Account,
-  between: Account,
-  after: Account,
-  goal: Int,
-) -> Bool {
-  is_poured(recipient, before, between, goal - before.award, :floor(recipient.name))
-    and is_poured(recipient, between, after, goal - between.award, :rest_of_floor(recipient.name))
 }
 
 // Each member's weight, and its limit, is what its floors need.
@@ -153,23 +141,6 @@ pub spec fn has_floor_shares(recipient: Recipient, account: Account, offered: In
     and every i, member in recipient.members {
       has_floor_shares(member, account.members[i], share_by_need(recipient, budget, i))
     }
-}
-
-// At every depth, a member of weight 0 has no more than its own floors need, unless all its
-// neighbors with weight are full.
-spec fn puts_weights_first(group: Recipient, account: Account) -> Bool {
-  account.members.size == group.members.size and every i, member in group.members {
-    puts_weights_first(member, account.members[i])
-      and (member.weight > 0
-        or account.members[i].award <= least(member)
-        or are_weighted_full(group, account))
-  }
-}
-
-spec fn are_weighted_full(group: Recipient, account: Account) -> Bool {
-  account.members.size == group.members.size and every i, member in group.members {
-    member.weight == 0 or account.members[i].award >= most(member)
-  }
 }
 
 // Pays the floors at or inside a recipient that has nothing yet, and returns the unused credits.
@@ -226,6 +197,13 @@ pub fn pay_floors(
         }
       }
 
+      invariant if old account.award == 0 {
+        every j in 0..i {
+          puts_weights_first(recipient.members[j], account.members[j])
+            and account.members[j].award <= shares[j]
+        }
+      }
+
       invariant every j in i..recipient.members.size {
         account.members[j] == (old account).members[j]
       }
@@ -252,18 +230,21 @@ pub fn pay_floors(
   spec with_members = account
 
   // What the members' floors don't cover of the recipient's own.
-  unpaid = pour(recipient, edit account, unpaid, :floor(recipient.name), edit books)
-  spec with_weights = account
-  unpaid = pour(recipient, edit account, unpaid, :rest_of_floor(recipient.name), edit books)
-  proof stages_exist(recipient, old account, with_members, with_weights, account, offered, budget)
+  unpaid = pour_floor(recipient, edit account, unpaid, recipient.name, edit books)
+  prove every i, member in recipient.members {
+    if can_pay_all { meets_guarantees(member, account.members[i]) }
+  } by {
+    gains_keep_guarantees(member, with_members.members[i], account.members[i])
+  }
+
+  proof stages_exist(recipient, old account, with_members, account, offered, budget)
   prove every i, member in recipient.members {
     if old account.award == 0 {
       has_floor_shares(member, account.members[i], share_by_need(recipient, budget, i))
     }
   } by {
     share = share_by_need(recipient, budget, i)
-    gains_keep_floor_shares(member, with_members.members[i], with_weights.members[i], share)
-    gains_keep_floor_shares(member, with_weights.members[i], account.members[i], share)
+    gains_keep_floor_shares(member, with_members.members[i], account.members[i], share)
   }
 
   offered - budget + unpaid
@@ -272,4 +253,111 @@ pub fn pay_floors(
 fn need_bidder(member: Recipient) -> Bidder {
   needed = need(member)
   Bidder { name: member.name, bid: Bid { weight: needed, limit: needed }, brim: :guarantee }
+}
+
+// Shares credits of the owner's floor in a recipient at or inside it. Returns those that don't fit.
+fn pour_floor(
+  recipient: Recipient,
+  edit account: Account,
+  offered: Credits,
+  owner: Text,
+  edit books: Books,
+) -> Credits {
+  proved require obeys(recipient, account) and offered <= headroom(recipient, account)
+  claim obeys(recipient, account) and only_gains(recipient, old account, account)
+  claim is_floor_poured(recipient, old account, account, offered, owner)
+  claim identical(books.unspent, old books.unspent)
+  claim account.award == old account.award + offered - result
+  claim if old account.award + offered <= most(recipient) { result == 0 }
+  claim if puts_weights_first(recipient, old account) { puts_weights_first(recipient, account) }
+  decreases (tree_size(recipient), 1)
+
+  var unpaid = pour(recipient, edit account, offered, :floor(owner), edit books)
+  spec first = account
+  prove if puts_weights_first(recipient, old account) { puts_weights_first(recipient, first) } by {
+    pour_keeps_weights_first(recipient, old account, first, offered, :floor(owner))
+  }
+
+  unpaid = complete_floor(recipient, edit account, unpaid, owner, :by_weight, edit books)
+  spec second = account
+  prove unpaid == 0 or are_weighted_full(recipient, second)
+  unpaid = complete_floor(recipient, edit account, unpaid, owner, :equally, edit books)
+  prove unpaid == 0
+    or every i, member in recipient.members { account.members[i].award >= most(member) }
+
+  proof steps_exist(recipient, old account, first, second, account, offered, owner)
+  proof gains_add_up(recipient, old account, first, second)
+  proof gains_add_up(recipient, old account, second, account)
+  unpaid
+}
+
+// A floor has to be met even if the only room for it is behind a weight of 0. Returns the credits
+// that this step's members have no room for.
+fn complete_floor(
+  group: Recipient,
+  edit account: Account,
+  offered: Credits,
+  owner: Text,
+  how: Completion,
+  edit books: Books,
+) -> Credits {
+  proved require obeys(group, account) and offered <= headroom(group, account)
+  claim obeys(group, account) and only_gains(group, old account, account)
+  claim is_completed(group, old account, account, offered, owner, how)
+  claim identical(books.unspent, old books.unspent)
+  claim account.award == old account.award + offered - result
+  claim result == 0 or every i, bid in completing_bids(group, old account, how) {
+    bid.weight == 0 or account.members[i].award == most(group.members[i])
+  }
+
+  spec is_in_turn = how is :by_weight or offered == 0 or are_weighted_full(group, old account)
+  claim if is_in_turn and puts_weights_first(group, old account) {
+    puts_weights_first(group, account)
+  }
+
+  decreases (tree_size(group), 0)
+
+  proof unchanged_only_gains(group, account)
+  if offered == 0 { return 0 }
+  bidders = List.filled_by(group.members.size, i => {
+    completing_bidder(group.members[i], account.members[i], owner, how)
+  })
+
+  prove bidders.map(bidder => bidder.bid) == completing_bids(group, account, how)
+  if bidders.all(bidder => bidder.bid.weight == 0 or bidder.bid.limit == 0) { return offered }
+
+  shares = books.history.share(group.name, :completing_floor(owner, how), offered, bidders)
+  for i, member in group.members {
+    invariant obeys(group, account) and account.award == old account.award + shares[..i].sum()
+    invariant identical(books.unspent, old books.unspent)
+    invariant every j in i..group.members.size { account.members[j] == (old account).members[j] }
+    invariant every j in 0..i {
+      before = (old account).members[j]
+      is_floor_poured(group.members[j], before, account.members[j], shares[j], owner)
+        and only_gains(group.members[j], before, account.members[j])
+        and account.members[j].award == before.award + shares[j]
+        and (if puts_weights_first(group.members[j], before) {
+          puts_weights_first(group.members[j], account.members[j])
+        })
+    }
+
+    _ = pour_floor(member, edit account.members[i], shares[i], owner, edit books)
+    account.award += shares[i]
+  }
+
+  offered - shares.sum()
+}
+
+fn completing_bidder(member: Recipient, account: Account, owner: Text, how: Completion) -> Bidder {
+  weight = match how {
+    :by_weight => member.weight
+    :equally => Int(member.weight == 0)
+  }
+
+  full = capacity(member)
+  Bidder {
+    name: member.name,
+    bid: Bid { weight, limit: full - account.award },
+    brim: brim_at(member, full, :floor(owner)),
+  }
 }

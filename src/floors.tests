@@ -2,9 +2,7 @@ import ./model { term_with_floors, times }
 import ./parse { parse }
 
 fn paid_by(owner: Str, account: Account) -> Int {
-  own = account.receipts.filter(
-    paid => paid.source is :floor(name) | :rest_of_floor(name) and name == owner
-  )
+  own = account.receipts.filter(paid => paid.source is :floor(name) and name == owner)
   own.sum(paid => paid.credits) + account.members.sum(member => paid_by(owner, member))
 }
 

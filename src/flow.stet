@@ -16,11 +16,6 @@ pub spec fn allowance(recipient: Recipient, account: Account) -> Int {
   )
 }
 
-// Only the rest of a floor is shared equally.
-pub spec fn stated_weight(member: Recipient, source: Source) -> Int {
-  if source is :rest_of_floor(_) { 1 } else { member.weight }
-}
-
 // The most that a recipient can use or send along overflow routes.
 pub spec fn true_room(recipient: Recipient, account: Account, source: Source) -> Int {
   claim 0 <= result <= max_credits
@@ -36,7 +31,7 @@ pub spec fn room_with(recipient: Recipient, account: Account, source: Source, co
   if recipient.kind is :project(_) { return allowance(recipient, account) }
   if not (0 < count <= min(recipient.members.size, account.members.size)) { return 0 }
   last = recipient.members[count - 1]
-  in_last = if stated_weight(last, source) > 0 {
+  in_last = if last.weight > 0 {
     room_with(last, account.members[count - 1], source, last.members.size)
   } else {
     0
@@ -58,7 +53,7 @@ pub spec fn uses_up_room(recipient: Recipient, before: Account, after: Account) 
 // Each member bids with the weight that the rules state, for as much as it has room for.
 pub spec fn true_bids(group: Recipient, account: Account, source: Source) -> [Bid] {
   range_list(0, min(group.members.size, account.members.size)).map(i => Bid {
-    weight: stated_weight(group.members[i], source),
+    weight: group.members[i].weight,
     limit: true_room(group.members[i], account.members[i], source),
   })
 }
@@ -122,7 +117,7 @@ pub proof fn room_is_members_room(group: Recipient, account: Account, source: So
 }
 
 pub proof fn room_is_the_same(recipient: Recipient, account: Account, source: Source, count: Int) {
-  require source is not :pool and source is not :rest_of_floor(_)
+  require source is not :pool
   claim room_with(recipient, account, source, count)
     == room_with(recipient, account, :rest_of_pool, count)
 

@@ -14,13 +14,22 @@ pub data Bidder { name: Text, bid: Bid, brim: Brim }
 // Where poured credits come from.
 pub type Source =
   | floor(owner: Text)
-  | rest_of_floor(owner: Text)  // what a group's weighted members had no room for
   | pool
   | rest_of(sender: Text)  // what would otherwise take the sender's overflow route
   | fund(name: Text)
   | rest_of_pool  // what's still in the pool after the funds
 
-pub type Purpose = guarantees | pouring(Source) | emptying_fund | filling_cap(fund: Text)
+// The two steps that share what's left of a floor once it has been poured by weight.
+pub type Completion =
+  | by_weight  // among members with weight, whose room is behind a weight of 0 further in
+  | equally    // among members of weight 0
+
+pub type Purpose =
+  | guarantees
+  | pouring(Source)
+  | completing_floor(owner: Text, Completion)
+  | emptying_fund
+  | filling_cap(fund: Text)
 
 pub data Sharing {
   sharer: Text,

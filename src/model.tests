@@ -387,7 +387,7 @@ fn share(amount: Int, weights: [Int], limits: [Int]) -> List<Int> {
   shares
 }
 
-type Manner = by_weight | equally | with_routes
+type Manner = by_weight | past_any_weight | with_routes
 
 // More room than any pool could fill.
 const plenty = 3 * largest
@@ -395,17 +395,10 @@ const plenty = 3 * largest
 // The credits that are being poured. `start` is the node that they were first poured into.
 pub type Stream =
   | floor(start: Int)
-  | rest_of_floor(start: Int)
   | pool
   | rest_of(start: Int)
   | fund(fund: Int, start: Int)
   | rest_of_pool
-
-table Stream.manner(self) -> Manner {
-  :pool             => :with_routes
-  :rest_of_floor(_) => :equally
-  else              => :by_weight
-}
 
 pub data Payment { project: Int, credits: Int, stream: Stream }
 pub data Spill { from: Text, fund: Int, credits: Int }
@@ -424,6 +417,8 @@ pub data Part {
 pub type Occasion =
   | guarantees(node: Int)
   | pouring(node: Int, Stream)
+  | completing_by_weight(node: Int, owner: Int)
+  | completing_equally(node: Int, owner: Int)
   | fund(Int)
   | filling_cap(node: Int, fund: Int)
 
@@ -483,15 +478,13 @@ fn Term.under_cap(self, outcome: Outcome, node: Int) -> Int {
   (@nodes[node].cap else plenty) - @total(outcome, node)
 }
 
-fn Term.weight(self, node: Int, manner: Manner) -> Int {
-  if manner is :equally { 1 } else { @nodes[node].weight }
-}
-
 fn Term.room(self, outcome: Outcome, node: Int, manner: Manner) -> Int {
   if manner is :with_routes and @nodes[node].route is not none { return plenty }
   var wanted = (@nodes[node].request else 0) - outcome.awards[node]
   for i in @members(node) {
-    if @weight(i, manner) > 0 { wanted = min(wanted + @room(outcome, i, manner), plenty) }
+    if manner is :past_any_weight or @nodes[i].weight > 0 {
+      wanted = min(wanted + @room(outcome, i, manner), plenty)
+    }
   }
 
   min(wanted, @under_cap(outcome, node))
@@ -499,7 +492,7 @@ fn Term.room(self, outcome: Outcome, node: Int, manner: Manner) -> Int {
 
 // Returns how many of the credits were placed.
 fn Term.pour(self, edit outcome: Outcome, node: Int, credits: Int, stream: Stream) -> Int {
-  manner = stream.manner()
+  manner: Manner = if stream is :pool { :with_routes } else { :by_weight }
   var placed = min(credits, @under_cap(outcome, node))
   if @nodes[node].request is some(request) {
     placed = min(placed, request - outcome.awards[node])
@@ -509,7 +502,7 @@ fn Term.pour(self, edit outcome: Outcome, node: Int, credits: Int, stream: Strea
     }
   } else {
     members = @members(node)
-    parts = members.map(i => @part(outcome, i, @weight(i, manner), @room(outcome, i, manner)))
+    parts = members.map(i => @part(outcome, i, @nodes[i].weight, @room(outcome, i, manner)))
     shares = outcome.share(:pouring(node, stream), placed, parts)
     placed = shares.sum()
     for at, member in members { _ = @pour(edit outcome, member, shares[at], stream) }
@@ -541,7 +534,7 @@ pub fn Term.floor(self, node: Int) -> Int {
 
 fn Term.need(self, empty: Outcome, node: Int) -> Int {
   inside = @members(node).sum(i => @need(empty, i))
-  min(max(@floor(node), inside), @room(empty, node, :equally))
+  min(max(@floor(node), inside), @room(empty, node, :past_any_weight))
 }
 
 fn Term.pay_floors(self, edit outcome: Outcome, needs: [Int], node: Int, credits: Int) {
@@ -552,8 +545,25 @@ fn Term.pay_floors(self, edit outcome: Outcome, needs: [Int], node: Int, credits
     @pay_floors(edit outcome, needs, members[at], part)
   }
 
-  for stream in [Stream.floor(node), Stream.rest_of_floor(node)] {
-    _ = @pour(edit outcome, node, credits - @total(outcome, node), stream)
+  @share_floor(edit outcome, node, node, credits - @total(outcome, node))
+}
+
+fn Term.share_floor(self, edit outcome: Outcome, owner: Int, node: Int, credits: Int) {
+  var left = credits - @pour(edit outcome, node, credits, :floor(owner))
+  with_room = @members(node)
+    .map(i => @part(outcome, i, @nodes[i].weight, @room(outcome, i, :past_any_weight)))
+    .filter(part => part.limit > 0)
+  weighted = with_room.filter(part => part.weight > 0)
+  unweighted = with_room.filter(part => part.weight == 0).map(part => Part { ..part, weight: 1 })
+  for (occasion, parts) in [
+    (Occasion.completing_by_weight(node, owner), weighted),
+    (Occasion.completing_equally(node, owner), unweighted),
+  ] {
+    if parts.is_empty() { continue }
+    for at, part in outcome.share(occasion, left, parts) {
+      @share_floor(edit outcome, owner, parts[at].node, part)
+      left -= part
+    }
   }
 }
 

@@ -126,7 +126,7 @@ fn origin(term: Term, payment: Payment) -> Text {
   project = payment.project
   match payment.stream {
     :floor(start) if start == project => "its own floor"
-    :floor(start) | :rest_of_floor(start) => "the floor of {route(term, start, project)}"
+    :floor(start) => "the floor of {route(term, start, project)}"
     :pool => route(term, 0, project)
     :fund(fund, start) => "f{fund} > {route(term, start, project)}"
     :rest_of(start) => "the rest of {route(term, start, project)}"
@@ -188,13 +188,16 @@ fn heading(sharing: Sharing) -> Text {
   match sharing.occasion {
     :fund(fund) => "f{fund} {shares} by weight"
     :filling_cap(node, fund) => "n{node} {shares} by the weights in f{fund}, to fill its cap"
+    :completing_by_weight(node, owner) =>
+      "n{node} {shares} by weight, to complete the floor of n{owner}"
+    :completing_equally(node, owner) =>
+      "n{node} {shares} equally, to complete the floor of n{owner}"
     :guarantees(node) => {
       needed = sharing.parts.sum(part => part.limit).with_commas()
       "{name_of(node)} {shares} in proportion to guarantees of {needed}"
     }
     :pouring(node, stream) => "{name_of(node)} {shares} " + match stream {
       :floor(start) => "by weight, toward the floor of n{start}"
-      :rest_of_floor(start) => "equally, to complete the floor of n{start}"
       :pool => "by weight"
       :fund(fund, _) => "by weight, from f{fund}"
       :rest_of_pool | :rest_of(0) => "by weight, from the rest of the pool"

@@ -1,12 +1,12 @@
 // Pours credits into one recipient, and on down to the projects inside it.
 import ./account { Account, Receipt, headroom, obeys }
 import ./books { Books, is_accounted_for }
-import ./divide { Bid, Credits, Weight, fair_share, max_credits, total_room }
+import ./divide { Bid, Credits, fair_share, max_credits, total_room }
 import ./flow {
   is_poured, members_use_up_room, room_is_members_room, room_is_the_same, room_with, true_bids,
   true_room, uses_up_room,
 }
-import ./guarantees { meets_guarantees, members_only_gain, most }
+import ./guarantees { meets_guarantees, members_only_gain }
 import ./history { Bidder, Brim, Source }
 import ./pool_flow {
   is_pool_poured, kept, kept_by_members, overflow_into, overflow_of_members, pouring_exists,
@@ -27,7 +27,7 @@ spec fn follows_the_rules(
   is_poured(recipient, before, after, offered, source)
 }
 
-spec fn tree_size(recipient: Recipient) -> Int {
+pub spec fn tree_size(recipient: Recipient) -> Int {
   claim result > 0
 
   1 + recipient.members.sum(member => tree_size(member))
@@ -63,17 +63,13 @@ pub fn pour(
     account.award == old account.award + kept(recipient, old account, offered)
   }
 
-  claim if source is not :rest_of_floor(_) { uses_up_room(recipient, old account, account) }
+  claim uses_up_room(recipient, old account, account)
   claim only_gains(recipient, old account, account)
   claim is_accounted_for(offered - result, old account, account, old books, books)
   claim if meets_guarantees(recipient, old account) { meets_guarantees(recipient, account) }
 
-  // A floor loses nothing to overflow, and its last pour finds any room that there is.
+  // A floor loses nothing to overflow.
   claim if source is not :pool { account.award == old account.award + offered - result }
-  claim if source is :rest_of_floor(_) and old account.award + offered <= most(recipient) {
-    result == 0
-  }
-
   claim members_only_gain(recipient, old account, account)
   decreases (Int(source is :pool), tree_size(recipient), 1)
 
@@ -162,15 +158,11 @@ fn pour_into_members(
       == old account.award + kept_by_members(group, old account, offered, group.members.size)
   }
 
-  claim if source is not :rest_of_floor(_) { uses_up_room(group, old account, account) }
+  claim uses_up_room(group, old account, account)
   claim only_gains(group, old account, account)
   claim is_accounted_for(offered - result, old account, account, old books, books)
   claim if meets_guarantees(group, old account) { meets_guarantees(group, account) }
   claim if source is not :pool { account.award == old account.award + offered - result }
-  claim if source is :rest_of_floor(_) and old account.award + offered <= most(group) {
-    result == 0
-  }
-
   claim members_only_gain(group, old account, account)
   decreases (Int(source is :pool), tree_size(group), 0)
 
@@ -183,20 +175,14 @@ fn pour_into_members(
     }
   }
 
-  prove if source is :rest_of_floor(_) and account.award + offered <= most(group) {
-    shares.sum() == offered
-  }
-
   for i, member in group.members {
     invariant if source is not :pool { account.award == old account.award + offered - unused }
     invariant if source is :pool {
       account.award == old account.award + kept_by_members(group, old account, offered, i)
     }
 
-    invariant if source is not :rest_of_floor(_) {
-      every j in 0..i {
-        uses_up_room(group.members[j], (old account).members[j], account.members[j])
-      }
+    invariant every j in 0..i {
+      uses_up_room(group.members[j], (old account).members[j], account.members[j])
     }
 
     invariant unused == offered - shares[..i].sum()
@@ -237,7 +223,7 @@ fn pour_into_members(
     account.award += account.members[i].award - before
   }
 
-  prove if source is not :rest_of_floor(_) { uses_up_room(group, old account, account) } by {
+  prove uses_up_room(group, old account, account) by {
     members_use_up_room(group, old account, account)
   }
 
@@ -254,35 +240,21 @@ fn bidders(group: Recipient, account: Account, source: Source) -> List<Bidder> {
   proved require obeys(group, account)
   claim result.size == group.members.size
   claim result.map(bidder => bidder.bid) == true_bids(group, account, source)
-  claim if source is :rest_of_floor(_) {
-    every i, bidder in result {
-      bidder.bid.weight == 1
-        and bidder.bid.limit == most(group.members[i]) - account.members[i].award
-    }
-  }
 
-  List.filled_by(group.members.size, i => {
-    member = group.members[i]
-    bidder_for(member, account.members[i], weight_of(member, source), source)
-  })
+  List.filled_by(group.members.size, i => bidder_for(group.members[i], account.members[i], source))
 }
 
-fn bidder_for(recipient: Recipient, account: Account, weight: Weight, source: Source) -> Bidder {
+fn bidder_for(recipient: Recipient, account: Account, source: Source) -> Bidder {
   proved require obeys(recipient, account)
-  claim result.bid.weight == weight and result.bid.limit == true_room(recipient, account, source)
-  claim if source is :rest_of_floor(_) { result.bid.limit == most(recipient) - account.award }
+  claim result.bid.weight == recipient.weight
+  claim result.bid.limit == true_room(recipient, account, source)
 
   limit = room(recipient, account, source)
   Bidder {
     name: recipient.name,
-    bid: Bid { weight, limit },
+    bid: Bid { weight: recipient.weight, limit },
     brim: brim_at(recipient, account.award + limit, source),
   }
-}
-
-// A group's floor has to be met even if only members of weight 0 have room for the rest of it.
-fn weight_of(member: Recipient, source: Source) -> Weight {
-  if source is :rest_of_floor(_) { 1 } else { member.weight }
 }
 
 fn is_bottomless(recipient: Recipient, source: Source) -> Bool {
@@ -302,7 +274,6 @@ pub fn brim_at(recipient: Recipient, award: Int, source: Source) -> Brim {
 pub fn room(recipient: Recipient, account: Account, source: Source) -> Credits {
   proved require obeys(recipient, account)
   claim result == true_room(recipient, account, source)
-  claim if source is :rest_of_floor(_) { result == most(recipient) - account.award }
 
   if open_route(recipient, source) is not none { return max_credits }
   own = headroom(recipient, account)
@@ -311,15 +282,8 @@ pub fn room(recipient: Recipient, account: Account, source: Source) -> Credits {
   var total: Credits = 0
   for i, member in recipient.members {
     invariant total == room_with(recipient, account, source, i)
-    invariant if source is :rest_of_floor(_) {
-      total == min(
-        own,
-        recipient.members[..i].sum(each => most(each))
-          - account.members[..i].sum(each => each.award),
-      )
-    }
 
-    if weight_of(member, source) > 0 {
+    if member.weight > 0 {
       total = min(total + room(member, account.members[i], source), own)
     }
   }

@@ -47,7 +47,7 @@ pub spec fn keeps_to_its_paths(
 // The recipient owns the floor or the route, or has a weight in the fund.
 pub spec fn enters_at(source: Source, funds: [Fund], recipient: Recipient) -> Bool {
   match source {
-    :floor(owner) | :rest_of_floor(owner) => owner == recipient.name
+    :floor(owner) => owner == recipient.name
     :rest_of(sender) => sender == recipient.name and recipient.overflow is not none
     :fund(name) => any fund in funds {
       fund.name == name and (fund.weights.get(recipient.name) else 0) > 0
@@ -57,5 +57,5 @@ pub spec fn enters_at(source: Source, funds: [Fund], recipient: Recipient) -> Bo
 }
 
 pub spec fn runs_into(source: Source, member: Recipient) -> Bool {
-  member.weight > 0 or source is :rest_of_floor(_)
+  member.weight > 0 or source is :floor(_)
 }

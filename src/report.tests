@@ -1,5 +1,5 @@
 import ./helpers { report_on }
-import ./model { Term, random_terms, term_with_budgets, term_with_minimums }
+import ./model { Term, random_terms, term_with_budgets, term_with_floors, term_with_minimums }
 import ./model_minimums
 import ./model_report { without_layout }
 
@@ -520,6 +520,10 @@ test "with minimums, every section is the slow model's" {
 
 test "with budgets, every section is the slow model's" {
   check_every_section(term_with_budgets(u64(each(0..1000))))
+}
+
+test "with floors behind weights of 0, every section is the slow model's" {
+  check_every_section(term_with_floors(u64(each(0..1000))))
 }
 
 // This doesn't use the model, which would share a mistake in the rule for cutting budgets.

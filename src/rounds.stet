@@ -61,7 +61,8 @@ fn purpose_text(sharing: Sharing) -> Text {
   match sharing.purpose {
     :guarantees => "in proportion to guarantees of {total_limits(sharing).with_commas()}"
     :pouring(:floor(owner)) => "by weight, toward the floor of {owner}"
-    :pouring(:rest_of_floor(owner)) => "equally, to complete the floor of {owner}"
+    :completing_floor(owner, :by_weight) => "by weight, to complete the floor of {owner}"
+    :completing_floor(owner, :equally) => "equally, to complete the floor of {owner}"
     :pouring(:fund(name)) => "by weight, from {name}"
     :pouring(:rest_of(sender)) if sender != pool_name => "by weight, from the rest of {sender}"
     :pouring(:rest_of(_) | :rest_of_pool) => "by weight, from the rest of the pool"

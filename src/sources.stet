@@ -39,7 +39,7 @@ fn add_projects(
 // `path` ends with the project.
 fn origin(source: Source, path: [Text], funds: Map<Text, Fund>) -> Text {
   match source {
-    :floor(owner) | :rest_of_floor(owner) => {
+    :floor(owner) => {
       at = path.find(owner) else panic("a floor is only poured into its owner")
       if at + 1 == path.size { "its own floor" } else { "the floor of {route(path[at..])}" }
     }

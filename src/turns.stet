@@ -34,7 +34,7 @@ pub fn Turns.new(rules: Rules, allocation: Allocation) -> Turns {
 
 fn Turns.of(self, source: Source) -> Turn {
   match source {
-    :floor(_) | :rest_of_floor(_) | :pool | :rest_of(_) => 0
+    :floor(_) | :pool | :rest_of(_) => 0
     :fund(name) => @of_fund.get(name) else panic("credits only go into the rules' funds")
     :rest_of_pool => @of_fund.size + 1
   }

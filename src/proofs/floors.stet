@@ -4,14 +4,19 @@ proof fn stages_exist(
   recipient: Recipient,
   before: Account,
   with_members: Account,
-  with_weights: Account,
   after: Account,
   offered: Int,
   budget: Int,
 ) {
   require budget == min(offered, min(least(recipient), allowance(recipient, before)))
   require only_members_change(recipient, before, with_members)
-  require is_topped_up(recipient, with_members, with_weights, after, before.award + budget)
+  require is_floor_poured(
+    recipient,
+    with_members,
+    after,
+    before.award + budget - with_members.award,
+    recipient.name,
+  )
   require each_member_is_paid(recipient, before, with_members, budget)
   claim are_floors_paid(recipient, before, after, offered)
 
@@ -22,7 +27,7 @@ proof fn stages_exist(
       are_floors_paid(recipient, before, after, offered)
     }
   } by {
-    stages = Stages { with_members, with_weights, members: found.members }
+    stages = Stages { with_members, members: found.members }
     prove are_paid_in(stages, recipient, before, after, offered)
   }
 }
@@ -67,7 +72,7 @@ proof fn members_stages_exist(
   claim any stages: Stages { covers_members(stages, group, before, after, budget, count) }
 
   if count == 0 {
-    empty = Stages { with_members: after, with_weights: after, members: [] }
+    empty = Stages { with_members: after, members: [] }
     prove covers_members(empty, group, before, after, budget, count)
     return
   }
@@ -128,7 +133,6 @@ proof fn stages_keep_to_paths(
 
   budget = min(offered, min(least(recipient), allowance(recipient, before)))
   first = stages.with_members
-  second = stages.with_weights
   prove every i, member in recipient.members {
     is_reached = reaches_member(source, funds, recipient, member, from_above)
     still_keeps(source, funds, member, before.members[i], first.members[i], is_reached)
@@ -147,27 +151,17 @@ proof fn stages_keep_to_paths(
     )
   }
 
-  goal = before.award + budget
-  pour_keeps_to_paths(
-    source,
-    funds,
-    recipient,
-    first,
-    second,
-    from_above,
-    goal - first.award,
-    :floor(recipient.name),
-  )
-  pour_keeps_to_paths(
-    source,
-    funds,
-    recipient,
-    second,
-    after,
-    from_above,
-    goal - second.award,
-    :rest_of_floor(recipient.name),
-  )
+  rest = before.award + budget - first.award
+  floor_keeps_to_paths(source, funds, recipient, first, after, from_above, rest, recipient.name)
+}
+
+proof fn gains_keep_guarantees(recipient: Recipient, before: Account, after: Account) {
+  require meets_guarantees(recipient, before) and only_gains(recipient, before, after)
+  claim meets_guarantees(recipient, after)
+
+  prove every i, member in recipient.members { meets_guarantees(member, after.members[i]) } by {
+    gains_keep_guarantees(member, before.members[i], after.members[i])
+  }
 }
 
 pub proof fn gains_keep_floor_shares(
