@@ -56,6 +56,23 @@ test "a misspelled tag is refused, and doesn't cost its project a guarantee" wit
   })
 }
 
+test "a `#` inside a word is refused, and doesn't cost a project its cap" with scenarios {
+  with_tool(() => {
+    text = """
+      #Spring term, draft #2
+      pool 1000 #as voted, see minute#4
+      floor 10 for c#
+      project a request 2000 tag c# cap 50
+      project b request 2000
+      """
+    problem = "a comment needs a space before its `#`, and a word can't contain one"
+    expect run_command("-", input: text)
+      == CommandResult { exit_code: 2, stderr: "downhill: line 3: {problem}\n" }
+    expect run_command("-", input: "pool 1000\nfund reserve#1 budget 150")
+      == CommandResult { exit_code: 2, stderr: "downhill: line 2: {problem}\n" }
+  })
+}
+
 const floor_examples = embed "../examples/floors/"
 const minimum_examples = embed "../examples/minimums/"
 const budget_examples = embed "../examples/budgets/"
