@@ -16,6 +16,35 @@ test "however a line ends, the next is either read or refused, and never lost" {
   expect read_rules == parse(spring)
 }
 
+test "wherever a `#` is typed, it either plainly starts a comment or is refused by its line" {
+  var lines = spring.utf8_lossy().lines().map(line => copy line)
+  at = each(0..lines.size)
+  line = copy lines[at]
+  column = each(0..=line.size)
+  before = line[..column]
+  lines[at] = "{before}#{line[column..]}"
+  typed = lines.join("\n")
+  if before.is_empty() or before.ends_with(" ") or before.contains("#") {
+    lines[at] = before
+    expect (parse(typed) catch _ { none }) == (parse(lines.join("\n")) catch _ { none })
+  } else {
+    expect parse(typed) fails Mistake { line: at + 1, .. }
+  }
+}
+
+test "a `#` starts a comment after just those characters that separate words" {
+  for code in 0..=0xffff {
+    c = Char.of(u32(code)) else continue
+    if line_ends.char_list().has(c) { continue }
+    text = "pool 5{c}# overflow nowhere"
+    if unicode.words("a{c}b").size == 2 {
+      expect parse(text) == parse("pool 5")
+    } else {
+      expect parse(text) fails Mistake { line: 1, .. }
+    }
+  }
+}
+
 fn awards_on(text: Str) -> List<Int> { all_awards(allocate(parse(text)).top) }
 
 // The example, with accents in a tag and in names.
