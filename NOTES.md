@@ -30,6 +30,7 @@
     overflow route.
 14. A floor's credits follow the weights at every depth: a member of weight 0 gets none of the rest of
     a floor while a neighbor with weight has room.
+15. No `#` inside a word silently drops a setting.
 
 ## Other rules that a user would notice
 - A fund can't top up a project whose faculty or group is at its cap.
@@ -72,7 +73,8 @@
 - A `floor … for` that covers no project is refused, since its tag is probably misspelled.
 - Only one mistake in a file is reported, which isn't always the earliest, and then nothing is awarded.
 - Lines end with LF or CR LF. Any other line break in the middle of one is refused, even in a comment.
-- Any kind of space separates words, including a no-break space.
+- Any kind of space separates words, including a no-break space. A zero-width character isn't a
+  space, so a `#` just after one is refused, as is one just after a brace.
 - Names are case-sensitive, can't contain braces, `#` or control characters, and can't be `pool`.
 - Tags are the same if they differ only in invisible characters or in how an accent was typed. So are
   names, which makes the second a duplicate, but `to` and `overflow` need a name as it was declared.

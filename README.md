@@ -57,8 +57,9 @@ The report begins like this, and the rest is in [examples/spring.txt](examples/s
 
 ## The language
 
-There's one statement on each line, and `#` starts a comment. A name is one word, and is unique in
-the file. Numbers are whole, and may have commas.
+There's one statement on each line. A `#` starts a comment at the start of a line or after any kind of
+space, and any other outside a comment is refused. A name is one word, and is unique in the file.
+Numbers are whole, and may have commas.
 
 | Statement | Meaning | Settings |
 |-|-|-|
@@ -243,8 +244,8 @@ one about sending is on `send_along_route`, in src/pour.stet.
 
 These are only tested:
 
-- Reading the rules, including budgets, floors for tags, refusing a tag that has none, and working
-  out each project's minimum in credits.
+- Reading the rules, including comments, budgets, floors for tags, refusing a tag that has none, and
+  working out each project's minimum in credits.
 - Which projects are left out: that only one that was short ever is, and the order in which they're
   left out and brought back.
 - That the floor named for a kept project is the nearest, and whose figures are given if several

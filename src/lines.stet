@@ -20,7 +20,7 @@ pub fn split(file: [u8]) -> List<Line> {
       fail Mistake { line: number, message: "this line has a line break that isn't LF or CR LF" }
     }
 
-    (code, _) = text.cut('#')
+    code = without_comment(text, number)
     var words = unicode.words(code.replace("\{", " \{ ").replace("}", " } ")).map(word => copy word)
     if words.is_empty() { continue }
 
@@ -32,6 +32,19 @@ pub fn split(file: [u8]) -> List<Line> {
   }
 
   lines
+}
+
+// A `#` that touches a word may be meant as part of it, so it mustn't hide the rest of the line.
+fn without_comment(text: Str, line: Int) -> Str {
+  (code, some(_)) = text.cut('#') else return text
+  if code.char_list().last() is some(c) and not c.is_space() {
+    fail Mistake {
+      line,
+      message: "a comment needs a space before its `#`, and a word can't contain one",
+    }
+  }
+
+  code
 }
 
 // An editor may start a new line at any of these, so a comment mustn't run on past one.
