@@ -1,3 +1,4 @@
+import ./helpers { report_on }
 import ./model { Term, name_of, random_term, term_without_ties }
 import ./parse { parse }
 import ./selection { select }
@@ -108,4 +109,93 @@ test "generated terms run into every kind of limit" {
   }
 
   expect kinds.size == 4
+}
+
+test "a cap that cuts a floor is blamed, and not a weight of 0" {
+  text = `
+    pool 1000
+    group g cap 60 {
+      project a request 100 floor 100 weight 0
+    }
+    `
+  expect report_on(text) == """
+    Awards
+    ======
+    recipient    request  floor  cap  award  held back by
+    group g          100      -   60     60
+      project a      100    100    -     60  the cap of 60 on g
+
+    60 awarded + 940 unspent = 1,000 in the pool
+
+    Unmet guarantees
+    ================
+    recipient  guarantee  award  short by  because of
+    a                100     60        40  the cap of 60 on g
+
+    Rounds
+    ======
+    pool sets aside 60 for guarantees
+        g  60
+
+    g shares 60 in proportion to guarantees of 100
+      round 1: 60 over a total weight of 100
+        a  weight 100  offered 60  takes 60
+
+    pool shares 940 by weight
+      940 left over
+
+    Sources
+    =======
+    project a gets 60
+      60  from its own floor
+
+    """
+}
+
+test "a pool that cuts a floor is blamed, except for a project that the floor didn't pay" {
+  text = `
+    pool 100
+    project a request 100 floor 100 weight 0
+    group g floor 100 weight 0 {
+      project b request 100
+      project c request 100 weight 0
+    }
+    `
+  expect report_on(text) == """
+    Awards
+    ======
+    recipient    request  floor  cap  award  held back by
+    project a        100    100    -     50  its share of pool
+    group g          200    100    -     50
+      project b      100      -    -     50  its share of pool
+      project c      100      -    -      0  the weight of 0 on c
+
+    100 awarded + 0 unspent = 100 in the pool
+
+    Unmet guarantees
+    ================
+    recipient  guarantee  award  short by  because of
+    a                100     50        50  too small a pool
+    g                100     50        50  too small a pool
+
+    Rounds
+    ======
+    pool shares 100 in proportion to guarantees of 200
+      round 1: 100 over a total weight of 200
+        a  weight 100  offered 50  takes 50
+        g  weight 100  offered 50  takes 50
+
+    g shares 50 by weight, toward the floor of g
+      round 1: 50 over a total weight of 1
+        b  weight 1  offered 50  takes 50
+
+    Sources
+    =======
+    project a gets 50
+      50  from its own floor
+    project b gets 50
+      50  from the floor of g > b
+    project c gets 0
+
+    """
 }

@@ -336,6 +336,22 @@ test "a cap above a sender is still blamed if it's why the sender's rest ran out
   expect limit_on("b", text) == "the cap of 50 on f, part of which overflowed"
 }
 
+test "a cut floor counts the pool among a project's sources, ahead of its funds" {
+  text = "pool 60\nproject a request 100 floor 100 weight 0\nfund f \{\nto a\n}"
+  expect limit_on("a", text) == "its share of pool and f"
+}
+
+test "a weight of 0 is still blamed if the floor that paid the project is met" {
+  text = `
+    pool 100
+    faculty f floor 90 cap 60 {
+      project a request 99 floor 10 weight 0
+      project b request 99
+    }
+    `
+  expect limit_on("a", text) == "the weight of 0 on a"
+}
+
 test "each award is traced to floors, the pool and funds, and each fund to what overflowed" {
   text = `
     pool 130
