@@ -1,5 +1,5 @@
 import ./helpers { report_on }
-import ./model { Term, name_of, random_term, term_without_ties }
+import ./model { Outcome, Term, name_of, random_term, term_with_floors, term_without_ties }
 import ./parse { parse }
 import ./selection { select }
 
@@ -98,6 +98,28 @@ fn check_blamed_caps(term: Term) {
     raised = with_cap(term, capped_above(term, project, owner, cap), cap + 1_000_000)
     larger = Term { ..term, pool: term.pool + 1_000_000 }
     expect not gains(project, term, larger) or gains(project, term, raised)
+  }
+}
+
+fn paid_by_floor(outcome: Outcome, owner: Int, project: Int) -> Int {
+  outcome.payments
+    .filter(paid => paid.project == project and paid.stream == :floor(owner))
+    .sum(paid => paid.credits)
+}
+
+test "no weight of 0 is blamed where more credits would have come through the project's floors" {
+  term = term_with_floors(u64(each(0..1000)))
+  outcome = term.outcome()
+  parsed = parse(term.text())
+  found = limits(parsed, select(parsed))
+  for project in term.projects().filter(i => found.get(name_of(i)) is some(:no_weight(_))) {
+    for owner in term.path(project) {
+      paid = paid_by_floor(outcome, owner, project)
+      if owner != project and paid == 0 { continue }
+      var freed = Term { ..term, pool: model.largest }
+      for i in term.path(owner) { freed.nodes[i].cap = none }
+      expect paid_by_floor(freed.outcome(), owner, project) == paid
+    }
   }
 }
 
