@@ -53,8 +53,11 @@
 - A floor above a cap isn't a mistake in the rules. The cap wins, and the guarantee is reported.
 - When the pool is too small, a floor that a cap already cuts is weighed at the capped amount.
 - If several limits hold a project back, the first of these is named: its minimum if it's left out,
-  its own cap, a weight of 0 that cuts it off from every source, the nearest full cap above it, the
-  nearest cap that overflow used up, and its share.
+  its own cap, whatever cut its floor, a weight of 0 that cuts it off from every source, the nearest
+  full cap above it, the nearest cap that overflow used up, and its share.
+- If a project's own floor is unmet, or a group's floor that paid it anything, a weight of 0 isn't
+  named. The nearest full cap is, or else its share, with the pool first among its sources. A floor
+  has paid a project if Sources says so.
 - If a sender's rest runs out because overflow used up a cap further up, that outer cap is named, and
   not the project's share.
 - A full cap only holds a project back if it filled by the time that the pool was poured, or a later

@@ -2,7 +2,7 @@
 import ./account { Account }
 import ./deficits { Deficit }
 import ./divide { Credits }
-import ./rules { Recipient, Rules }
+import ./rules { Recipient, Rules, pool_name }
 import ./selection { Selection }
 import ./turns { Turn, Turns }
 
@@ -25,6 +25,14 @@ data Upstream {
   is_shared_again: Bool = false,  // credits that were left at or above it were offered again
 }
 
+// What's known of the whole term.
+data Facts {
+  funds_of: Map<Text, List<Text>>,
+  turns: Turns,
+  left_out: read Map<Text, Deficit>,
+  unmet_floors: Set<Text>,  // by owner
+}
+
 // Has an entry for each project that got less than it asked for.
 pub fn limits(rules: Rules, selection: Selection) -> Map<Text, Limit> {
   allocation = selection.allocation
@@ -35,14 +43,20 @@ pub fn limits(rules: Rules, selection: Selection) -> Map<Text, Limit> {
     }
   }
 
-  turns = Turns.new(rules, allocation)
+  facts = Facts {
+    funds_of,
+    turns: Turns.new(rules, allocation),
+    left_out: selection.left_out,
+    unmet_floors: Set.of(allocation.shortfalls.map(shortfall => shortfall.name)),
+  }
+
   upstream = Upstream {
     sources: [rules.top.name],
-    last_chance: turns.chance_from(:rest_of_pool) else 0,
+    last_chance: facts.turns.chance_from(:rest_of_pool) else 0,
   }
 
   var found = Map<Text, Limit>()
-  find_limits(rules.top, allocation.top, upstream, funds_of, turns, selection.left_out, edit found)
+  find_limits(rules.top, allocation.top, upstream, facts, edit found)
   found
 }
 
@@ -50,16 +64,15 @@ fn find_limits(
   recipient: Recipient,
   account: Account,
   above: Upstream,
-  funds_of: Map<Text, List<Text>>,
-  turns: Turns,
-  left_out: Map<Text, Deficit>,
+  facts: Facts,
   edit found: Map<Text, Limit>,
 ) {
-  if left_out.has(recipient.name) {
+  if facts.left_out.has(recipient.name) {
     found[recipient.name] = :minimum(recipient.minimum)
     return
   }
 
+  turns = facts.turns
   var here = copy above
   if turns.has_shared_again(recipient.name) { here.is_shared_again = true }
   if recipient.cap is some(cap) {
@@ -81,7 +94,7 @@ fn find_limits(
     here = Upstream { sources: [], no_weight: :no_weight(recipient.name), cap: here.cap }
   }
 
-  if funds_of.get(recipient.name) is some(funds) {
+  if facts.funds_of.get(recipient.name) is some(funds) {
     here.sources.extend(funds)
     for fund in funds {
       if turns.chance_from(:fund(fund)) is some(turn) {
@@ -91,16 +104,29 @@ fn find_limits(
   }
 
   if recipient.kind is :project(request) and account.award < request {
-    found[recipient.name] = limit_of(recipient, account, here)
+    found[recipient.name] = limit_of(recipient, account, here, facts.unmet_floors)
   }
 
   for i, member in recipient.members {
-    find_limits(member, account.members[i], here, funds_of, turns, left_out, edit found)
+    find_limits(member, account.members[i], here, facts, edit found)
   }
 }
 
-fn limit_of(project: Recipient, account: Account, upstream: Upstream) -> Limit {
+fn limit_of(
+  project: Recipient,
+  account: Account,
+  upstream: Upstream,
+  unmet_floors: Set<Text>,
+) -> Limit {
   if project.cap == account.award { return :cap(project.name, account.award) }
+
+  // Floors come from the pool whatever the weights, so only a cap or the pool can cut one.
+  if unmet_floors.has(project.name)
+      or account.receipts.any(paid => paid.source is :floor(owner) and unmet_floors.has(owner)) {
+    if upstream.cap is some(cap) { return cap.limit }
+    return :share_of([pool_name] + upstream.sources.filter(name => name != pool_name))
+  }
+
   if upstream.sources.is_empty() and upstream.no_weight is some(limit) { return limit }
 
   // A cap that filled after the project's last chance cost it nothing, and any further up filled no

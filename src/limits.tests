@@ -19,7 +19,8 @@ test "every project that's short has a limit, and that limit is real" {
     request = node.request else continue
     expect found.has(name_of(project)) == (outcome.awards[project] < request)
     limit = found.get(name_of(project)) else continue
-    sources = term.sources_reaching(outcome, project)
+    var sources = term.sources_reaching(outcome, project)
+    if term.has_cut_floor(outcome, project) { sources["pool"] = term.pool - term.total(outcome, 0) }
     match limit {
       :minimum(_) => panic("these terms have no minimums")
       :cap(owner, cap) => {

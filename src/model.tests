@@ -749,6 +749,15 @@ pub fn Term.sources_reaching(self, outcome: Outcome, project: Int) -> Map<Text, 
   sources
 }
 
+// Whether the project's own floor is unmet, or a group's that paid it anything.
+pub fn Term.has_cut_floor(self, outcome: Outcome, project: Int) -> Bool {
+  @path(project).any(owner => {
+    has_paid =
+      outcome.payments.any(paid => paid.project == project and paid.stream == :floor(owner))
+    (owner == project or has_paid) and @total(outcome, owner) < min(@floor(owner), @asked(owner))
+  })
+}
+
 // The awards as they stood after the pool was poured, and after each later pour of credits that
 // could have reached the project.
 pub fn Term.chances(self, outcome: Outcome, project: Int) -> List<List<Int>> {

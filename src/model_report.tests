@@ -33,6 +33,15 @@ fn held_back_by(term: Term, outcome: Outcome, project: Int) -> Text {
   if term.nodes[project].cap == outcome.awards[project] { return cap_on(term, project) }
 
   reaching = term.sources_reaching(outcome, project).keys()
+  if term.has_cut_floor(outcome, project) {
+    if path.first_where(i => term.nodes[i].cap == term.total(outcome, i)) is some(group) {
+      return cap_on(term, group)
+    }
+
+    funds = reaching.filter(name => name != "pool")
+    return "its share of pool{funds.map(name => " and {name}").join("")}"
+  }
+
   if reaching.is_empty() {
     return "the weight of 0 on n{path.filter(i => term.nodes[i].weight == 0)[0]}"
   }
