@@ -352,6 +352,17 @@ test "a weight of 0 is still blamed if the floor that paid the project is met" {
   expect limit_on("a", text) == "the weight of 0 on a"
 }
 
+test "empty funds come after a project's own cap and a cut floor, and one with credits isn't empty" {
+  start =
+    "pool 100\ngroup g cap 50 \{\nproject a request 99 floor 50\nproject b request 99 weight 0"
+  empty = "}\nfund f \{\nto b\n}\nfund e \{\nto b\n}"
+  expect limit_on("b", "{start}\n{empty}") == "its share of f and e"
+  expect limit_on("b", "{start} cap 0\n{empty}") == "the cap of 0 on b"
+  expect limit_on("b", "{start} floor 9\n{empty}") == "the cap of 50 on g"
+  expect limit_on("b", "{start}\n{empty.replace("fund e", "fund e budget 1")}")
+    == "the cap of 50 on g"
+}
+
 test "each award is traced to floors, the pool and funds, and each fund to what overflowed" {
   text = `
     pool 130
