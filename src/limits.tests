@@ -124,6 +124,25 @@ test "no weight of 0 is blamed where more credits would have come through the pr
   }
 }
 
+test "no group's cap is blamed unless a cut floor, the pool or a fund with credits reaches inside" {
+  seed = u64(each(0..1000))
+  for term in [random_term(seed), term_with_floors(seed)] {
+    outcome = term.outcome()
+    parsed = parse(term.text())
+    found = limits(parsed, select(parsed))
+    for project in term.projects() {
+      some(:cap(owner, _) | :cap_with_overflow(owner, _)) =
+        found.get(name_of(project)) else continue
+      if owner == name_of(project) or term.has_cut_floor(outcome, project) { continue }
+      sources = term.sources_reaching(outcome, project)
+      expect sources.has("pool") or term.funds().any(fund => {
+        sources.has("f{fund}")
+          and (outcome.set_aside[fund] > 0 or not outcome.spills_into(fund).is_empty())
+      })
+    }
+  }
+}
+
 test "generated terms run into every kind of limit" {
   var kinds = Set<Text>()
   for seed in 0..500 {
