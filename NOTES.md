@@ -58,6 +58,8 @@
 - If a project's own floor is unmet, or a group's floor that paid it anything, a weight of 0 isn't
   named. The nearest full cap is, or else its share, with the pool first among its sources. A floor
   has paid a project if Sources says so.
+- If a project's only sources are funds that collect nothing, its share of them is named, and no cap
+  above it. Its minimum, its own cap and a cut floor still come first.
 - If a sender's rest runs out because overflow used up a cap further up, that outer cap is named, and
   not the project's share.
 - A full cap only holds a project back if it filled by the time that the pool was poured, or a later

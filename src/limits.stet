@@ -18,7 +18,7 @@ data FullCap { limit: Limit, filled_in: Turn }
 // What the rules above a recipient mean for it. Each limit is the nearest of its kind.
 data Upstream {
   sources: List<Text>,
-  last_chance: Turn = 0,  // the last turn of a source that reaches it and had any credits
+  last_chance: Turn? = none,  // the last turn of a source that reaches it, other than an empty fund
   no_weight: Limit? = none,
   cap: FullCap? = none,
   cap_with_overflow: Limit? = none,
@@ -98,7 +98,7 @@ fn find_limits(
     here.sources.extend(funds)
     for fund in funds {
       if turns.chance_from(:fund(fund)) is some(turn) {
-        here.last_chance = max(here.last_chance, turn)
+        here.last_chance = max(here.last_chance else turn, turn)
       }
     }
   }
@@ -128,9 +128,10 @@ fn limit_of(
   }
 
   if upstream.sources.is_empty() and upstream.no_weight is some(limit) { return limit }
+  last_chance = upstream.last_chance else return :share_of(upstream.sources)
 
   // A cap that filled after the project's last chance cost it nothing, and any further up filled no
   // sooner.
-  if upstream.cap is some(cap) and cap.filled_in <= upstream.last_chance { return cap.limit }
+  if upstream.cap is some(cap) and cap.filled_in <= last_chance { return cap.limit }
   upstream.cap_with_overflow else :share_of(upstream.sources)
 }

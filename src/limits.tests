@@ -26,7 +26,8 @@ test "every project that's short has a limit, and that limit is real" {
       :cap(owner, cap) => {
         group = capped_above(term, project, owner, cap)
         expect term.total(outcome, group) == cap
-        expect term.chances(outcome, project).any(awards => term.sum_in(awards, group) == cap)
+        expect term.sum_in(outcome.after_pool, group) == cap
+          or term.chances(outcome, project).any(awards => term.sum_in(awards, group) == cap)
       }
       :cap_with_overflow(owner, cap) => {
         group = capped_above(term, project, owner, cap)

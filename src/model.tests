@@ -758,11 +758,12 @@ pub fn Term.has_cut_floor(self, outcome: Outcome, project: Int) -> Bool {
   })
 }
 
-// The awards as they stood after the pool was poured, and after each later pour of credits that
-// could have reached the project.
+// The awards as they stood after each pouring that could have reached the project: the pool's, and
+// each later one that had credits.
 pub fn Term.chances(self, outcome: Outcome, project: Int) -> List<List<Int>> {
   sources = @sources_reaching(outcome, project)
-  var chances: List<List<Int>> = [outcome.after_pool]
+  var chances = List<List<Int>>()
+  if sources.has("pool") { chances.push(outcome.after_pool) }
   for fund, awards in outcome.after_funds {
     if sources.has(fund) { chances.push(awards) }
   }
