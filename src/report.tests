@@ -363,6 +363,37 @@ test "empty funds come after a project's own cap and a cut floor, and one with c
     == "the cap of 50 on g"
 }
 
+const science = `
+  group science cap 500 {
+    project a request 50 overflow spare
+    project b request 1000
+  }
+  `
+const kept_out = "the cap of 500 on science, part of which overflowed"
+
+fn limit_on_b(pool: Int, recipients: Str) -> Text {
+  limit_on("b", "pool {pool}\n{recipients}\nfund spare")
+}
+
+test "a cap that's offered just what it lets in keeps credits out only if a later round has more" {
+  expect limit_on_b(1000, "{science}\nproject c request 1000") == "its share of pool"
+  expect limit_on_b(1500, "{science}\nproject c request 1000\nproject d request 400") == kept_out
+}
+
+test "a cap keeps an odd credit out only if rounding would have given it to the group" {
+  expect limit_on_b(1001, "{science}\nproject c request 1000") == kept_out
+  expect limit_on_b(1001, "project c request 1000\n{science}") == "its share of pool"
+}
+
+test "a cap can keep credits out of the faculty around it, unless that has a cap that does" {
+  rest = "\{\n{science}\n}\nproject c request 1000"
+  expect limit_on_b(1000, "faculty f {rest}") == "its share of pool"
+  expect limit_on_b(1200, "faculty f {rest}") == kept_out
+  expect limit_on_b(1200, "faculty f cap 501 {rest}") == kept_out
+  expect limit_on_b(1200, "faculty f cap 500 {rest}")
+    == "the cap of 500 on f, part of which overflowed"
+}
+
 test "each award is traced to floors, the pool and funds, and each fund to what overflowed" {
   text = `
     pool 130
