@@ -1,5 +1,7 @@
 import ./helpers { report_on }
-import ./model { Outcome, Term, name_of, random_term, term_with_floors, term_without_ties }
+import ./model {
+  Outcome, Term, name_of, random_term, term_with_floors, term_with_tight_caps, term_without_ties,
+}
 import ./parse { parse }
 import ./selection { select }
 
@@ -141,6 +143,18 @@ test "no group's cap is blamed unless a cut floor, the pool or a fund with credi
           and (outcome.set_aside[fund] > 0 or not outcome.spills_into(fund).is_empty())
       })
     }
+  }
+}
+
+// The caps inside go too, since they may happen to add up to the same amount.
+test "a cap that overflow used up is only blamed if the group lets in more without it" {
+  term = term_with_tight_caps(u64(each(0..1000)))
+  parsed = parse(term.text())
+  found = limits(parsed, select(parsed))
+  for project in term.projects() {
+    some(:cap_with_overflow(owner, cap)) = found.get(name_of(project)) else continue
+    group = capped_above(term, project, owner, cap)
+    expect term.without_caps(group).outcome().let_in(group) > cap
   }
 }
 

@@ -252,6 +252,37 @@ pub fn term_with_floors(seed: u64) -> Term {
   term
 }
 
+// Credits overflow from inside nested groups, whose caps are within a credit of what they would let
+// in anyway. There are no floors.
+pub fn term_with_tight_caps(seed: u64) -> Term {
+  var dice = Dice.new(seed +% (3 << 32)), open = 0
+  var term = Term { pool: dice.credits(120), fund_routes: [none], nodes: [] }
+  term.add(Node { parent: -1, request: none, route: none }, edit dice)
+  for _ in 0..dice.rng.between(6, 13) {
+    while open > 0 and dice.one_in(5) { open = term.nodes[open].parent }
+    is_group = dice.one_in(3)
+    route = dice.route(if is_group { 5 } else { 3 }, 0, 1)
+    request = if is_group {
+      none
+    } else {
+      dice.credits(if route is none { 80 } else { 3 })
+    }
+
+    node = Node { parent: open, request, weight: 1 + dice.weight(3), route }
+    if is_group { open = term.nodes.size }
+    term.add(node, edit dice)
+  }
+
+  var groups = term.indexes()[1..].filter(i => term.nodes[i].request is none)
+  dice.rng.shuffle(edit groups)
+  for group in groups {
+    if dice.one_in(4) { continue }
+    term.nodes[group].cap = max(0, term.outcome().let_in(group) + dice.rng.between(-1, 1))
+  }
+
+  term
+}
+
 // A test gets too few seeds to reach the rarer cases with one term for each.
 pub fn random_terms(seed: u64) -> List<Term> {
   List.filled_by(10, i => random_term(seed *% 10 +% u64(i)))
@@ -451,6 +482,21 @@ pub fn Outcome.spills_into(self, fund: Int) -> List<Spill> {
   } else {
     none
   })
+}
+
+// How much of the pool's weighted shares a group let in, counting what then overflowed.
+pub fn Outcome.let_in(self, group: Int) -> Int {
+  @events.sum(event => {
+    :sharing(sharing) = event else return 0
+    if sharing.occasion == :pouring(group, :pool) { sharing.credits } else { 0 }
+  })
+}
+
+// The same term, with no cap on this group or inside it.
+pub fn Term.without_caps(self, group: Int) -> Term {
+  var changed = copy self
+  for i in @indexes().filter(i => @path(i).has(group)) { changed.nodes[i].cap = none }
+  changed
 }
 
 fn Outcome.share(edit self, occasion: Occasion, credits: Int, take parts: List<Part>) -> List<Int> {
