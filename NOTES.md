@@ -54,12 +54,15 @@
 - When the pool is too small, a floor that a cap already cuts is weighed at the capped amount.
 - If several limits hold a project back, the first of these is named: its minimum if it's left out,
   its own cap, whatever cut its floor, a weight of 0 that cuts it off from every source, the nearest
-  full cap above it, the nearest cap that overflow used up, and its share.
+  full cap above it, the nearest cap that kept credits out and that overflow used up, and its share.
 - If a project's own floor is unmet, or a group's floor that paid it anything, a weight of 0 isn't
   named. The nearest full cap is, or else its share, with the pool first among its sources. A floor
   has paid a project if Sources says so.
 - If a project's only sources are funds that collect nothing, its share of them is named, and no cap
   above it. Its minimum, its own cap and a cut floor still come first.
+- A cap that overflow used up kept credits out if its group would have let in at least one more whole
+  credit of the pool without it, in any round, or through a faculty that it filled up. If that faculty
+  is at its own cap too, and the group was offered no more than it took, the faculty's cap is named.
 - If a sender's rest runs out because overflow used up a cap further up, that outer cap is named, and
   not the project's share.
 - A full cap only holds a project back if it filled by the time that the pool was poured, or a later

@@ -2,6 +2,7 @@
 import ./account { Account }
 import ./deficits { Deficit }
 import ./divide { Credits }
+import ./kept_out { caps_that_kept_credits_out }
 import ./rules { Recipient, Rules, pool_name }
 import ./selection { Selection }
 import ./turns { Turn, Turns }
@@ -30,7 +31,8 @@ data Facts {
   funds_of: Map<Text, List<Text>>,
   turns: Turns,
   left_out: read Map<Text, Deficit>,
-  unmet_floors: Set<Text>,  // by owner
+  unmet_floors: Set<Text>,      // by owner
+  kept_credits_out: Set<Text>,  // the owners of caps that did so, and that overflow used up
 }
 
 // Has an entry for each project that got less than it asked for.
@@ -48,6 +50,9 @@ pub fn limits(rules: Rules, selection: Selection) -> Map<Text, Limit> {
     turns: Turns.new(rules, allocation),
     left_out: selection.left_out,
     unmet_floors: Set.of(allocation.shortfalls.map(shortfall => shortfall.name)),
+    kept_credits_out: caps_that_kept_credits_out(
+      rules.top, allocation.top, allocation.books.history,
+    ),
   }
 
   upstream = Upstream {
@@ -84,7 +89,7 @@ fn find_limits(
     }
 
     // Any credits that were shared again got a second chance at the room that overflow left.
-    if account.took_in_its_cap and not here.is_shared_again {
+    if facts.kept_credits_out.has(recipient.name) and not here.is_shared_again {
       here.cap_with_overflow = :cap_with_overflow(recipient.name, cap)
     }
   }

@@ -457,7 +457,7 @@ pub data Sharing { occasion: Occasion, credits: Int, parts: List<Part> }
 pub type Event = sharing(Sharing) | spill(Spill)
 
 // `awards` has each project's award, and 0 for a group. `left_over` is what each fund's recipients
-// couldn't take. `after_pool` and `after_funds` have the awards as they stood along the way.
+// couldn't take. The fields that begin with `after_` have the awards as they stood along the way.
 pub data Outcome {
   awards: List<Int>,
   funds: List<Int>,
@@ -466,6 +466,7 @@ pub data Outcome {
   set_aside: List<Int> = [],
   payments: List<Payment> = [],
   events: List<Event> = [],
+  after_floors: List<Int> = [],
   after_pool: List<Int> = [],
   after_funds: Map<Text, List<Int>> = Map(),  // only those that had credits
   has_rest_of_pool: Bool = false,
@@ -757,6 +758,7 @@ pub fn Term.outcome(self) -> Outcome {
   outcome.set_aside = @set_aside(@pool - for_floors)
   outcome.funds = outcome.set_aside
   @pay_floors(edit outcome, needs, 0, for_floors)
+  outcome.after_floors = outcome.awards
   by_weight = @pool - outcome.set_aside.sum() - for_floors
   outcome.left_in_pool = by_weight - @pour(edit outcome, 0, by_weight, :pool)
   outcome.after_pool = outcome.awards
@@ -772,6 +774,20 @@ pub fn Term.outcome(self) -> Outcome {
   }
 
   outcome
+}
+
+// Pours the pool's weighted shares again without the caps on and inside a group, to see whether it
+// lets in more.
+pub fn Term.kept_credits_out(self, outcome: Outcome, group: Int) -> Bool {
+  var again = Outcome {
+    ..outcome,
+    awards: outcome.after_floors,
+    funds: outcome.set_aside,
+    events: [],
+  }
+
+  _ = @without_caps(group).pour(edit again, 0, outcome.let_in(0), :pool)
+  again.let_in(group) > outcome.let_in(group)
 }
 
 // Whether credits that are poured into `start` can run down to the project inside it.

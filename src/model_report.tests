@@ -20,12 +20,16 @@ pub fn award_rows(term: Term, outcome: Outcome, left_out: [Int] = []) -> List<Te
     award = term.total(outcome, i).with_commas()
     row = "{term.keyword(i)} n{i} {term.asked(i).with_commas()}{minimum} {floor} {cap} {award}"
     if left_out.has(i) { return "{row} its minimum of{minimum}" }
-    if term.nodes[i].request is none { row } else { "{row} {held_back_by(term, outcome, i)}" }
+    if term.nodes[i].request is none {
+      row
+    } else {
+      "{row} {held_back_by(term, outcome, left_out, i)}"
+    }
   })
 }
 
 // The first limit that applies, in the order that NOTES.md gives.
-fn held_back_by(term: Term, outcome: Outcome, project: Int) -> Text {
+fn held_back_by(term: Term, outcome: Outcome, left_out: [Int], project: Int) -> Text {
   if term.nodes[project].request == outcome.awards[project] { return "nothing" }
   path = term.path(project)
   chances = term.chances(outcome, project)
@@ -50,7 +54,9 @@ fn held_back_by(term: Term, outcome: Outcome, project: Int) -> Text {
   if reaching.has("pool")
       and not outcome.has_rest_of_pool
       and path.first_where(
-        i => let_in_its_cap(term, outcome, i) and not got_a_second_offer(term, outcome, i)
+        i => let_in_its_cap(term, outcome, i)
+          and not got_a_second_offer(term, outcome, i)
+          and without(term, left_out).kept_credits_out(outcome, i)
       ) is some(group) {
     return "{cap_on(term, group)}, part of which overflowed"
   }

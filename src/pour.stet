@@ -78,14 +78,15 @@ pub fn pour(
   proof pouring_exists(recipient, account, account, account, 0)
   if offered == 0 { return 0 }
   let_in = min(offered, headroom(recipient, account))
-  if source is :pool and recipient.cap == account.award + let_in { account.took_in_its_cap = true }
   var unused = offered - let_in
   if recipient.kind is :project(_) {
     account.award += let_in
     if let_in > 0 { account.receipts.push(Receipt { source, credits: let_in }) }
   } else {
     proof room_is_members_room(recipient, old account, source, recipient.members.size)
+    reaches_cap = source is :pool and recipient.cap == account.award + let_in
     unused += pour_into_members(recipient, edit account, let_in, source, edit books)
+    if reaches_cap and recipient.cap != account.award { account.overflowed_at_its_cap = true }
   }
 
   // Overflow from inside may have used up a cap, and so left room under it.

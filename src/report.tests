@@ -1,5 +1,7 @@
 import ./helpers { report_on }
-import ./model { Term, random_terms, term_with_budgets, term_with_floors, term_with_minimums }
+import ./model {
+  Term, random_terms, term_with_budgets, term_with_floors, term_with_minimums, term_with_tight_caps,
+}
 import ./model_minimums
 import ./model_report { without_layout }
 
@@ -582,6 +584,10 @@ test "with budgets, every section is the slow model's" {
 
 test "with floors behind weights of 0, every section is the slow model's" {
   check_every_section(term_with_floors(u64(each(0..1000))))
+}
+
+test "with caps that only just keep credits out, or don't, every section is the slow model's" {
+  check_every_section(term_with_tight_caps(u64(each(0..1000))))
 }
 
 // This doesn't use the model, which would share a mistake in the rule for cutting budgets.
