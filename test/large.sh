@@ -70,6 +70,32 @@ awk 'BEGIN {
 }' > funded.rules
 check funded.rules 1000000000 10200
 
+# The deepest nesting again, where every floor has to pass a weight of 0 at every other level.
+awk 'BEGIN {
+  print "pool 1000000000"
+  for (g = 0; g < 100; g++) {
+    print "group g" g " weight " g % 2 " floor " (100 - g) * 200000 " {"
+    for (p = 0; p < 100; p++)
+      print "project p" g "_" p " weight " (g < 99 ? 0 : p % 3) " request " (g < 99 ? 9 : 900000)
+  }
+  for (g = 0; g < 100; g++) print "}"
+}' > floors.rules
+check floors.rules 1000000000 10000
+
+# 50,000 groups that are each offered exactly their cap, or a credit more, and overflow part of it.
+for share in 500 501; do
+  awk -v share=$share 'BEGIN {
+    print "pool " share * 50001 "\nproject c request 1000000\nfund spare"
+    for (g = 0; g < 50000; g++) {
+      print "group g" g " cap 500 {\nproject a" g " request 50 overflow spare"
+      print "project b" g " request 1000\n}"
+    }
+  }' > ties.rules
+  check ties.rules $((share * 50001)) 100001
+  [ "$(grep -c 'part of which overflowed' report)" = $(((share - 500) * 50000)) ] ||
+    { echo "the wrong caps are blamed when each is offered $share"; exit 1; }
+done
+
 # Checks that every project has its minimum or nothing, or is said to be kept for a floor, and that
 # at least 200 are left out, each with its line.
 check_minimums() {
