@@ -1,10 +1,13 @@
 # Notes
 
 ## Open questions
-- What should happen when the pool can't cover both the floors and the budgets? The ticket for budgets
-  doesn't say, and taking them in full could break rule 3. For now the floors are paid as if there were
-  no budgets, even where the fund would have gone to the same projects. The budgets get what's left, in
-  the order that the funds are declared. Should they be cut in proportion instead, or the rules refused?
+- Should a cap be named ahead of a weight of 0 when it stops the credits of a floor that's met anyway?
+  Faculty f has `floor 100`, and holds z and a group with `cap 10`, which holds a. Both projects have
+  weight 0. a gets 10 at any weight, and would get 50 without the cap. For now the weight is named,
+  since only an unmet floor excuses it.
+- Should a pool that has nothing left to share by weight count as empty, as a fund does? If a
+  neighbor's floor takes the whole pool and also fills their group's cap, a project gets 0 under any
+  cap. For now that cap is named.
 
 ## What must always hold
 1. The awards and the unspent remainder add up to the pool exactly, in whole credits.
@@ -38,6 +41,7 @@
   share.
 - If the guarantees can't all be met, everyone who competes for the missing credits is cut in
   proportion, and the awards are still made.
+- Floors are paid as if there were no budgets, even where a fund would have gone to the same projects.
 - Budgets that the pool can't cover aren't a mistake in the rules, even if they're above the whole pool,
   and don't change the exit code. Rounds says how far short each one is, even if it gets 0. Sources
   lists only what was set aside.

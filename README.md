@@ -206,7 +206,8 @@ counts as requesting 0, so it has no room. Guarantees still go by the requests a
 - If there's any way to meet all the guarantees within the whole pool, the requests and the caps,
   they're all met. Those listed as unmet are exactly those who got less than their guarantee.
 - Each award, and what stays in the pool and in each fund, is exactly what the
-  [four steps](#how-the-credits-are-poured) give, down to who gets each odd credit.
+  [four steps](#how-the-credits-are-poured) give, with a floor's [three](#the-rest-of-a-floor), down to
+  who gets each odd credit.
 - Each time the pool or a group shares credits by weight, its members get them in proportion to their
   weights, to within a credit each. Only one that can't take any more falls further behind.
 - At every depth, the floors give a member of weight 0 no more than the floors at or inside it need,
@@ -253,7 +254,7 @@ These are only tested:
 - That budgets change no shortfall when the guarantees can't all be met.
 - That taking away a cap which a fund doesn't fill changes nothing in how it shares.
 - What the report names under "held back by" and "because of": that it's real, and which is named if
-  several apply. [REVIEWS.md](REVIEWS.md) has a case where a cap is wrongly blamed.
+  several apply. [NOTES.md](NOTES.md) has the order, and two cases that are open.
 - The report's text, including its totals, its rounds, who's shown as rounded down by a cap, its
   routes, its lines for budgets, what each fund is said to collect and the figures of a shortfall.
 - The exit codes.
@@ -262,10 +263,14 @@ Besides examples, the tests compare every section of the report with a slow mode
 terms. Those have up to 13 recipients and five funds, tags and their floors, funds that go to the
 pool, and numbers up to 10^18. The layout of columns, the wording of a shortfall's cause and the
 messages for mistakes are only tested on examples. For projects with a single source, another test
-raises each cap that's blamed, to see that it isn't really the pool that's too small. Funds are also
-compared on terms that crowd up to 24 recipients under small, nested caps, minimums on terms where
-many projects compete for a few credits, budgets on terms whose pool often can't cover them all, and
-floors on terms that nest groups of weight 0.
+raises each cap that's blamed, to see that it isn't really the pool that's too small. Others see that
+no weight of 0 is blamed where the pool or a cap cut the project's floor, and no group's cap where the
+only sources are empty funds, or where it overflowed without keeping credits out.
+
+Funds are also compared on terms that crowd up to 24 recipients under small, nested caps, minimums on
+terms where many projects compete for a few credits, budgets on terms whose pool often can't cover
+them all, floors on terms that nest groups of weight 0, and limits on terms whose caps are within a
+credit of what their groups would let in anyway.
 
 Arithmetic and indexes that aren't proved safe are checked at run time, so a bug there would stop
 the program before it printed any award.
