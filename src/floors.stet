@@ -287,7 +287,7 @@ fn pour_floor(
 
   proof steps_exist(recipient, old account, first, second, account, offered, owner)
   proof gains_add_up(recipient, old account, first, second)
-  proof gains_add_up(recipient, old account, second, account)
+  proof gains_add_up(recipient, old account, second, account)  // No step takes anything back.
   unpaid
 }
 

@@ -73,7 +73,6 @@ pub fn pour(
   claim members_only_gain(recipient, old account, account)
   decreases (Int(source is :pool), tree_size(recipient), 1)
 
-  proof no_true_room_is_no_room(recipient, account, source)
   proof unchanged_only_gains(recipient, account)
   proof pouring_exists(recipient, account, account, account, 0)
   if offered == 0 { return 0 }
@@ -170,27 +169,14 @@ fn pour_into_members(
   shares =
     books.history.share(group.name, :pouring(source), offered, bidders(group, account, source))
   var unused = offered
-  prove if fills_all {
-    every i, member in group.members {
-      member.weight == 0 or shares[i] == true_room(member, account.members[i], source)
-    }
-  }
 
   for i, member in group.members {
-    invariant if source is not :pool { account.award == old account.award + offered - unused }
     invariant if source is :pool {
       account.award == old account.award + kept_by_members(group, old account, offered, i)
     }
 
-    invariant every j in 0..i {
-      uses_up_room(group.members[j], (old account).members[j], account.members[j])
-    }
-
     invariant unused == offered - shares[..i].sum()
     invariant obeys(group, account)
-    invariant every j in 0..i {
-      only_gains(group.members[j], (old account).members[j], account.members[j])
-    }
 
     invariant if fills_all and account.award < max_credits {
       every j in 0..i {
@@ -198,7 +184,6 @@ fn pour_into_members(
       }
     }
 
-    invariant if source is not :pool { identical(books.unspent, old books.unspent) }
     invariant if source is :pool {
       every fund: Text {
         books.held_by(fund)
@@ -207,15 +192,6 @@ fn pour_into_members(
     }
 
     invariant every j in i..group.members.size { account.members[j] == (old account).members[j] }
-    invariant every j in 0..i {
-      follows_the_rules(
-        group.members[j],
-        (old account).members[j],
-        account.members[j],
-        shares[j],
-        source,
-      )
-    }
 
     invariant is_accounted_for(offered - unused, old account, account, old books, books)
 

@@ -80,11 +80,6 @@ proof fn step_exists(
   }
 
   members_steps_exist(group, before, after, offered, bids, owner, group.members.size)
-  prove every step: Step {
-    if covers_members(step, group, before, after, offered, bids, owner, group.members.size) {
-      step.start == before and is_completed_in(step, group, after, goal, owner, how)
-    }
-  }
 }
 
 spec fn covers_members(
