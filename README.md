@@ -144,9 +144,11 @@ to the pool. These credits count toward a project's minimum. `budget 0` is the s
 Rounds begins with a line for each budget, and Sources lists it first in what the fund collects.
 [examples/budgets](examples/budgets) has whole reports.
 
-A budget never costs anyone a guarantee. If the pool can't cover both, the floors are paid as usual,
-and each fund, in the order that they're declared, gets as much of its budget as is left. That doesn't
-change the exit code, but Rounds says so:
+A budget never costs anyone a guarantee. The floors are paid as if there were no budgets, even where a
+fund would have gone to the same projects. Then each fund, in the order that they're declared, gets as
+much of its budget as is left. A budget that's cut isn't a mistake in the rules, even if it's above the
+whole pool, and doesn't change the exit code. Sources lists only what was set aside, and Rounds says
+how far short that is, even if it's 0:
 
     pool sets aside 100 for emergencies
       50 short of its budget of 150, because of too small a pool
@@ -189,6 +191,19 @@ furthest short. [examples/minimums](examples/minimums) has whole reports.
 
 Each project that's left out costs at least two more pourings. A term of 2,000 projects that leaves
 out 200 usually takes under a second, and longer if its groups nest very deep.
+
+## What "held back by" tells you
+
+Several limits may hold a project back at once. The report names one, by a fixed order that
+[NOTES.md](NOTES.md#which-limit-is-named) gives, and lifting that limit alone doesn't always raise the
+award:
+
+- A weight of 0 is named even where a cap stopped the credits of a floor that's met anyway. Say that a
+  faculty with `floor 100` holds two projects of weight 0, and one is inside a group with `cap 10`. That
+  one's weight is named, though it gets 10 at any weight, and would get more without the cap.
+- A full cap is named even where the pool has nothing left. If a neighbor's floor takes the whole pool
+  and also fills their group's cap, a project gets 0 under any cap.
+- What a cap turned away may have come back to the project through a fund, so raising it may not help.
 
 ## What's proved, and what's tested
 
@@ -254,7 +269,7 @@ These are only tested:
 - That budgets change no shortfall when the guarantees can't all be met.
 - That taking away a cap which a fund doesn't fill changes nothing in how it shares.
 - What the report names under "held back by" and "because of": that it's real, and which is named if
-  several apply. [NOTES.md](NOTES.md) has the order, and two cases that are open.
+  several apply. [NOTES.md](NOTES.md) has the order.
 - The report's text, including its totals, its rounds, who's shown as rounded down by a cap, its
   routes, its lines for budgets, what each fund is said to collect and the figures of a shortfall.
 - The exit codes.
