@@ -1,4 +1,4 @@
-import ./helpers { report_on }
+import ./helpers { example, limit_on }
 import ./model {
   Outcome, Term, name_of, random_term, term_with_floors, term_with_tight_caps, term_without_ties,
 }
@@ -169,240 +169,28 @@ test "generated terms run into every kind of limit" {
 }
 
 test "a cap that cuts a floor is blamed, and not a weight of 0" {
-  text = `
-    pool 1000
-    group g cap 60 {
-      project a request 100 floor 100 weight 0
-    }
-    `
-  expect report_on(text) == """
-    Awards
-    ======
-    recipient    request  floor  cap  award  held back by
-    group g          100      -   60     60
-      project a      100    100    -     60  the cap of 60 on g
-
-    60 awarded + 940 unspent = 1,000 in the pool
-
-    Unmet guarantees
-    ================
-    recipient  guarantee  award  short by  because of
-    a                100     60        40  the cap of 60 on g
-
-    Rounds
-    ======
-    pool sets aside 60 for guarantees
-        g  60
-
-    g shares 60 in proportion to guarantees of 100
-      round 1: 60 over a total weight of 100
-        a  weight 100  offered 60  takes 60
-
-    pool shares 940 by weight
-      940 left over
-
-    Sources
-    =======
-    project a gets 60
-      60  from its own floor
-
-    """
+  expect limit_on("a", example("limits/cap_cuts_floor")) == "the cap of 60 on g"
 }
 
 test "a pool that cuts a floor is blamed, except for a project that the floor didn't pay" {
-  text = `
-    pool 100
-    project a request 100 floor 100 weight 0
-    group g floor 100 weight 0 {
-      project b request 100
-      project c request 100 weight 0
-    }
-    `
-  expect report_on(text) == """
-    Awards
-    ======
-    recipient    request  floor  cap  award  held back by
-    project a        100    100    -     50  its share of pool
-    group g          200    100    -     50
-      project b      100      -    -     50  its share of pool
-      project c      100      -    -      0  the weight of 0 on c
-
-    100 awarded + 0 unspent = 100 in the pool
-
-    Unmet guarantees
-    ================
-    recipient  guarantee  award  short by  because of
-    a                100     50        50  too small a pool
-    g                100     50        50  too small a pool
-
-    Rounds
-    ======
-    pool shares 100 in proportion to guarantees of 200
-      round 1: 100 over a total weight of 200
-        a  weight 100  offered 50  takes 50
-        g  weight 100  offered 50  takes 50
-
-    g shares 50 by weight, toward the floor of g
-      round 1: 50 over a total weight of 1
-        b  weight 1  offered 50  takes 50
-
-    Sources
-    =======
-    project a gets 50
-      50  from its own floor
-    project b gets 50
-      50  from the floor of g > b
-    project c gets 0
-
-    """
+  text = example("limits/pool_cuts_floor")
+  expect limit_on(each("a", "b"), text) == "its share of pool"
+  expect limit_on("c", text) == "the weight of 0 on c"
 }
 
 test "a full cap isn't blamed for a project whose only source is an empty fund" {
-  text = `
-    pool 100
-    group g cap 50 {
-      project a request 100
-      project b request 100 weight 0
-    }
-    project c request 100
-    fund f {
-      to b
-    }
-    `
-  expect report_on(text) == """
-    Awards
-    ======
-    recipient    request  floor  cap  award  held back by
-    group g          200      -   50     50
-      project a      100      -    -     50  the cap of 50 on g
-      project b      100      -    -      0  its share of f
-    project c        100      -    -     50  its share of pool
-
-    100 awarded + 0 unspent = 100 in the pool
-
-    Rounds
-    ======
-    pool shares 100 by weight
-      round 1: 100 over a total weight of 2
-        g  weight 1  offered 50  takes 50 and reaches its cap
-        c  weight 1  offered 50  has room for more
-      round 2: 50 over a total weight of 1
-        c  weight 1  offered 50  takes 50
-
-    g shares 50 by weight
-      round 1: 50 over a total weight of 1
-        a  weight 1  offered 50  takes 50
-
-    Sources
-    =======
-    project a gets 50
-      50  from pool > g > a
-    project b gets 0
-    project c gets 50
-      50  from pool > c
-    fund f collects 0
-
-    """
+  expect limit_on("b", example("limits/empty_fund")) == "its share of f"
 }
 
 test "a cap that overflow used up isn't blamed if it was offered no more than that" {
-  text = `
-    pool 1000
-    faculty science cap 500 overflow spare {
-      project a request 50 overflow spare
-      project b request 1000
-    }
-    project c request 1000
-    fund spare
-    `
-  expect report_on(text) == """
-    Awards
-    ======
-    recipient        request  floor  cap  award  held back by
-    faculty science    1,050      -  500    300
-      project a           50      -    -     50  nothing
-      project b        1,000      -    -    250  its share of pool
-    project c          1,000      -    -    500  its share of pool
-
-    800 awarded + 200 unspent = 1,000 in the pool
-    200 of the unspent credits stayed in spare
-
-    Rounds
-    ======
-    pool shares 1,000 by weight
-      round 1: 1,000 over a total weight of 2
-        science  weight 1  offered 500  takes 500
-        c        weight 1  offered 500  takes 500
-
-    science shares 500 by weight
-      round 1: 500 over a total weight of 2
-        a  weight 1  offered 250  takes 250
-        b  weight 1  offered 250  takes 250
-
-    a overflows 200 into spare
-
-    Sources
-    =======
-    project a gets 50
-      50  from pool > science > a
-    project b gets 250
-      250  from pool > science > b
-    project c gets 500
-      500  from pool > c
-    fund spare collects 200
-      200  from the overflow of a
-
-    """
+  expect limit_on("b", example("limits/cap_keeps_nothing_out")) == "its share of pool"
 }
 
 test "a cap that overflow used up is blamed if it kept credits out" {
-  text = `
-    pool 1200
-    faculty science cap 500 {
-      project a request 50 overflow spare
-      project b request 1000
-    }
-    project c request 1000
-    fund spare
-    `
-  expect report_on(text) == """
-    Awards
-    ======
-    recipient        request  floor  cap  award  held back by
-    faculty science    1,050      -  500    300
-      project a           50      -    -     50  nothing
-      project b        1,000      -    -    250  the cap of 500 on science, part of which overflowed
-    project c          1,000      -    -    700  its share of pool
+  expect limit_on("b", example("limits/cap_keeps_credits_out"))
+    == "the cap of 500 on science, part of which overflowed"
+}
 
-    1,000 awarded + 200 unspent = 1,200 in the pool
-    200 of the unspent credits stayed in spare
-
-    Rounds
-    ======
-    pool shares 1,200 by weight
-      round 1: 1,200 over a total weight of 2
-        science  weight 1  offered 600  takes 500 and reaches its cap, freeing 100
-        c        weight 1  offered 600  has room for more
-      round 2: 700 over a total weight of 1
-        c  weight 1  offered 700  takes 700
-
-    science shares 500 by weight
-      round 1: 500 over a total weight of 2
-        a  weight 1  offered 250  takes 250
-        b  weight 1  offered 250  takes 250
-
-    a overflows 200 into spare
-
-    Sources
-    =======
-    project a gets 50
-      50  from pool > science > a
-    project b gets 250
-      250  from pool > science > b
-    project c gets 700
-      700  from pool > c
-    fund spare collects 200
-      200  from the overflow of a
-
-    """
+test "a project is held back by its share if a sender's rest runs out below the cap" {
+  expect limit_on("b", example("limits/rest_runs_out")) == "its share of pool"
 }

@@ -1,23 +1,21 @@
 import unicode
 import ./allocate { allocate }
-import ./helpers { all_awards }
+import ./helpers { all_awards, example }
 import ./parse { parse }
-
-const spring: [u8] = embed "../examples/spring.rules"
 
 // Every character that Unicode says ends a line.
 const line_ends = "\n\u{b}\u{c}\r\u{85}\u{2028}\u{2029}"
 
 test "however a line ends, the next is either read or refused, and never lost" {
-  var commented = spring.utf8_lossy().lines().map(line => "{line} # a note\n")
+  var commented = example("spring").lines().map(line => "{line} # a note\n")
   at = each(0..commented.size)
   commented[at] = commented[at].replace("\n", "{each(line_ends.char_list())}")
   read_rules = parse(commented.join("")) catch _ { return }
-  expect read_rules == parse(spring)
+  expect read_rules == parse(example("spring"))
 }
 
 test "wherever a `#` is typed, it either plainly starts a comment or is refused by its line" {
-  var lines = spring.utf8_lossy().lines().map(line => copy line)
+  var lines = example("spring").lines().map(line => copy line)
   at = each(0..lines.size)
   line = copy lines[at]
   column = each(0..=line.size)
@@ -49,7 +47,7 @@ fn awards_on(text: Str) -> List<Int> { all_awards(allocate(parse(text)).top) }
 
 // The example, with accents in a tag and in names.
 fn accented() -> Text {
-  spring.utf8_lossy()
+  example("spring")
     .replace("newcomer", "débutant")
     .replace("genome", "génome")
     .replace("common", "común")

@@ -1,5 +1,6 @@
 // These tests run the real main on a simulated machine.
 import server/scenarios { CommandResult, run_command, start_command }
+import ./helpers { example, example_file, example_files }
 
 const term = "pool 1,000\nproject a request 1,200 cap 900\n"
 
@@ -73,30 +74,19 @@ test "a `#` inside a word is refused, and doesn't cost a project its cap" with s
   })
 }
 
-const floor_examples = embed "../examples/floors/"
-const minimum_examples = embed "../examples/minimums/"
-const budget_examples = embed "../examples/budgets/"
+test "each example prints the report beside it" with scenarios {
+  name = each(example_files.filter_map(file => file.0.strip_suffix(".rules")))
+  stdout = example_file("{name}.txt")
+  complaint = match name {
+    "limits/cap_cuts_floor" => "downhill: 1 guarantee can't be met\n"
+    "limits/pool_cuts_floor" => "downhill: 2 guarantees can't be met\n"
+    else => ""
+  }
 
-test "each example of floors prints the report beside it, and exits with 0" with scenarios {
-  check_examples(floor_examples)
-}
-
-test "each example of minimums prints the report beside it, and exits with 0" with scenarios {
-  check_examples(minimum_examples)
-}
-
-test "each example of budgets prints the report beside it, and exits with 0" with scenarios {
-  check_examples(budget_examples)
-}
-
-fn check_examples(examples: [(Str, [u8])]) {
-  files = Map.of(examples, ((name, bytes)) => (copy name, bytes.utf8_lossy()))
+  exit_code: u8 = if complaint == "" { 0 } else { 1 }
   with_tool(() => {
-    for name, text in files {
-      stem = name.strip_suffix(".rules") else continue
-      expected = files.get("{stem}.txt") else panic("{name} has a report")
-      expect run_command("-", input: text) == CommandResult { exit_code: 0, stdout: expected }
-    }
+    expect run_command("-", input: example(name))
+      == CommandResult { exit_code, stdout, stderr: complaint }
   })
 }
 

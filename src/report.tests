@@ -1,17 +1,9 @@
-import ./helpers { report_on }
+import ./helpers { example, limit_on, report_on, section_of }
 import ./model {
   Term, random_terms, term_with_budgets, term_with_floors, term_with_minimums, term_with_tight_caps,
 }
 import ./model_minimums
 import ./model_report { without_layout }
-
-// Returns the body of one section of the report on these rules.
-fn section_of(title: Str, text: Str) -> Text {
-  whole = report_on(text)
-  (_, some(rest)) = whole.cut_text(section(title, "")) else return "no such section"
-  (before_rule, some(_)) = rest.cut_text("\n=") else return rest.trim_end()
-  before_rule.cut_last('\n').0.trim_end()
-}
 
 test "the awards are laid out as the rules nest" {
   text = `
@@ -253,14 +245,6 @@ test "each kind of limit is named" {
     """
 }
 
-// What the report says held a project back.
-fn limit_on(project: Str, text: Str) -> Text {
-  row = without_layout(section_of("Awards", text))
-      .first_where(line => line.starts_with("project {project} "))
-    else panic("it has a row")
-  row.words().list()[6..].join(" ")
-}
-
 // a gets 30 with or without the cap.
 test "a cap isn't blamed if it only filled up after a project's last chance of credits" {
   text = `
@@ -455,60 +439,11 @@ test "the rest of the pool has its own rounds and receipts" {
 }
 
 test "a floor of 0, or one in another block, lets a project keep its tag" {
-  text = `
-    pool 100
-    floor 0 for gpu
-    faculty arts {
-      floor 30 for newcomer
-      project a request 90 tag newcomer
-    }
-    project b request 90 tag newcomer tag gpu
-    `
-  expect report_on(text) == """
-    Awards
-    ======
-    recipient     request  floor  cap  award  held back by
-    faculty arts       90      -    -     65
-      project a        90     30    -     65  its share of pool
-    project b          90      -    -     35  its share of pool
-
-    100 awarded + 0 unspent = 100 in the pool
-
-    Rounds
-    ======
-    pool sets aside 30 for guarantees
-        arts  30
-
-    arts sets aside 30 for guarantees
-        a  30
-
-    pool shares 70 by weight
-      round 1: 70 over a total weight of 2
-        arts  weight 1  offered 35  takes 35
-        b     weight 1  offered 35  takes 35
-
-    arts shares 35 by weight
-      round 1: 35 over a total weight of 1
-        a  weight 1  offered 35  takes 35
-
-    Sources
-    =======
-    project a gets 65
-      30  from its own floor
-      35  from pool > arts > a
-    project b gets 35
-      35  from pool > b
-
-    """
+  expect report_on(example("floors/tags")).contains("project b gets 35\n  35  from pool > b\n")
 }
 
-const spring: [u8] = embed "../examples/spring.rules"
-const spring_report: [u8] = embed "../examples/spring.txt"
-
-test "the example's report is up to date" { expect report_on(spring) == spring_report.utf8_lossy() }
-
 test "a damaged file is either refused or allocated" (position: u16, new_byte: u8?) {
-  var file = copy spring
+  var file = example("spring").into_bytes()
   index = Int(position) % file.size
   if new_byte is some(byte) { file[index] = byte } else { file.truncate(index) }
   text = report_on(file) catch mistake {
