@@ -79,7 +79,7 @@ test "each example prints the report beside it" with scenarios {
   stdout = example_file("{name}.txt")
   complaint = match name {
     "limits/cap_cuts_floor" => "downhill: 1 guarantee can't be met\n"
-    "limits/pool_cuts_floor" => "downhill: 2 guarantees can't be met\n"
+    "limits/pool_cuts_floor" | "floors/caps_inside" => "downhill: 2 guarantees can't be met\n"
     else => ""
   }
 
@@ -107,5 +107,14 @@ test "a budget on a faculty, or a second one on a fund, is refused" with scenari
   with_tool(() => {
     run = run_command("-", input: text)
     expect run.exit_code == 2 and run.stdout == "" and run.stderr.contains("`budget`")
+  })
+}
+
+test "a fund that overflows into an earlier one is refused" with scenarios {
+  with_tool(() => {
+    text =
+      "pool 100\nproject a request 80 overflow second\nfund first\nfund second overflow first\n"
+    run = run_command("-", input: text)
+    expect run.exit_code == 2 and run.stdout == "" and run.stderr.starts_with("downhill: line 4: ")
   })
 }
