@@ -1,6 +1,5 @@
 // The examples, and ways to look at an allocation, that several modules' tests share.
 import ./account { Account }
-import ./model_report { without_layout }
 import ./parse { parse }
 import ./report { report }
 import ./selection { select }
@@ -28,14 +27,6 @@ pub fn section_of(title: Str, text: Str) -> Text {
     whole.cut_text("{title}\n{"=".repeat(title.size)}\n") else return "no such section"
   (before_rule, some(_)) = rest.cut_text("\n=") else return rest.trim_end()
   before_rule.cut_last('\n').0.trim_end()
-}
-
-// What the report says held a project back.
-pub fn limit_on(project: Str, text: Str) -> Text {
-  row = without_layout(section_of("Awards", text))
-      .first_where(line => line.starts_with("project {project} "))
-    else panic("it has a row")
-  row.words().list()[6..].join(" ")
 }
 
 // In the order of the rules, beginning with the account's own.

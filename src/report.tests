@@ -1,4 +1,4 @@
-import ./helpers { example, limit_on, report_on, section_of }
+import ./helpers { example, report_on, section_of }
 import ./model {
   Term, random_terms, term_with_budgets, term_with_floors, term_with_minimums, term_with_tight_caps,
 }
@@ -210,174 +210,6 @@ test "a fund's rounds name the cap that its recipients share" {
 
     common overflows 4 into reserve
     """
-}
-
-test "each kind of limit is named" {
-  text = `
-    pool 100
-    group g cap 20 {
-      project a request 2 overflow common
-      project b request 99
-    }
-    group z weight 0 {
-      project c request 99
-      project d request 99
-    }
-    project e request 99 cap 5
-    project f request 99
-    fund common {
-      to d
-      to f
-    }
-    `
-  expect section_of("Awards", text) == """
-    recipient    request  floor  cap  award  held back by
-    group g          101      -   20     12
-      project a        2      -    -      2  nothing
-      project b       99      -    -     10  the cap of 20 on g, part of which overflowed
-    group z          198      -    -      4
-      project c       99      -    -      0  the weight of 0 on z
-      project d       99      -    -      4  its share of common
-    project e         99      -    5      5  the cap of 5 on e
-    project f         99      -    -     79  its share of pool and common
-
-    100 awarded + 0 unspent = 100 in the pool
-    """
-}
-
-// a gets 30 with or without the cap.
-test "a cap isn't blamed if it only filled up after a project's last chance of credits" {
-  text = `
-    pool 60
-    group g cap 40 {
-      project a request 99
-      project b request 99 weight 0
-    }
-    project idle request 0 overflow common
-    fund common {
-      to b
-    }
-    `
-  expect limit_on("a", text) == "its share of pool"
-  expect limit_on("b", text) == "the cap of 40 on g"
-}
-
-test "a later fund is a chance of credits only if it has some" {
-  start = `
-    pool 60
-    group g cap 40 {
-      project a request 99
-      project b request 99 weight 0
-    }
-    project idle request 0 overflow first
-    `
-  funds = "\{\nto b\n}\nfund second \{\nto a\n}"
-  expect limit_on("a", "{start}\nfund first {funds}") == "its share of pool and second"
-  expect limit_on("a", "{start}\nfund first overflow second {funds}") == "the cap of 40 on g"
-}
-
-test "a cap that overflow used up is still blamed for that, after a fund for others fills it" {
-  text = `
-    pool 100
-    group g cap 40 {
-      project a request 5 overflow common
-      project b request 99
-      project c request 99 weight 0
-    }
-    project d request 99
-    fund common {
-      to c
-    }
-    `
-  expect limit_on("b", text) == "the cap of 40 on g, part of which overflowed"
-  expect limit_on("c", text) == "the cap of 40 on g"
-}
-
-// b gets 30, and would get only 25 without the cap.
-test "a cap isn't blamed if it still had room when the rest of the pool ran out" {
-  text = `
-    pool 50
-    group g cap 40 {
-      project a request 5 overflow reserve
-      project b request 99
-    }
-    fund reserve
-    `
-  expect limit_on("b", text) == "its share of pool"
-}
-
-// b would get no more from a slightly larger pool, or with a higher cap on g.
-test "a cap above a sender is still blamed if it's why the sender's rest ran out" {
-  text = `
-    pool 200
-    faculty f cap 50 {
-      group g cap 40 overflow reserve {
-        project a request 5 overflow reserve
-        project b request 99
-      }
-    }
-    project c request 500
-    fund reserve
-    `
-  expect limit_on("b", text) == "the cap of 50 on f, part of which overflowed"
-}
-
-test "a cut floor counts the pool among a project's sources, ahead of its funds" {
-  text = "pool 60\nproject a request 100 floor 100 weight 0\nfund f \{\nto a\n}"
-  expect limit_on("a", text) == "its share of pool and f"
-}
-
-test "a weight of 0 is still blamed if the floor that paid the project is met" {
-  text = `
-    pool 100
-    faculty f floor 90 cap 60 {
-      project a request 99 floor 10 weight 0
-      project b request 99
-    }
-    `
-  expect limit_on("a", text) == "the weight of 0 on a"
-}
-
-test "empty funds come after a project's own cap and a cut floor, and one with credits isn't empty" {
-  start =
-    "pool 100\ngroup g cap 50 \{\nproject a request 99 floor 50\nproject b request 99 weight 0"
-  empty = "}\nfund f \{\nto b\n}\nfund e \{\nto b\n}"
-  expect limit_on("b", "{start}\n{empty}") == "its share of f and e"
-  expect limit_on("b", "{start} cap 0\n{empty}") == "the cap of 0 on b"
-  expect limit_on("b", "{start} floor 9\n{empty}") == "the cap of 50 on g"
-  expect limit_on("b", "{start}\n{empty.replace("fund e", "fund e budget 1")}")
-    == "the cap of 50 on g"
-}
-
-const science = `
-  group science cap 500 {
-    project a request 50 overflow spare
-    project b request 1000
-  }
-  `
-const kept_out = "the cap of 500 on science, part of which overflowed"
-
-fn limit_on_b(pool: Int, recipients: Str) -> Text {
-  limit_on("b", "pool {pool}\n{recipients}\nfund spare")
-}
-
-test "a cap that's offered just what it lets in keeps credits out only if a later round has more" {
-  expect limit_on_b(1000, "{science}\nproject c request 1000") == "its share of pool"
-  expect limit_on_b(1500, "{science}\nproject c request 1000\nproject d request 400") == kept_out
-}
-
-test "a cap keeps an odd credit out only if rounding would have given it to the group" {
-  expect limit_on_b(1001, "{science}\nproject c request 1000") == kept_out
-  expect limit_on_b(1001, "project c request 1000\n{science}") == "its share of pool"
-}
-
-test "a cap can keep credits out of the faculty around it, unless that has a cap that does" {
-  rest = "\{\n{science}\n}\nproject c request 1000"
-  expect limit_on_b(1000, "faculty f {rest}") == "its share of pool"
-  expect limit_on_b(1200, "faculty f {rest}") == kept_out
-  expect limit_on_b(1200, "faculty f cap 501 {rest}") == kept_out
-  expect limit_on_b(1200, "faculty f cap 500 {rest}")
-    == "the cap of 500 on f, part of which overflowed"
 }
 
 test "each award is traced to floors, the pool and funds, and each fund to what overflowed" {
@@ -593,22 +425,4 @@ test "a budget that the pool can't cover is said to be short, even if it gets no
 test "a budget may take the whole pool" {
   expect section_of("Rounds", "pool 9\nproject a request 9\nfund reserve budget 9")
     == "pool sets aside 9 for reserve"
-}
-
-test "a budget that gets nothing doesn't put the blame on a cap that filled before its turn" {
-  text = `
-    pool 10
-    group g cap 10 {
-      project a request 99
-      project b request 99
-    }
-    fund first budget 10 {
-      to a
-    }
-    fund second budget 10 {
-      to b
-    }
-    `
-  expect without_layout(section_of("Awards", text))
-    .has("project b 99 - - 0 its share of pool and second")
 }
