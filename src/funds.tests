@@ -1,5 +1,5 @@
 import ./allocate { allocate }
-import ./helpers { all_awards, example, report_on }
+import ./helpers { awards_on, example, report_on }
 import ./model { Outcome, Term, Tier, crowded_term }
 import ./model_report { without_layout }
 import ./parse { parse }
@@ -34,8 +34,6 @@ test "someone who's passed over is shown with the nearest cap that the credit wo
     .has("b weight 1 offered 2/5 takes 0, rounded down by the cap on {blamed}")
 }
 
-fn awards_on(term: Term) -> List<Int> { all_awards(allocate(parse(term.text())).top) }
-
 fn tiers_of(term: Term) -> List<Tier> {
   awards = term.nodes.map(_ => 0)
   term.exact_shares(Outcome { awards, funds: [term.pool], left_over: [0], left_in_pool: 0 }, 0)
@@ -45,7 +43,7 @@ test "what a fund gives each recipient is less than one credit from its exact sh
   // Fractions matter most when there are only a few credits.
   drawn = crowded_term(u64(each(0..1000)))
   term = Term { ..drawn, pool: each(3, 5, 8, 12, 20, drawn.pool) }
-  awards = awards_on(term)
+  awards = awards_on(term.text())
   for tier in tiers_of(term) {
     for i in tier.recipients {
       error =
@@ -57,12 +55,12 @@ test "what a fund gives each recipient is less than one credit from its exact sh
 
 test "a cap that a fund doesn't fill makes no difference to how it shares" {
   term = crowded_term(u64(each(0..2000)))
-  awards = awards_on(term)
+  awards = awards_on(term.text())
   for i, node in term.nodes {
     if node.cap is none or node.cap == awards[i] { continue }
     var uncapped = copy term
     uncapped.nodes[i].cap = none
-    expect awards_on(uncapped) == awards
+    expect awards_on(uncapped.text()) == awards
     expect report_on(uncapped.text()).cut_text("Rounds").1
       == report_on(term.text()).cut_text("Rounds").1
   }

@@ -1,5 +1,6 @@
 // The examples, and ways to look at an allocation, that several modules' tests share.
 import ./account { Account }
+import ./allocate { allocate }
 import ./parse { parse }
 import ./report { report }
 import ./selection { select }
@@ -35,3 +36,6 @@ pub fn all_awards(account: Account) -> List<Int> {
   for member in account.members { awards.append(all_awards(member)) }
   awards
 }
+
+// Every award from one pouring, in which nobody is left out.
+pub fn awards_on(text: Str) -> List<Int> { all_awards(allocate(parse(text)).top) }

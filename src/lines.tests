@@ -1,6 +1,5 @@
 import unicode
-import ./allocate { allocate }
-import ./helpers { all_awards, example }
+import ./helpers { awards_on, example }
 import ./parse { parse }
 
 // Every character that Unicode says ends a line.
@@ -42,8 +41,6 @@ test "a `#` starts a comment after just those characters that separate words" {
     }
   }
 }
-
-fn awards_on(text: Str) -> List<Int> { all_awards(allocate(parse(text)).top) }
 
 // The example, with accents in a tag and in names.
 fn accented() -> Text {

@@ -310,35 +310,28 @@ test "someone who overflows isn't said to fill up, even on the largest pool" {
   expect section_of("Rounds", text).lines()[2].ends_with("takes {largest}")
 }
 
-test "the printed awards, limits and totals are the slow model's" (seed: u64) {
-  for term in random_terms(seed) {
-    outcome = term.outcome()
-    lines = without_layout(section_of("Awards", term.text()))
-    expect lines[1..term.nodes.size] == model_report.award_rows(term, outcome)
-    expect lines[term.nodes.size..] == model_report.totals(term, outcome)
-  }
+fn check_every_section(term: Term) {
+  ruling = model_minimums.rule_on(term)
+  outcome = ruling.outcome
+  text = term.text()
+  expect without_layout(section_of("Awards", text))[1..]
+    == model_report.award_rows(term, outcome, ruling.left_out) + model_report.totals(term, outcome)
+
+  unmet = without_layout(section_of("Unmet guarantees", text))
+  expect unmet[1..].map(row => row.words().list()[..4].join(" "))
+    == model_report.shortfall_rows(term, outcome)
+
+  lines = model_report.minimums(term, ruling)
+  expect section_of("Minimums", text)
+    == if lines.is_empty() { "no such section" } else { lines.join("\n") }
+
+  poured = model_minimums.without(term, ruling.left_out)
+  expect without_layout(section_of("Rounds", text)) == model_report.rounds(poured, outcome)
+  expect without_layout(section_of("Sources", text)) == model_report.sources(term, outcome)
 }
 
-test "the printed shortfalls are the slow model's" (seed: u64) {
-  for term in random_terms(seed) {
-    rows = without_layout(section_of("Unmet guarantees", term.text()))
-    figures = rows[1..].map(row => row.words().list()[..4].join(" "))
-    expect figures == model_report.shortfall_rows(term, term.outcome())
-  }
-}
-
-test "the printed sources, with their amounts and routes, are the slow model's" (seed: u64) {
-  for term in random_terms(seed) {
-    expect without_layout(section_of("Sources", term.text()))
-      == model_report.sources(term, term.outcome())
-  }
-}
-
-test "the printed rounds and overflows are the slow model's" (seed: u64) {
-  for term in random_terms(seed) {
-    expect without_layout(section_of("Rounds", term.text()))
-      == model_report.rounds(term, term.outcome())
-  }
+test "every section is the slow model's" (seed: u64) {
+  for term in random_terms(seed) { check_every_section(term) }
 }
 
 test "with minimums, every section is the slow model's" {
@@ -362,26 +355,6 @@ test "the unmet guarantees, their awards and their causes are the same without b
   term = term_with_budgets(u64(each(0..1000)))
   expect section_of("Unmet guarantees", term.text())
     == section_of("Unmet guarantees", Term { ..term, budgets: Map() }.text())
-}
-
-fn check_every_section(term: Term) {
-  ruling = model_minimums.rule_on(term)
-  outcome = ruling.outcome
-  text = term.text()
-  expect without_layout(section_of("Awards", text))[1..]
-    == model_report.award_rows(term, outcome, ruling.left_out) + model_report.totals(term, outcome)
-
-  unmet = without_layout(section_of("Unmet guarantees", text))
-  expect unmet[1..].map(row => row.words().list()[..4].join(" "))
-    == model_report.shortfall_rows(term, outcome)
-
-  lines = model_report.minimums(term, ruling)
-  expect section_of("Minimums", text)
-    == if lines.is_empty() { "no such section" } else { lines.join("\n") }
-
-  poured = model_minimums.without(term, ruling.left_out)
-  expect without_layout(section_of("Rounds", text)) == model_report.rounds(poured, outcome)
-  expect without_layout(section_of("Sources", text)) == model_report.sources(term, outcome)
 }
 
 test "Minimums comes after any unmet guarantees, and just before Rounds" {
