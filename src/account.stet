@@ -8,8 +8,7 @@ pub data Receipt { source: Source, credits: Credits }
 // Accounts form a tree of the same shape as the recipients'.
 pub data Account {
   award: Credits = 0,
-  receipts: List<Receipt> = [],         // only a project has any
-  overflowed_at_its_cap: Bool = false,  // it let in all it could of the pool, and kept less
+  receipts: List<Receipt> = [],  // only a project has any
   members: List<Account>,
 }
 

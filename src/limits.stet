@@ -23,7 +23,6 @@ data Upstream {
   no_weight: Limit? = none,
   cap: FullCap? = none,
   cap_with_overflow: Limit? = none,
-  is_shared_again: Bool = false,  // credits that were left at or above it were offered again
 }
 
 // What's known of the whole term.
@@ -50,9 +49,7 @@ pub fn limits(rules: Rules, selection: Selection) -> Map<Text, Limit> {
     turns: Turns.new(rules, allocation),
     left_out: selection.left_out,
     unmet_floors: Set.of(allocation.shortfalls.map(shortfall => shortfall.name)),
-    kept_credits_out: caps_that_kept_credits_out(
-      rules.top, allocation.top, allocation.books.history,
-    ),
+    kept_credits_out: caps_that_kept_credits_out(rules.top, allocation),
   }
 
   upstream = Upstream {
@@ -79,7 +76,6 @@ fn find_limits(
 
   turns = facts.turns
   var here = copy above
-  if turns.has_shared_again(recipient.name) { here.is_shared_again = true }
   if recipient.cap is some(cap) {
     if account.award == cap {
       here.cap = FullCap {
@@ -88,8 +84,7 @@ fn find_limits(
       }
     }
 
-    // Any credits that were shared again got a second chance at the room that overflow left.
-    if facts.kept_credits_out.has(recipient.name) and not here.is_shared_again {
+    if facts.kept_credits_out.has(recipient.name) {
       here.cap_with_overflow = :cap_with_overflow(recipient.name, cap)
     }
   }

@@ -83,9 +83,7 @@ pub fn pour(
     if let_in > 0 { account.receipts.push(Receipt { source, credits: let_in }) }
   } else {
     proof room_is_members_room(recipient, old account, source, recipient.members.size)
-    reaches_cap = source is :pool and recipient.cap == account.award + let_in
     unused += pour_into_members(recipient, edit account, let_in, source, edit books)
-    if reaches_cap and recipient.cap != account.award { account.overflowed_at_its_cap = true }
   }
 
   // Overflow from inside may have used up a cap, and so left room under it.

@@ -8,10 +8,10 @@ import ./rules { Rules }
 // that, and the rest of the pool has the last.
 pub type Turn = Int
 
-pub type Turns { of_fund: Map<Text, Turn>, with_credits: Set<Turn>, shared_again: Set<Text> }
+pub type Turns { of_fund: Map<Text, Turn>, with_credits: Set<Turn> }
 
 pub fn Turns.new(rules: Rules, allocation: Allocation) -> Turns {
-  var turns = Turns { of_fund: Map(), with_credits: Set(), shared_again: Set() }
+  var turns = Turns { of_fund: Map(), with_credits: Set() }
   for index, fund in rules.funds { turns.of_fund[fund.name] = index + 1 }
   for grant in allocation.books.history.grants {
     if grant.credits > 0 { turns.with_credits.add(turns.of(:fund(grant.fund))) }
@@ -19,16 +19,9 @@ pub fn Turns.new(rules: Rules, allocation: Allocation) -> Turns {
 
   for step in allocation.books.history.steps {
     if step is :overflow(sent) { turns.with_credits.add(turns.of(:fund(sent.fund))) }
-    if step is :sharing(sharing) and sharing.purpose is :pouring(:rest_of(sender)) {
-      turns.shared_again.add(sender)
-    }
   }
 
-  if allocation.rest_of_pool > 0 {
-    turns.with_credits.add(turns.of(:rest_of_pool))
-    turns.shared_again.add(rules.top.name)
-  }
-
+  if allocation.rest_of_pool > 0 { turns.with_credits.add(turns.of(:rest_of_pool)) }
   turns
 }
 
@@ -45,9 +38,6 @@ pub fn Turns.chance_from(self, source: Source) -> Turn? {
   turn = @of(source)
   if @with_credits.has(turn) { turn } else { none }
 }
-
-// Whether the pool, a faculty or a group had credits left, and offered them to its members again.
-pub fn Turns.has_shared_again(self, name: Str) -> Bool { @shared_again.has(name) }
 
 // The last turn that paid anything into an account.
 pub fn Turns.last_payment(self, account: Account) -> Turn {
