@@ -269,7 +269,11 @@ test "every project that's short has a limit, and that limit is real" {
         expect sources.is_empty()
         expect term.path(project).any(i => name_of(i) == owner and term.nodes[i].weight == 0)
       }
-      :share_of(names) => {
+      :small_pool(funds) => {
+        expect (funds + ["pool"]).sorted() == sources.keys().sorted()
+        expect sources.all((_, left_over) => left_over == 0)
+      }
+      :empty_funds(names) | :share_of(names) => {
         expect not names.is_empty() and names.sorted() == sources.keys().sorted()
         expect sources.all((_, left_over) => left_over == 0)
       }
@@ -386,5 +390,5 @@ test "generated terms run into every kind of limit" {
     for _, limit in limits_in(random_term(u64(seed))) { kinds.add("{limit}".cut('(').0) }
   }
 
-  expect kinds.size == 4
+  expect kinds.size == 6  // All but a minimum, which these terms lack.
 }

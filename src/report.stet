@@ -5,7 +5,7 @@ import ./allocate { Allocation }
 import ./deficits { Deficit }
 import ./limits { Limit, limits }
 import ./rounds
-import ./rules { Recipient, Rules }
+import ./rules { Recipient, Rules, pool_name }
 import ./selection { Selection }
 import ./shortfalls { Cause, Shortfall }
 import ./sources
@@ -99,9 +99,12 @@ fn limit_text(limit: Limit) -> Text {
     :cap(owner, credits) => cap_text(owner, credits)
     :cap_with_overflow(owner, credits) => "{cap_text(owner, credits)}, part of which overflowed"
     :no_weight(owner) => "the weight of 0 on {owner}"
-    :share_of(names) => "its share of {names.join(" and ")}"
+    :small_pool(funds) => share_text([pool_name] + funds)
+    :empty_funds(names) | :share_of(names) => share_text(names)
   }
 }
+
+fn share_text(names: [Text]) -> Text { "its share of {names.join(" and ")}" }
 
 fn cap_text(owner: Str, credits: Int) -> Text { "the cap of {credits.with_commas()} on {owner}" }
 

@@ -4,15 +4,17 @@ import ./allocate { Allocation }
 import ./history { Source }
 import ./rules { Rules }
 
-// Floors, the pool and what's shared again ahead of a route have turn 0. Each fund has a turn after
-// that, and the rest of the pool has the last.
 pub type Turn = Int
+
+// The floors, the pool's weighted shares and what's shared again ahead of a route are all one turn.
+// Each fund has a turn after that, and the rest of the pool has the last.
+pub const pool_turn: Turn = 0
 
 pub type Turns { of_fund: Map<Text, Turn>, with_credits: Set<Turn> }
 
 pub fn Turns.new(rules: Rules, allocation: Allocation) -> Turns {
   var turns = Turns { of_fund: Map(), with_credits: Set() }
-  for index, fund in rules.funds { turns.of_fund[fund.name] = index + 1 }
+  for index, fund in rules.funds { turns.of_fund[fund.name] = pool_turn + index + 1 }
   for grant in allocation.books.history.grants {
     if grant.credits > 0 { turns.with_credits.add(turns.of(:fund(grant.fund))) }
   }
@@ -27,9 +29,9 @@ pub fn Turns.new(rules: Rules, allocation: Allocation) -> Turns {
 
 fn Turns.of(self, source: Source) -> Turn {
   match source {
-    :floor(_) | :pool | :rest_of(_) => 0
+    :floor(_) | :pool | :rest_of(_) => pool_turn
     :fund(name) => @of_fund.get(name) else panic("credits only go into the rules' funds")
-    :rest_of_pool => @of_fund.size + 1
+    :rest_of_pool => pool_turn + @of_fund.size + 1
   }
 }
 
@@ -41,7 +43,7 @@ pub fn Turns.chance_from(self, source: Source) -> Turn? {
 
 // The last turn that paid anything into an account.
 pub fn Turns.last_payment(self, account: Account) -> Turn {
-  var last = 0
+  var last = pool_turn
   for receipt in account.receipts { last = max(last, @of(receipt.source)) }
   for member in account.members { last = max(last, @last_payment(member)) }
   last
