@@ -1,4 +1,4 @@
-import ./model { random_term }
+import ./generators { random_term }
 import ./parse
 import ./rules { Recipient }
 

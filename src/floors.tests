@@ -1,4 +1,5 @@
-import ./model { term_with_floors, times }
+import ./generators { term_with_floors }
+import ./model { times }
 import ./parse { parse }
 
 fn paid_by(owner: Str, account: Account) -> Int {

@@ -1,6 +1,7 @@
 import ./allocate { allocate }
+import ./generators { crowded_term }
 import ./helpers { awards_on, example, report_on }
-import ./model { Outcome, Term, Tier, crowded_term }
+import ./model { Outcome, Term, Tier }
 import ./model_report { without_layout }
 import ./parse { parse }
 

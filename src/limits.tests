@@ -1,7 +1,6 @@
+import ./generators { random_term, term_with_floors, term_with_tight_caps, term_without_ties }
 import ./helpers { example, section_of }
-import ./model {
-  Outcome, Term, name_of, random_term, term_with_floors, term_with_tight_caps, term_without_ties,
-}
+import ./model { Outcome, Term, name_of }
 import ./model_report { without_layout }
 import ./parse { parse }
 import ./selection { select }

@@ -1,5 +1,5 @@
-// Generated terms, and a slow model of the README's rules that calls none of the program's code.
-import random
+// A slow model of how the README says that a term's credits are poured. It calls none of the
+// program's code, so that one slip can't change both.
 
 // The largest number that the rules may have.
 pub const largest = 1_000_000_000_000_000_000
@@ -28,264 +28,6 @@ pub data Term {
   fund_routes: List<Int?>,
   budgets: Map<Int, Int> = Map(),  // by fund
   nodes: List<Node>,
-}
-
-// A term's numbers are small multiples of its two units, so that at any size floors, caps, requests
-// and ties all interact.
-type Dice { rng: random.Rng, credit_unit: Int, weight_unit: Int, avoids_ties: Bool = false }
-
-fn Dice.new(seed: u64) -> Dice {
-  // The last is as large as keeps the totals of the requests and of the weights within the limit.
-  units = [1, 1, 1, 100, 1_000_000_007, 900_000_000_000_000]
-  var rng = random.new(seed)
-  credit_unit = units[rng.below(units.size)]
-  weight_unit = units[rng.below(units.size)]
-  Dice { rng, credit_unit, weight_unit }
-}
-
-fn Dice.one_in(edit self, odds: Int) -> Bool { @rng.below(odds) == 0 }
-
-fn Dice.number(edit self, units: Int, unit: Int) -> Int {
-  if @avoids_ties or @one_in(3) { @rng.below(units * unit) } else { @rng.below(units) * unit }
-}
-
-fn Dice.credits(edit self, units: Int) -> Int { @number(units, @credit_unit) }
-
-fn Dice.credits_or_largest(edit self, units: Int) -> Int {
-  if @one_in(30) { largest } else { @credits(units) }
-}
-
-fn Dice.weight(edit self, units: Int) -> Int { @number(units, @weight_unit) }
-
-// One time in `odds`, a fund from `first` on.
-fn Dice.route(edit self, odds: Int, first: Int, funds: Int) -> Int? {
-  if first < funds and @one_in(odds) { @rng.between(first, funds - 1) } else { none }
-}
-
-// Those with a route often ask for little, and often sit inside a cap, since overflow that uses up
-// a cap would otherwise be rare.
-fn Dice.node(edit self, term: Term, parent: Int) -> Node {
-  is_group = @one_in(3)
-  route = @route(if term.nodes[parent].cap is none { 4 } else { 2 }, 0, term.fund_routes.size)
-  appetite = if route is not none and not @one_in(4) { 8 } else { 80 }
-  var node = Node {
-    parent,
-    request: if is_group { none } else { @credits(appetite) },
-    weight: @weight(5),
-    floor: if @one_in(4) { @credits_or_largest(50) } else { 0 },
-    cap: if @one_in(if is_group { 2 } else { 3 }) { @credits_or_largest(90) } else { none },
-    route,
-  }
-
-  for tag in 0..3 {
-    if node.request is not none and @one_in(4) { node.tags.push(tag) }
-  }
-
-  node
-}
-
-// Adds a node, perhaps with funds that go to it, and floors for its tags in the blocks around it.
-fn Term.add(edit self, take node: Node, edit dice: Dice) {
-  around = @path(node.parent)
-  for fund in @funds() {
-    is_covered = around.any(above => @nodes[above].fund_weights[fund] is not none)
-    is_chosen = not is_covered and dice.one_in(if around.is_empty() { 6 } else { 2 })
-    node.fund_weights.push(if is_chosen { dice.weight(4) } else { none })
-  }
-
-  for tag in node.tags {
-    for above in around {
-      if dice.one_in(6) {
-        @nodes[above].tag_floors.push(TagFloor { tag, credits: dice.credits(30) })
-      }
-    }
-  }
-
-  @nodes.push(node)
-}
-
-pub fn random_term(seed: u64) -> Term { draw_term(Dice.new(seed)) }
-
-// Its amounts are in the billions and its weights are small, so neither a tie nor rounding can hide
-// what a small change to it does.
-pub fn term_without_ties(seed: u64) -> Term {
-  draw_term(Dice {
-    rng: random.new(seed),
-    credit_unit: 1_000_000_007,
-    weight_unit: 1,
-    avoids_ties: true,
-  })
-}
-
-fn draw_term(take dice: Dice) -> Term {
-  var open = 0
-  var term = Term { pool: dice.credits_or_largest(300), fund_routes: [], nodes: [] }
-  funds = dice.rng.below(6)
-  for fund in 0..funds { term.fund_routes.push(dice.route(2, fund + 1, funds)) }
-  top = Node { parent: -1, request: none, route: dice.route(2, 0, funds) }
-  term.add(top, edit dice)
-  for _ in 0..dice.rng.below(14) {
-    while open > 0 and dice.one_in(4) { open = term.nodes[open].parent }
-    node = dice.node(term, open)
-    if node.request is none { open = term.nodes.size }
-    term.add(node, edit dice)
-  }
-
-  term.keep_unused_tags()
-  term
-}
-
-// A tag that no floor names would be refused.
-fn Term.keep_unused_tags(edit self) {
-  for tag in @nodes.flat_map(node => node.tags) {
-    if not @nodes.any(node => node.tag_floors.any(floor => floor.tag == tag)) {
-      @nodes[0].tag_floors.push(TagFloor { tag, credits: 0 })
-    }
-  }
-}
-
-// The whole pool overflows into one fund, whose recipients are crowded under small, nested caps.
-// Those outside any group are larger, so that the others' fractions could add up in their shares.
-pub fn crowded_term(seed: u64) -> Term {
-  var dice = Dice.new(seed), open = 0
-  top = Node { parent: -1, request: none, route: 0, fund_weights: [none] }
-  var term = Term { pool: dice.credits(16), fund_routes: [none], nodes: [top] }
-  for _ in 0..dice.rng.below(25) {
-    while open > 0 and dice.one_in(6) { open = term.nodes[open].parent }
-    is_group = dice.one_in(if open == 0 { 2 } else { 6 })
-    is_covered = term.path(open).any(above => term.nodes[above].fund_weights[0] is not none)
-    is_chosen = not is_covered and dice.one_in(10) == is_group
-    scale = if open == 0 { 4 } else { 1 }
-    term.nodes.push(Node {
-      parent: open,
-      request: if is_group { none } else { dice.credits(8 * scale) },
-      weight: if open == 0 { 0 } else { 1 },
-      cap: if dice.one_in(5) != is_group { dice.credits(7) } else { none },
-      route: none,
-      fund_weights: [if is_chosen { dice.weight(4 * scale) } else { none }],
-    })
-
-    if is_group { open = term.nodes.size - 1 }
-  }
-
-  term
-}
-
-// Many projects of very different weights compete for a few credits, so that those left out often
-// come back, and a group's floor often needs only some of its projects.
-fn contested_term(edit dice: Dice) -> Term {
-  top = Node { parent: -1, request: none, route: none }
-  var term = Term { pool: dice.credits(60), fund_routes: [], nodes: [top] }, open = 0
-  for _ in 0..dice.rng.between(6, 13) {
-    while open > 0 and dice.one_in(4) { open = term.nodes[open].parent }
-    is_group = dice.one_in(6)
-    term.nodes.push(Node {
-      parent: open,
-      request: if is_group { none } else { dice.credits(30) },
-      weight: dice.weight(if dice.one_in(3) { 40 } else { 4 }),
-      floor: if is_group and dice.one_in(2) { dice.credits(50) } else { 0 },
-      cap: if dice.one_in(4) { dice.credits(30) } else { none },
-      route: none,
-    })
-
-    if is_group { open = term.nodes.size - 1 }
-  }
-
-  term
-}
-
-pub fn term_with_minimums(seed: u64) -> Term {
-  var dice = Dice { ..Dice.new(seed), rng: random.new(~seed) }
-  var term = if dice.one_in(2) { random_term(seed) } else { contested_term(edit dice) }
-  if dice.one_in(3) { term.pool = term.asked(0) / dice.rng.between(2, 5) }
-  for edit node in term.nodes {
-    if dice.one_in(3) { continue }
-    node.minimum = if dice.one_in(2) {
-      :credits(dice.credits_or_largest(50))
-    } else {
-      :percent(dice.rng.below(101))
-    }
-  }
-
-  term
-}
-
-// The budgets are sized by the pool, so that it often covers them, and often only some of them.
-pub fn term_with_budgets(seed: u64) -> Term {
-  var dice = Dice.new(seed +% (1 << 32))
-  var term = if dice.one_in(2) { random_term(seed) } else { term_with_minimums(seed) }
-  for fund in term.funds() {
-    if dice.one_in(3) { continue }
-    term.budgets[fund] = match dice.rng.below(15) {
-      0 => 0
-      1 => largest
-      else => dice.rng.below(term.pool / 2 + 2)
-    }
-  }
-
-  term
-}
-
-// Groups nest deep, and often have floors and weights of 0, so that a floor often has to pass
-// several of those. The pool is often too small for the floors.
-pub fn term_with_floors(seed: u64) -> Term {
-  var dice = Dice.new(seed +% (2 << 32)), open = 0
-  var term = Term { pool: dice.credits(300), fund_routes: [none], nodes: [] }
-  if dice.one_in(2) { term.budgets[0] = dice.credits(30) }
-  term.add(Node { parent: -1, request: none, route: none }, edit dice)
-  for _ in 0..dice.rng.between(6, 13) {
-    while open > 0 and dice.one_in(5) { open = term.nodes[open].parent }
-    is_group = dice.one_in(if open == 0 { 1 } else { 3 })
-    node = Node {
-      parent: open,
-      request: if is_group { none } else { dice.credits(60) },
-      weight: if dice.one_in(3) { 0 } else { dice.weight(9) },
-      floor: if dice.one_in(if open == 0 { 1 } else { 5 }) { dice.credits(150) } else { 0 },
-      cap: if dice.one_in(6) { dice.credits(90) } else { none },
-      route: none,
-    }
-
-    if is_group { open = term.nodes.size }
-    term.add(node, edit dice)
-  }
-
-  term
-}
-
-// Credits overflow from inside nested groups, whose caps are within a credit of what they would let
-// in anyway. There are no floors.
-pub fn term_with_tight_caps(seed: u64) -> Term {
-  var dice = Dice.new(seed +% (3 << 32)), open = 0
-  var term = Term { pool: dice.credits(120), fund_routes: [none], nodes: [] }
-  term.add(Node { parent: -1, request: none, route: none }, edit dice)
-  for _ in 0..dice.rng.between(6, 13) {
-    while open > 0 and dice.one_in(5) { open = term.nodes[open].parent }
-    is_group = dice.one_in(3)
-    route = dice.route(if is_group { 5 } else { 3 }, 0, 1)
-    request = if is_group {
-      none
-    } else {
-      dice.credits(if route is none { 80 } else { 3 })
-    }
-
-    node = Node { parent: open, request, weight: 1 + dice.weight(3), route }
-    if is_group { open = term.nodes.size }
-    term.add(node, edit dice)
-  }
-
-  var groups = term.indexes()[1..].filter(i => term.nodes[i].request is none)
-  dice.rng.shuffle(edit groups)
-  for group in groups {
-    if dice.one_in(4) { continue }
-    term.nodes[group].cap = max(0, term.outcome().let_in(group) + dice.rng.between(-1, 1))
-  }
-
-  term
-}
-
-// A test gets too few seeds to reach the rarer cases with one term for each.
-pub fn random_terms(seed: u64) -> List<Term> {
-  List.filled_by(10, i => random_term(seed *% 10 +% u64(i)))
 }
 
 pub fn name_of(node: Int) -> Text {
@@ -832,38 +574,4 @@ pub fn Term.chances(self, outcome: Outcome, project: Int) -> List<List<Int>> {
 
   if sources.has("pool") and outcome.has_rest_of_pool { chances.push(outcome.awards) }
   chances
-}
-
-test "generated terms put every part of the language to work" {
-  terms = List.filled_by(500, seed => random_term(u64(seed)))
-  expect terms.any(term => term.indexes().any(i => term.floor(i) > term.nodes[i].floor > 0))
-  expect terms.any(term => term.fund_routes.is_empty())
-  expect terms.any(term => term.outcome().left_over.count(credits => credits > 0) > 3)
-  expect terms.any(term => term.pool == largest)
-  expect terms.any(term => {
-    outcome = term.outcome()
-    term.funds()
-      .any(fund => term.nodes[0].fund_weights[fund] is not none and outcome.left_over[fund] > 0)
-  })
-
-  expect terms.any(term => {
-    outcome = term.outcome()
-    term.indexes().any(i => times(outcome.awards[i], term.nodes[i].weight) > Int.max_value())
-  })
-}
-
-test "generated budgets are often met, cut, passed along a route and left unspent" {
-  var met = 0, cut = 0, passed_on = 0, unspent = 0
-  for seed in 0..1000 {
-    term = term_with_budgets(u64(seed))
-    outcome = term.outcome()
-    for fund, budget in term.budgets {
-      if outcome.set_aside[fund] == 0 { continue }
-      if outcome.set_aside[fund] == budget { met += 1 } else { cut += 1 }
-      if outcome.left_over[fund] == 0 or not outcome.spills_into(fund).is_empty() { continue }
-      if term.fund_routes[fund] is none { unspent += 1 } else { passed_on += 1 }
-    }
-  }
-
-  expect met > 500 and cut > 100 and passed_on > 50 and unspent > 50
 }

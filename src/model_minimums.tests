@@ -1,6 +1,7 @@
 // A slow model of the README's rules for minimums. Like the rest, it calls none of the program's
 // code.
-import ./model { Outcome, Term, largest, term_with_minimums, times }
+import ./generators { term_with_minimums }
+import ./model { Outcome, Term, largest, times }
 
 pub fn minimum_of(term: Term, node: Int) -> Int {
   request = term.nodes[node].request else return 0

@@ -1,4 +1,4 @@
-import ./model { random_terms }
+import ./generators { random_terms }
 
 fn mistake_in(file: [u8]) -> Text {
   _ = parse(file) catch mistake { return "{mistake.line}: {mistake.message}" }

@@ -1,6 +1,6 @@
 import ./allocate { allocate }
+import ./generators { random_term }
 import ./helpers { example, report_on }
-import ./model { random_term }
 import ./parse { parse }
 
 test "the pool shares its rest once more before it overflows" {

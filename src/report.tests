@@ -1,7 +1,8 @@
-import ./helpers { example, report_on, section_of }
-import ./model {
-  Term, random_terms, term_with_budgets, term_with_floors, term_with_minimums, term_with_tight_caps,
+import ./generators {
+  random_terms, term_with_budgets, term_with_floors, term_with_minimums, term_with_tight_caps,
 }
+import ./helpers { example, report_on, section_of }
+import ./model { Term }
 import ./model_minimums
 import ./model_report { without_layout }
 

@@ -1,5 +1,5 @@
+import ./generators { term_with_minimums }
 import ./helpers { all_awards }
-import ./model { term_with_minimums }
 import ./parse { parse }
 
 // Every award below the pool's, and then those left out, earliest first.

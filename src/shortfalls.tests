@@ -1,5 +1,6 @@
 import ./allocate { allocate }
-import ./model { Term, name_of, random_terms }
+import ./generators { random_terms }
+import ./model { Term, name_of }
 import ./parse { parse }
 
 test "each shortfall has the right figures and a real cause" (seed: u64) {
