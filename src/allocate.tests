@@ -1,4 +1,5 @@
 import ./generators { random_term }
+import ./model_rules { rules_text }
 import ./parse
 import ./rules { Recipient }
 
@@ -413,7 +414,7 @@ test "budgets may add up to more than an Int holds" {
 test "the awards and remainders match a slow model's" (seed: u64) {
   term = random_term(seed)
   expected = term.outcome()
-  parsed = parse.parse(term.text())
+  parsed = parse.parse(rules_text(term))
   allocation = allocate(parsed)
   projects = term.projects()
   expect list_awards(parsed.top, allocation.top) == projects.map(i => "n{i}={expected.awards[i]}")

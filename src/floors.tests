@@ -1,5 +1,6 @@
 import ./generators { term_with_floors }
 import ./model { times }
+import ./model_rules { rules_text }
 import ./parse { parse }
 
 fn paid_by(owner: Str, account: Account) -> Int {
@@ -29,7 +30,7 @@ fn check_floors(recipient: Recipient, account: Account) {
 
 // This doesn't use the model's awards, which would share a mistake in the steps.
 test "each floor's credits follow the weights at every depth" {
-  rules = parse(term_with_floors(u64(each(0..1000))).text())
+  rules = parse(rules_text(term_with_floors(u64(each(0..1000)))))
   var account = Account.new(rules.top), books = Books.new()
   _ = pay_floors(rules.top, edit account, rules.credits, edit books)
   check_floors(rules.top, account)

@@ -3,6 +3,7 @@ import ./generators { crowded_term }
 import ./helpers { awards_on, example, report_on }
 import ./model { Outcome, Term, Tier }
 import ./model_report { without_layout }
+import ./model_rules { rules_text }
 import ./parse { parse }
 
 test "a cap that's never reached doesn't change a fund's shares" {
@@ -44,7 +45,7 @@ test "what a fund gives each recipient is less than one credit from its exact sh
   // Fractions matter most when there are only a few credits.
   drawn = crowded_term(u64(each(0..1000)))
   term = Term { ..drawn, pool: each(3, 5, 8, 12, 20, drawn.pool) }
-  awards = awards_on(term.text())
+  awards = awards_on(rules_text(term))
   for tier in tiers_of(term) {
     for i in tier.recipients {
       error =
@@ -56,14 +57,14 @@ test "what a fund gives each recipient is less than one credit from its exact sh
 
 test "a cap that a fund doesn't fill makes no difference to how it shares" {
   term = crowded_term(u64(each(0..2000)))
-  awards = awards_on(term.text())
+  awards = awards_on(rules_text(term))
   for i, node in term.nodes {
     if node.cap is none or node.cap == awards[i] { continue }
     var uncapped = copy term
     uncapped.nodes[i].cap = none
-    expect awards_on(uncapped.text()) == awards
-    expect report_on(uncapped.text()).cut_text("Rounds").1
-      == report_on(term.text()).cut_text("Rounds").1
+    expect awards_on(rules_text(uncapped)) == awards
+    expect report_on(rules_text(uncapped)).cut_text("Rounds").1
+      == report_on(rules_text(term)).cut_text("Rounds").1
   }
 }
 
@@ -97,14 +98,14 @@ test "a crowded fund's awards, limits and rounds are the slow model's" {
     with_tight_caps(with_equal_weights(drawn)),
   )
   outcome = term.outcome()
-  printed = without_layout(report_on(term.text())).join("\n")
+  printed = without_layout(report_on(rules_text(term))).join("\n")
   expect printed.contains(model_report.award_rows(term, outcome).join("\n"))
   expect printed.contains("=\n{model_report.rounds(term, outcome).join("\n")}\nSources")
 }
 
 test "crowded terms fill several caps, and pass odd credits on" {
   terms = List.filled_by(1000, seed => crowded_term(u64(seed)))
-  expect terms.any(term => report_on(term.text()).count("to fill its cap") > 2)
+  expect terms.any(term => report_on(rules_text(term)).count("to fill its cap") > 2)
   tight = (terms + terms.map(with_equal_weights)).map(with_tight_caps)
-  expect tight.count(term => report_on(term.text()).contains("by the cap on")) > 10
+  expect tight.count(term => report_on(rules_text(term)).contains("by the cap on")) > 10
 }

@@ -2,6 +2,7 @@ import ./generators { random_term, term_with_floors, term_with_tight_caps, term_
 import ./helpers { example, section_of }
 import ./model { Outcome, Term, name_of }
 import ./model_report { without_layout }
+import ./model_rules { rules_text }
 import ./parse { parse }
 import ./selection { select }
 
@@ -227,7 +228,7 @@ test "a budget that gets nothing doesn't put the blame on a cap that filled befo
 
 // The tests from here on are of generated terms.
 fn limits_in(term: Term) -> Map<Text, Limit> {
-  parsed = parse(term.text())
+  parsed = parse(rules_text(term))
   limits(parsed, select(parsed))
 }
 

@@ -1,4 +1,5 @@
 import ./generators { random_terms }
+import ./model_rules { rules_text }
 
 fn mistake_in(file: [u8]) -> Text {
   _ = parse(file) catch mistake { return "{mistake.line}: {mistake.message}" }
@@ -194,7 +195,7 @@ test "rules are refused just when a tag has no floor, at the first line that has
     for block in drawn.indexes() {
       var term = copy drawn
       term.nodes[block].tag_floors.clear()
-      text = term.text()
+      text = rules_text(term)
       mistake = mistake_in(text)
       if first_stray_tag(text) is some((line, tag)) {
         expect mistake.starts_with("{line}: ") and mistake.contains("`{tag}`")

@@ -1,6 +1,7 @@
 import ./allocate { allocate }
 import ./generators { random_term }
 import ./helpers { example, report_on }
+import ./model_rules { rules_text }
 import ./parse { parse }
 
 test "the pool shares its rest once more before it overflows" {
@@ -31,7 +32,7 @@ fn all_with_room(recipient: Recipient, account: Account) -> List<Text> {
 }
 
 test "nobody sends credits along a route while a project inside them has room" {
-  var parsed = parse(random_term(u64(each(0..2000))).text())
+  var parsed = parse(rules_text(random_term(u64(each(0..2000)))))
 
   // Only reserves are left, so that no fund can fill the room afterward.
   for edit fund in parsed.funds { fund.weights = Map() }

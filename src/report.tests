@@ -5,6 +5,7 @@ import ./helpers { example, report_on, section_of }
 import ./model { Term }
 import ./model_minimums
 import ./model_report { without_layout }
+import ./model_rules { rules_text }
 
 test "the awards are laid out as the rules nest" {
   text = `
@@ -314,7 +315,7 @@ test "someone who overflows isn't said to fill up, even on the largest pool" {
 fn check_every_section(term: Term) {
   ruling = model_minimums.rule_on(term)
   outcome = ruling.outcome
-  text = term.text()
+  text = rules_text(term)
   expect without_layout(section_of("Awards", text))[1..]
     == model_report.award_rows(term, outcome, ruling.left_out) + model_report.totals(term, outcome)
 
@@ -354,8 +355,8 @@ test "with caps that only just keep credits out, or don't, every section is the 
 // This doesn't use the model, which would share a mistake in the rule for cutting budgets.
 test "the unmet guarantees, their awards and their causes are the same without budgets" {
   term = term_with_budgets(u64(each(0..1000)))
-  expect section_of("Unmet guarantees", term.text())
-    == section_of("Unmet guarantees", Term { ..term, budgets: Map() }.text())
+  expect section_of("Unmet guarantees", rules_text(term))
+    == section_of("Unmet guarantees", rules_text(Term { ..term, budgets: Map() }))
 }
 
 test "Minimums comes after any unmet guarantees, and just before Rounds" {

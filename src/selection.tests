@@ -1,5 +1,6 @@
 import ./generators { term_with_minimums }
 import ./helpers { all_awards }
+import ./model_rules { rules_text }
 import ./parse { parse }
 
 // Every award below the pool's, and then those left out, earliest first.
@@ -96,6 +97,6 @@ test "leaving a project out doesn't hide or shrink a guarantee that a cap defeat
 }
 
 test "the unmet guarantees, their awards and their causes are the same without minimums" {
-  parsed = parse(term_with_minimums(u64(each(0..2000))).text())
+  parsed = parse(rules_text(term_with_minimums(u64(each(0..2000)))))
   expect select(parsed).allocation.shortfalls == allocate(parsed).shortfalls
 }

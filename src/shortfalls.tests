@@ -1,6 +1,7 @@
 import ./allocate { allocate }
 import ./generators { random_terms }
 import ./model { Term, name_of }
+import ./model_rules { rules_text }
 import ./parse { parse }
 
 test "each shortfall has the right figures and a real cause" (seed: u64) {
@@ -9,7 +10,7 @@ test "each shortfall has the right figures and a real cause" (seed: u64) {
 
 fn check_shortfalls(term: Term) {
   outcome = term.outcome()
-  for shortfall in allocate(parse(term.text())).shortfalls {
+  for shortfall in allocate(parse(rules_text(term))).shortfalls {
     node = term.indexes().first_where(i => name_of(i) == shortfall.name) else panic("it's a node")
     inside = term.indexes().filter(i => term.path(i).has(node))
     expect shortfall.guarantee == min(term.floor(node), term.asked(node))
