@@ -1,6 +1,7 @@
 import ./generators { random_term, term_with_floors, term_with_tight_caps, term_without_ties }
 import ./helpers { example, section_of }
 import ./model { Outcome, Term, name_of }
+import ./model_limits { chances_of, has_cut_floor, sources_reaching, without_caps }
 import ./model_report { without_layout }
 import ./model_rules { rules_text }
 import ./parse { parse }
@@ -247,20 +248,23 @@ test "every project that's short has a limit, and that limit is real" {
     request = node.request else continue
     expect found.has(name_of(project)) == (outcome.awards[project] < request)
     limit = found.get(name_of(project)) else continue
-    var sources = term.sources_reaching(outcome, project)
-    if term.has_cut_floor(outcome, project) { sources["pool"] = term.pool - term.total(outcome, 0) }
+    var sources = sources_reaching(term, outcome, project)
+    if has_cut_floor(term, outcome, project) {
+      sources["pool"] = term.pool - term.total(outcome, 0)
+    }
+
     match limit {
       :minimum(_) => panic("these terms have no minimums")
       :cap(owner, cap) => {
         group = capped_above(term, project, owner, cap)
         expect term.total(outcome, group) == cap
         expect term.sum_in(outcome.after_pool, group) == cap
-          or term.chances(outcome, project).any(awards => term.sum_in(awards, group) == cap)
+          or chances_of(term, outcome, project).any(awards => term.sum_in(awards, group) == cap)
       }
       :cap_with_overflow(owner, cap) => {
         group = capped_above(term, project, owner, cap)
         expect sources.has("pool")
-        expect term.chances(outcome, project).all(awards => term.sum_in(awards, group) < cap)
+        expect chances_of(term, outcome, project).all(awards => term.sum_in(awards, group) < cap)
         expect term.indexes()
           .any(i => term.nodes[i].route is not none and term.path(i)[1..].has(group))
         expect sources.all((_, left_over) => left_over == 0)
@@ -325,7 +329,7 @@ test "no cap is blamed where raising it wouldn't help, and a larger pool would" 
 fn check_blamed_caps(term: Term) {
   outcome = term.outcome()
   found = limits_in(term)
-  for project in term.projects().filter(i => term.sources_reaching(outcome, i).size == 1) {
+  for project in term.projects().filter(i => sources_reaching(term, outcome, i).size == 1) {
     limit = found.get(name_of(project)) else continue
     (:cap(owner, cap) | :cap_with_overflow(owner, cap)) = limit else continue
     raised = with_cap(term, capped_above(term, project, owner, cap), cap + 1_000_000)
@@ -363,8 +367,8 @@ test "no group's cap is blamed unless a cut floor, the pool or a fund with credi
     for project in term.projects() {
       some(:cap(owner, _) | :cap_with_overflow(owner, _)) =
         found.get(name_of(project)) else continue
-      if owner == name_of(project) or term.has_cut_floor(outcome, project) { continue }
-      sources = term.sources_reaching(outcome, project)
+      if owner == name_of(project) or has_cut_floor(term, outcome, project) { continue }
+      sources = sources_reaching(term, outcome, project)
       expect sources.has("pool") or term.funds().any(fund => {
         sources.has("f{fund}")
           and (outcome.set_aside[fund] > 0 or not outcome.spills_into(fund).is_empty())
@@ -380,7 +384,7 @@ test "a cap that overflow used up is only blamed if the group lets in more witho
   for project in term.projects() {
     some(:cap_with_overflow(owner, cap)) = found.get(name_of(project)) else continue
     group = capped_above(term, project, owner, cap)
-    expect term.without_caps(group).outcome().let_in(group) > cap
+    expect without_caps(term, group).outcome().let_in(group) > cap
   }
 }
 

@@ -170,13 +170,6 @@ pub fn Outcome.let_in(self, group: Int) -> Int {
   })
 }
 
-// The same term, with no cap on this group or inside it.
-pub fn Term.without_caps(self, group: Int) -> Term {
-  var changed = copy self
-  for i in @indexes().filter(i => @path(i).has(group)) { changed.nodes[i].cap = none }
-  changed
-}
-
 fn Outcome.share(edit self, occasion: Occasion, credits: Int, take parts: List<Part>) -> List<Int> {
   shares = share(credits, parts.map(part => part.weight), parts.map(part => part.limit))
   for at, edit part in parts { part.share = shares[at] }
@@ -215,7 +208,7 @@ fn Term.room(self, outcome: Outcome, node: Int, manner: Manner) -> Int {
 }
 
 // Returns how many of the credits were placed.
-fn Term.pour(self, edit outcome: Outcome, node: Int, credits: Int, stream: Stream) -> Int {
+pub fn Term.pour(self, edit outcome: Outcome, node: Int, credits: Int, stream: Stream) -> Int {
   manner: Manner = if stream is :pool { :with_routes } else { :by_weight }
   var placed = min(credits, @under_cap(outcome, node))
   if @nodes[node].request is some(request) {
@@ -451,62 +444,4 @@ pub fn Term.outcome(self) -> Outcome {
   }
 
   outcome
-}
-
-// Pours the pool's weighted shares again without the caps on and inside a group, to see whether it
-// lets in more.
-pub fn Term.kept_credits_out(self, outcome: Outcome, group: Int) -> Bool {
-  var again = Outcome {
-    ..outcome,
-    awards: outcome.after_floors,
-    funds: outcome.set_aside,
-    events: [],
-  }
-
-  _ = @without_caps(group).pour(edit again, 0, outcome.let_in(0), :pool)
-  again.let_in(group) > outcome.let_in(group)
-}
-
-// Whether credits that are poured into `start` can run down to the project inside it.
-fn Term.runs_down(self, start: Int, project: Int) -> Bool {
-  @path(project).all(node => node <= start or @nodes[node].weight > 0)
-}
-
-// The pool and funds that reach a project, from the top down, with what each one's recipients
-// didn't take.
-pub fn Term.sources_reaching(self, outcome: Outcome, project: Int) -> Map<Text, Int> {
-  var sources = Map<Text, Int>()
-  if @runs_down(0, project) { sources["pool"] = outcome.left_in_pool }
-  for start in @path(project).reversed() {
-    for fund, weight in @nodes[start].fund_weights {
-      if (weight else 0) > 0 and @runs_down(start, project) {
-        sources["f{fund}"] = outcome.left_over[fund]
-      }
-    }
-  }
-
-  sources
-}
-
-// Whether the project's own floor is unmet, or a group's that paid it anything.
-pub fn Term.has_cut_floor(self, outcome: Outcome, project: Int) -> Bool {
-  @path(project).any(owner => {
-    has_paid =
-      outcome.payments.any(paid => paid.project == project and paid.stream == :floor(owner))
-    (owner == project or has_paid) and @total(outcome, owner) < min(@floor(owner), @asked(owner))
-  })
-}
-
-// The awards as they stood after each pouring that could have reached the project: the pool's, and
-// each later one that had credits.
-pub fn Term.chances(self, outcome: Outcome, project: Int) -> List<List<Int>> {
-  sources = @sources_reaching(outcome, project)
-  var chances = List<List<Int>>()
-  if sources.has("pool") { chances.push(outcome.after_pool) }
-  for fund, awards in outcome.after_funds {
-    if sources.has(fund) { chances.push(awards) }
-  }
-
-  if sources.has("pool") and outcome.has_rest_of_pool { chances.push(outcome.awards) }
-  chances
 }

@@ -1,6 +1,7 @@
 // What the report should say about the model's outcome. Like the model, this calls none of the
 // program's code. Columns aren't lined up, so compare by `without_layout`.
 import ./model { Outcome, Part, Payment, Sharing, Term, name_of, times }
+import ./model_limits { held_back_by }
 import ./model_minimums { Ruling, furthest_short, is_short, minimum_of, needing_floor, without }
 
 pub fn without_layout(text: Str) -> List<Text> {
@@ -26,59 +27,6 @@ pub fn award_rows(term: Term, outcome: Outcome, left_out: [Int] = []) -> List<Te
       "{row} {held_back_by(term, outcome, left_out, i)}"
     }
   })
-}
-
-// The first limit that applies, in the order that NOTES.md gives.
-fn held_back_by(term: Term, outcome: Outcome, left_out: [Int], project: Int) -> Text {
-  if term.nodes[project].request == outcome.awards[project] { return "nothing" }
-  path = term.path(project)
-  chances = term.chances(outcome, project)
-  full = path.filter(i => chances.any(awards => term.nodes[i].cap == term.sum_in(awards, i)))
-  if term.nodes[project].cap == outcome.awards[project] { return cap_on(term, project) }
-
-  reaching = term.sources_reaching(outcome, project).keys()
-  if term.has_cut_floor(outcome, project) {
-    if path.first_where(i => term.nodes[i].cap == term.total(outcome, i)) is some(group) {
-      return cap_on(term, group)
-    }
-
-    funds = reaching.filter(name => name != "pool")
-    return "its share of pool{funds.map(name => " and {name}").join("")}"
-  }
-
-  if reaching.is_empty() {
-    return "the weight of 0 on n{path.filter(i => term.nodes[i].weight == 0)[0]}"
-  }
-
-  if full.first() is some(group) { return cap_on(term, group) }
-  if reaching.has("pool")
-      and not outcome.has_rest_of_pool
-      and path.first_where(
-        i => let_in_its_cap(term, outcome, i)
-          and not got_a_second_offer(term, outcome, i)
-          and without(term, left_out).kept_credits_out(outcome, i)
-      ) is some(group) {
-    return "{cap_on(term, group)}, part of which overflowed"
-  }
-
-  "its share of {reaching.join(" and ")}"
-}
-
-fn cap_on(term: Term, node: Int) -> Text {
-  cap = term.nodes[node].cap else panic("n{node} has a cap")
-  "the cap of {cap.with_commas()} on n{node}"
-}
-
-fn let_in_its_cap(term: Term, outcome: Outcome, group: Int) -> Bool {
-  outcome.events.any(event => {
-    :sharing(sharing) = event else return false
-    sharing.occasion == :pouring(group, :pool)
-      and term.nodes[group].cap == sharing.credits + sharing.parts.sum(part => part.had)
-  })
-}
-
-fn got_a_second_offer(term: Term, outcome: Outcome, group: Int) -> Bool {
-  outcome.payments.any(paid => paid.stream is :rest_of(start) and term.path(group).has(start))
 }
 
 pub fn totals(term: Term, outcome: Outcome) -> List<Text> {
