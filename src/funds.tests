@@ -69,7 +69,7 @@ test "a cap that a fund doesn't fill makes no difference to how it shares" {
 }
 
 // Puts each group's cap just above its exact shares, where only rounding could break it.
-fn with_tight_caps(take term: Term) -> Term {
+fn capped_just_above_shares(take term: Term) -> Term {
   groups = term.indexes()[1..].filter(i => term.nodes[i].request is none)
   for group in groups { term.nodes[group].cap = none }
   tiers = tiers_of(term)
@@ -94,8 +94,8 @@ test "a crowded fund's awards, limits and rounds are the slow model's" {
   term = each(
     drawn,
     Term { ..drawn, pool: 8 },
-    with_tight_caps(drawn),
-    with_tight_caps(with_equal_weights(drawn)),
+    capped_just_above_shares(drawn),
+    capped_just_above_shares(with_equal_weights(drawn)),
   )
   outcome = term.outcome()
   printed = without_layout(report_on(rules_text(term))).join("\n")
@@ -106,6 +106,6 @@ test "a crowded fund's awards, limits and rounds are the slow model's" {
 test "crowded terms fill several caps, and pass odd credits on" {
   terms = List.filled_by(1000, seed => crowded_term(u64(seed)))
   expect terms.any(term => report_on(rules_text(term)).count("to fill its cap") > 2)
-  tight = (terms + terms.map(with_equal_weights)).map(with_tight_caps)
+  tight = (terms + terms.map(with_equal_weights)).map(capped_just_above_shares)
   expect tight.count(term => report_on(rules_text(term)).contains("by the cap on")) > 10
 }
