@@ -23,8 +23,9 @@ import ./provenance {
   pour_keeps_to_paths, receipts_are_possible,
 }
 import ./reach {
-  fund_reaches_room, gains_make_no_room, is_dead_end, is_fund_from, no_true_room_is_no_room,
-  only_gains, reaches_room, routes_lead_to, routes_run_downhill, unchanged_only_gains,
+  fund_reaches_room, gains_add_up, gains_keep_guarantees, gains_make_no_room, is_dead_end,
+  is_fund_from, no_true_room_is_no_room, only_gains, reaches_room, routes_lead_to,
+  routes_run_downhill, unchanged_only_gains,
 }
 import ./rules { Fund, Recipient, Rules }
 import ./shortfalls { Shortfall, shortfalls }
@@ -141,7 +142,6 @@ pub fn allocate(rules: Rules) -> Allocation {
   // The floors have been paid already, so that a budget can't cost anyone a guarantee.
   after_budgets = set_aside_budgets(rules.funds, after_floors, edit books)
   after_weights = pour(rules.top, edit top, after_budgets, :pool, edit books)
-  proof gains_keep_floor_shares(rules.top, floored, top, rules.credits)
   spec var funded: List<Stage> = [Stage { top, books }]
   spec poured = funded[0]
   proof held_budgets_keep_earmarks(rules, poured, after_floors)
@@ -165,12 +165,12 @@ pub fn allocate(rules: Rules) -> Allocation {
       and identical(funded[0], poured)
       and identical(funded[k], Stage { top, books })
     invariant are_funds_emptied(rules, funded)
-    invariant has_floor_shares(rules.top, top, rules.credits)
+    invariant only_gains(rules.top, floored, top)
     invariant keeps_earmarks(rules, top, books)
 
     empty_fund(fund, rules.top, edit top, edit books)
     proof dead_ends_stay_so(rules, funded[k].top, top)
-    proof gains_keep_floor_shares(rules.top, funded[k].top, top, rules.credits)
+    proof gains_add_up(rules.top, floored, funded[k].top, top)
     proof fund_keeps_earmarks(rules, k, funded[k], Stage { top, books })
     spec funded += [Stage { top, books }]
   }
@@ -178,9 +178,15 @@ pub fn allocate(rules: Rules) -> Allocation {
   unwanted = pour_rest_of_pool(rules.top, edit top, after_weights, edit books)
   books.deposit(rules.top.name, unwanted)
   proof dead_ends_stay_so(rules, funded[rules.funds.size].top, top)
-  proof gains_keep_floor_shares(rules.top, funded[rules.funds.size].top, top, rules.credits)
   proof rest_keeps_earmarks(rules, funded[rules.funds.size], Stage { top, books }, after_weights)
   proof steps_give_possible_receipts(rules, Stages { start, floored, funded }, Stage { top, books })
+
+  // Nothing that the floors paid has been taken back.
+  proof gains_add_up(rules.top, floored, funded[rules.funds.size].top, top)
+  proof gains_keep_floor_shares(rules.top, floored, top, rules.credits)
+  prove if meets_guarantees(rules.top, floored) { meets_guarantees(rules.top, top) } by {
+    gains_keep_guarantees(rules.top, floored, top)
+  }
 
   Allocation { shortfalls: shortfalls(rules.top, top), top, books, rest_of_pool: after_weights }
 }

@@ -16,7 +16,7 @@ import ./guarantees {
 import ./history { Bidder, Completion, Source }
 import ./pour { brim_at, pour, tree_size }
 import ./provenance { reaches_member, still_keeps }
-import ./reach { gains_add_up, only_gains, unchanged_only_gains }
+import ./reach { gains_add_up, gains_keep_guarantees, only_gains, unchanged_only_gains }
 import ./rules { Fund, Recipient }
 
 // The most that the requests and caps at or inside this recipient let it have.

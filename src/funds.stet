@@ -9,7 +9,6 @@ import ./fund_flow {
   Payout, are_in_order, is_delivered, is_emptied, is_listed, is_paid_out, stands_for, takes_no_more,
 }
 import ./fund_rounds
-import ./guarantees { meets_guarantees, members_only_gain }
 import ./history { Source }
 import ./levels { Claimant, can_fill }
 import ./portions { Portion, apportion, fits }
@@ -22,7 +21,6 @@ pub fn empty_fund(fund: Fund, top: Recipient, edit account: Account, edit books:
   proved require obeys(top, account)
   claim obeys(top, account) and account.award >= old account.award
   claim account.award + books.total_unspent() == old account.award + (old books).total_unspent()
-  claim if meets_guarantees(top, old account) { meets_guarantees(top, account) }
   claim is_emptied(fund, top, old account, account, old books, books)
   claim only_gains(top, old account, account)
 
@@ -103,7 +101,6 @@ fn deliver(
   claim is_delivered(fund, recipient, old account, account, claimant, portion)
   claim only_gains(recipient, old account, account)
   claim if portion.credits == claimant.room { takes_no_more(fund, recipient, account) }
-  claim if meets_guarantees(recipient, old account) { meets_guarantees(recipient, account) }
 
   if fund.weights.has(recipient.name) {
     proof no_true_room_is_no_room(recipient, account, :fund(fund.name))
@@ -125,7 +122,6 @@ fn deliver(
         and (is_listed(claimant.members[..k], i) or account.members[i] == (old account).members[i])
     }
 
-    invariant members_only_gain(recipient, old account, account)
     invariant every j in 0..k {
       i = claimant.members[j].position
       is_delivered(

@@ -38,15 +38,6 @@ pub spec fn pay_guarantees_alike(recipient: Recipient, one: Account, other: Acco
     }
 }
 
-// Every member whose guarantees were met still has them met.
-pub spec fn members_only_gain(group: Recipient, before: Account, after: Account) -> Bool {
-  before.members.size == group.members.size
-    and after.members.size == group.members.size
-    and every i, member in group.members {
-      if meets_guarantees(member, before.members[i]) { meets_guarantees(member, after.members[i]) }
-    }
-}
-
 // The most that the requests and caps allow.
 pub spec fn most(recipient: Recipient) -> Int {
   claim 0 <= result <= min(asked_for(recipient), max_credits)

@@ -6,7 +6,6 @@ import ./flow {
   is_poured, members_use_up_room, room_is_members_room, room_is_the_same, room_with, true_bids,
   true_room, uses_up_room,
 }
-import ./guarantees { meets_guarantees, members_only_gain }
 import ./history { Bidder, Brim, Source }
 import ./pool_flow {
   is_pool_poured, kept, kept_by_members, overflow_into, overflow_of_members, pouring_exists,
@@ -42,9 +41,16 @@ pub fn pour(
   edit books: Books,
 ) -> Credits {
   proved require obeys(recipient, account)
+
+  // The rules. Requests and caps hold, and each award is the one that the README gives.
   claim obeys(recipient, account)
   claim follows_the_rules(recipient, old account, account, offered, source)
 
+  // No credit is lost, and no award goes down, so a guarantee that's met stays met.
+  claim is_accounted_for(offered - result, old account, account, old books, books)
+  claim only_gains(recipient, old account, account)
+
+  // Only the pool's weighted shares overflow, and each fund gets just what its routes carry.
   claim if source is not :pool { identical(books.unspent, old books.unspent) }
   claim if source is :pool {
     every fund: Text {
@@ -53,24 +59,24 @@ pub fn pour(
     }
   }
 
-  // Room is true: a recipient takes all of an offer that fits in it, and no more.
+  // The rest are stepping stones for the proofs. A recipient takes all of an offer that fits in its
+  // room, so its group gets nothing back after dividing by room.
   claim offered - result == min(offered, true_room(recipient, old account, source))
-  claim if source is not :pool and offered >= true_room(recipient, old account, source) {
-    account.award == max_credits or not reaches_room(recipient, account)
-  }
 
+  // What it keeps of the pool, and the room that's then left, settle how much a sender above it
+  // shares again, and so how much overflows.
   claim if source is :pool {
     account.award == old account.award + kept(recipient, old account, offered)
   }
 
   claim uses_up_room(recipient, old account, account)
-  claim only_gains(recipient, old account, account)
-  claim is_accounted_for(offered - result, old account, account, old books, books)
-  claim if meets_guarantees(recipient, old account) { meets_guarantees(recipient, account) }
 
-  // A floor loses nothing to overflow.
-  claim if source is not :pool { account.award == old account.award + offered - result }
-  claim members_only_gain(recipient, old account, account)
+  // Without routes, an offer of all its room fills it. That's why no credit is sent on or left
+  // unspent while a project could take it.
+  claim if source is not :pool and offered >= true_room(recipient, old account, source) {
+    account.award == max_credits or not reaches_room(recipient, account)
+  }
+
   decreases (Int(source is :pool), tree_size(recipient), 1)
 
   proof unchanged_only_gains(recipient, account)
@@ -127,12 +133,16 @@ fn pour_into_members(
 ) -> Credits {
   proved require obeys(group, account) and group.kind is not :project(_)
   proved require offered <= headroom(group, account)
+
+  // These are the members' part of `pour`'s claims, in the same order.
   claim obeys(group, account)
   claim every i, member in group.members {
     share = fair_share(offered, true_bids(group, old account, source), i)
     follows_the_rules(member, (old account).members[i], account.members[i], share, source)
   }
 
+  claim is_accounted_for(offered - result, old account, account, old books, books)
+  claim only_gains(group, old account, account)
   claim if source is not :pool { identical(books.unspent, old books.unspent) }
   claim if source is :pool {
     every fund: Text {
@@ -143,6 +153,12 @@ fn pour_into_members(
   }
 
   claim offered - result == min(offered, total_room(true_bids(group, old account, source)))
+  claim if source is :pool {
+    account.award
+      == old account.award + kept_by_members(group, old account, offered, group.members.size)
+  }
+
+  claim uses_up_room(group, old account, account)
   spec fills_all =
     source is not :pool and offered >= total_room(true_bids(group, old account, source))
   claim if fills_all and account.award < max_credits {
@@ -151,17 +167,6 @@ fn pour_into_members(
     }
   }
 
-  claim if source is :pool {
-    account.award
-      == old account.award + kept_by_members(group, old account, offered, group.members.size)
-  }
-
-  claim uses_up_room(group, old account, account)
-  claim only_gains(group, old account, account)
-  claim is_accounted_for(offered - result, old account, account, old books, books)
-  claim if meets_guarantees(group, old account) { meets_guarantees(group, account) }
-  claim if source is not :pool { account.award == old account.award + offered - result }
-  claim members_only_gain(group, old account, account)
   decreases (Int(source is :pool), tree_size(group), 0)
 
   shares =

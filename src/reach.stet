@@ -5,6 +5,7 @@ part proofs/reach
 import ./account { Account, obeys }
 import ./divide { max_credits }
 import ./flow { room_with }
+import ./guarantees { meets_guarantees }
 import ./history { Source }
 import ./rules { Fund, Recipient, Rules }
 

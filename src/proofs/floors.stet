@@ -155,15 +155,6 @@ proof fn stages_keep_to_paths(
   floor_keeps_to_paths(source, funds, recipient, first, after, from_above, rest, recipient.name)
 }
 
-proof fn gains_keep_guarantees(recipient: Recipient, before: Account, after: Account) {
-  require meets_guarantees(recipient, before) and only_gains(recipient, before, after)
-  claim meets_guarantees(recipient, after)
-
-  prove every i, member in recipient.members { meets_guarantees(member, after.members[i]) } by {
-    gains_keep_guarantees(member, before.members[i], after.members[i])
-  }
-}
-
 pub proof fn gains_keep_floor_shares(
   recipient: Recipient,
   before: Account,

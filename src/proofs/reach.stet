@@ -22,6 +22,16 @@ pub proof fn gains_add_up(recipient: Recipient, before: Account, between: Accoun
   }
 }
 
+// So whatever pours credits only has to claim `only_gains`.
+pub proof fn gains_keep_guarantees(recipient: Recipient, before: Account, after: Account) {
+  require meets_guarantees(recipient, before) and only_gains(recipient, before, after)
+  claim meets_guarantees(recipient, after)
+
+  prove every i, member in recipient.members { meets_guarantees(member, after.members[i]) } by {
+    gains_keep_guarantees(member, before.members[i], after.members[i])
+  }
+}
+
 pub proof fn gains_make_no_room(fund: Fund, recipient: Recipient, before: Account, after: Account) {
   require only_gains(recipient, before, after)
   claim has_no_new_room(fund, recipient, before, after)
