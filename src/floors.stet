@@ -3,15 +3,14 @@ part proofs/floors
 
 import ./account { Account, headroom, obeys }
 import ./books { Books, is_accounted_for }
-import ./divide { Bid, Credits, fair_share, total_room }
+import ./divide { Bid, Credits, fair_share }
 import ./floor_flow {
   are_weighted_full, completing_bids, floor_keeps_to_paths, is_completed, is_floor_poured,
   pour_keeps_weights_first, puts_weights_first, steps_exist,
 }
 import ./flow { allowance }
 import ./guarantees {
-  award_is_within_most, guarantees_fit, least, meets_guarantees, most, promised,
-  pay_guarantees_alike,
+  award_is_within_most, guarantees_fit, least, meets_guarantees, most, pay_guarantees_alike,
 }
 import ./history { Bidder, Completion, Source }
 import ./pour { brim_at, pour, tree_size }
@@ -86,13 +85,13 @@ spec fn are_paid_in(
   after: Account,
   offered: Int,
 ) -> Bool {
-  budget = min(offered, min(least(recipient), allowance(recipient, before)))
-  rest = before.award + budget - stages.with_members.award
+  payable = min(offered, min(least(recipient), allowance(recipient, before)))
+  rest = before.award + payable - stages.with_members.award
   only_members_change(recipient, before, stages.with_members)
     and stages.members.size == recipient.members.size
     and is_floor_poured(recipient, stages.with_members, after, rest, recipient.name)
     and every i in 0..recipient.members.size {
-      share = share_by_need(recipient, budget, i)
+      share = share_by_need(recipient, payable, i)
       are_paid_in(
         stages.members[i],
         recipient.members[i],
@@ -118,28 +117,28 @@ spec fn needs_of(group: Recipient) -> [Bid] {
   group.members.map(member => Bid { weight: least(member), limit: least(member) })
 }
 
-spec fn share_by_need(group: Recipient, budget: Int, member: Int) -> Int {
-  fair_share(min(budget, group.members.sum(each => least(each))), needs_of(group), member)
+spec fn share_by_need(group: Recipient, payable: Int, member: Int) -> Int {
+  fair_share(min(payable, group.members.sum(each => least(each))), needs_of(group), member)
 }
 
-spec fn shares_by_need(group: Recipient, budget: Int) -> [Int] {
-  range_list(0, group.members.size).map(i => share_by_need(group, budget, i))
+spec fn shares_by_need(group: Recipient, payable: Int) -> [Int] {
+  range_list(0, group.members.size).map(i => share_by_need(group, payable, i))
 }
 
-// The members' shares are within their needs, and use up the budget unless they meet them all.
-spec fn is_divided_in_full(group: Recipient, budget: Int) -> Bool {
-  shares_by_need(group, budget).sum() == min(budget, group.members.sum(member => least(member)))
-    and every i, member in group.members { share_by_need(group, budget, i) <= least(member) }
+// The members' shares are within their needs, and use up what's payable unless they meet them all.
+spec fn is_divided_in_full(group: Recipient, payable: Int) -> Bool {
+  shares_by_need(group, payable).sum() == min(payable, group.members.sum(member => least(member)))
+    and every i, member in group.members { share_by_need(group, payable, i) <= least(member) }
 }
 
 // Everyone at or inside the recipient has at least their share of what's offered for floors.
 pub spec fn has_floor_shares(recipient: Recipient, account: Account, offered: Int) -> Bool {
-  budget = min(offered, least(recipient))
+  payable = min(offered, least(recipient))
   account.members.size == recipient.members.size
-    and account.award >= budget
-    and is_divided_in_full(recipient, budget)
+    and account.award >= payable
+    and is_divided_in_full(recipient, payable)
     and every i, member in recipient.members {
-      has_floor_shares(member, account.members[i], share_by_need(recipient, budget, i))
+      has_floor_shares(member, account.members[i], share_by_need(recipient, payable, i))
     }
 }
 
@@ -167,22 +166,22 @@ pub fn pay_floors(
 
   spec can_pay_all =
     account.award == 0 and guarantees_fit(recipient) and offered >= least(recipient)
-  budget = min(offered, min(need(recipient), headroom(recipient, account)))
-  var unpaid = budget
+  payable = min(offered, min(need(recipient), headroom(recipient, account)))
+  var unpaid = payable
   if recipient.kind is not :project(_) {
     bidders = recipient.members.map(member => need_bidder(member))
     prove bidders.map(bidder => bidder.bid) == needs_of(recipient)
-    for_members = min(budget, bidders.sum(bidder => bidder.bid.limit))
+    for_members = min(payable, bidders.sum(bidder => bidder.bid.limit))
     shares = books.history.share(recipient.name, :guarantees, for_members, bidders)
-    prove for_members == min(budget, recipient.members.sum(member => least(member)))
-    prove shares == shares_by_need(recipient, budget)
-    prove is_divided_in_full(recipient, budget)
+    prove for_members == min(payable, recipient.members.sum(member => least(member)))
+    prove shares == shares_by_need(recipient, payable)
+    prove is_divided_in_full(recipient, payable)
     prove if can_pay_all {
       every i, member in recipient.members { shares[i] == least(member) }
     }
 
     for i, member in recipient.members {
-      invariant account.award + unpaid == old account.award + budget
+      invariant account.award + unpaid == old account.award + payable
       invariant if can_pay_all {
         every j in 0..i { meets_guarantees(recipient.members[j], account.members[j]) }
       }
@@ -218,8 +217,8 @@ pub fn pay_floors(
       }
 
       invariant identical(books.unspent, old books.unspent)
-      invariant obeys(recipient, account) and unpaid >= budget - shares[..i].sum()
-      invariant is_accounted_for(budget - unpaid, old account, account, old books, books)
+      invariant obeys(recipient, account) and unpaid >= payable - shares[..i].sum()
+      invariant is_accounted_for(payable - unpaid, old account, account, old books, books)
 
       before = account.members[i].award
       unpaid -= shares[i] - pay_floors(member, edit account.members[i], shares[i], edit books)
@@ -237,17 +236,17 @@ pub fn pay_floors(
     gains_keep_guarantees(member, with_members.members[i], account.members[i])
   }
 
-  proof stages_exist(recipient, old account, with_members, account, offered, budget)
+  proof stages_exist(recipient, old account, with_members, account, offered, payable)
   prove every i, member in recipient.members {
     if old account.award == 0 {
-      has_floor_shares(member, account.members[i], share_by_need(recipient, budget, i))
+      has_floor_shares(member, account.members[i], share_by_need(recipient, payable, i))
     }
   } by {
-    share = share_by_need(recipient, budget, i)
+    share = share_by_need(recipient, payable, i)
     gains_keep_floor_shares(member, with_members.members[i], account.members[i], share)
   }
 
-  offered - budget + unpaid
+  offered - payable + unpaid
 }
 
 fn need_bidder(member: Recipient) -> Bidder {

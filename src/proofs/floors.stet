@@ -6,24 +6,24 @@ proof fn stages_exist(
   with_members: Account,
   after: Account,
   offered: Int,
-  budget: Int,
+  payable: Int,
 ) {
-  require budget == min(offered, min(least(recipient), allowance(recipient, before)))
+  require payable == min(offered, min(least(recipient), allowance(recipient, before)))
   require only_members_change(recipient, before, with_members)
   require is_floor_poured(
     recipient,
     with_members,
     after,
-    before.award + budget - with_members.award,
+    before.award + payable - with_members.award,
     recipient.name,
   )
-  require each_member_is_paid(recipient, before, with_members, budget)
+  require each_member_is_paid(recipient, before, with_members, payable)
   claim are_floors_paid(recipient, before, after, offered)
 
   count = recipient.members.size
-  members_stages_exist(recipient, before, with_members, budget, count)
+  members_stages_exist(recipient, before, with_members, payable, count)
   prove every found: Stages {
-    if covers_members(found, recipient, before, with_members, budget, count) {
+    if covers_members(found, recipient, before, with_members, payable, count) {
       are_floors_paid(recipient, before, after, offered)
     }
   } by {
@@ -36,11 +36,11 @@ spec fn each_member_is_paid(
   group: Recipient,
   before: Account,
   after: Account,
-  budget: Int,
+  payable: Int,
 ) -> Bool {
   before.members.size == after.members.size == group.members.size
     and every i, member in group.members {
-      are_floors_paid(member, before.members[i], after.members[i], share_by_need(group, budget, i))
+      are_floors_paid(member, before.members[i], after.members[i], share_by_need(group, payable, i))
     }
 }
 
@@ -49,13 +49,13 @@ spec fn covers_members(
   group: Recipient,
   before: Account,
   after: Account,
-  budget: Int,
+  payable: Int,
   count: Int,
 ) -> Bool {
   stages.members.size == count <= group.members.size
     and before.members.size == after.members.size == group.members.size
     and every i in 0..count {
-      share = share_by_need(group, budget, i)
+      share = share_by_need(group, payable, i)
       are_paid_in(stages.members[i], group.members[i], before.members[i], after.members[i], share)
     }
 }
@@ -65,34 +65,34 @@ proof fn members_stages_exist(
   group: Recipient,
   before: Account,
   after: Account,
-  budget: Int,
+  payable: Int,
   count: Int,
 ) {
-  require each_member_is_paid(group, before, after, budget) and 0 <= count <= group.members.size
-  claim any stages: Stages { covers_members(stages, group, before, after, budget, count) }
+  require each_member_is_paid(group, before, after, payable) and 0 <= count <= group.members.size
+  claim any stages: Stages { covers_members(stages, group, before, after, payable, count) }
 
   if count == 0 {
     empty = Stages { with_members: after, members: [] }
-    prove covers_members(empty, group, before, after, budget, count)
+    prove covers_members(empty, group, before, after, payable, count)
     return
   }
 
   last = count - 1
-  share = share_by_need(group, budget, last)
-  members_stages_exist(group, before, after, budget, last)
+  share = share_by_need(group, payable, last)
+  members_stages_exist(group, before, after, payable, last)
   prove are_floors_paid(group.members[last], before.members[last], after.members[last], share)
   prove every earlier: Stages {
-    if covers_members(earlier, group, before, after, budget, last) {
-      any stages: Stages { covers_members(stages, group, before, after, budget, count) }
+    if covers_members(earlier, group, before, after, payable, last) {
+      any stages: Stages { covers_members(stages, group, before, after, payable, count) }
     }
   } by {
     prove every next: Stages {
       if are_paid_in(next, group.members[last], before.members[last], after.members[last], share) {
-        any stages: Stages { covers_members(stages, group, before, after, budget, count) }
+        any stages: Stages { covers_members(stages, group, before, after, payable, count) }
       }
     } by {
       longer = Stages { ..earlier, members: earlier.members + [next] }
-      prove covers_members(longer, group, before, after, budget, count)
+      prove covers_members(longer, group, before, after, payable, count)
     }
   }
 }
@@ -131,14 +131,14 @@ proof fn stages_keep_to_paths(
   require are_paid_in(stages, recipient, before, after, offered)
   claim still_keeps(source, funds, recipient, before, after, from_above)
 
-  budget = min(offered, min(least(recipient), allowance(recipient, before)))
+  payable = min(offered, min(least(recipient), allowance(recipient, before)))
   first = stages.with_members
   prove every i, member in recipient.members {
     is_reached = reaches_member(source, funds, recipient, member, from_above)
     still_keeps(source, funds, member, before.members[i], first.members[i], is_reached)
   } by {
     is_reached = reaches_member(source, funds, recipient, member, from_above)
-    share = share_by_need(recipient, budget, i)
+    share = share_by_need(recipient, payable, i)
     stages_keep_to_paths(
       source,
       funds,
@@ -151,7 +151,7 @@ proof fn stages_keep_to_paths(
     )
   }
 
-  rest = before.award + budget - first.award
+  rest = before.award + payable - first.award
   floor_keeps_to_paths(source, funds, recipient, first, after, from_above, rest, recipient.name)
 }
 
@@ -164,15 +164,15 @@ pub proof fn gains_keep_floor_shares(
   require has_floor_shares(recipient, before, offered) and only_gains(recipient, before, after)
   claim has_floor_shares(recipient, after, offered)
 
-  budget = min(offered, least(recipient))
+  payable = min(offered, least(recipient))
   prove every i, member in recipient.members {
-    has_floor_shares(member, after.members[i], share_by_need(recipient, budget, i))
+    has_floor_shares(member, after.members[i], share_by_need(recipient, payable, i))
   } by {
     gains_keep_floor_shares(
       member,
       before.members[i],
       after.members[i],
-      share_by_need(recipient, budget, i),
+      share_by_need(recipient, payable, i),
     )
   }
 }
@@ -192,7 +192,7 @@ pub proof fn floor_shares_decide_guarantees(
 
   award_is_within_most(recipient, one)
   award_is_within_most(recipient, other)
-  budget = min(offered, least(recipient))
+  payable = min(offered, least(recipient))
   prove every i, member in recipient.members {
     pay_guarantees_alike(member, one.members[i], other.members[i])
   } by {
@@ -202,7 +202,7 @@ pub proof fn floor_shares_decide_guarantees(
       member,
       one.members[i],
       other.members[i],
-      share_by_need(recipient, budget, i),
+      share_by_need(recipient, payable, i),
     )
   }
 }
@@ -247,19 +247,19 @@ pub proof fn same_needs_give_same_shares(
   require has_same_needs(one, other) and has_floor_shares(one, account, offered)
   claim has_floor_shares(other, account, offered)
 
-  budget = min(offered, least(one))
+  payable = min(offered, least(one))
   prove every i, member in one.members { least(member) == least(other.members[i]) }
   prove needs_of(one) == needs_of(other)
   prove one.members.sum(member => least(member)) == other.members.sum(member => least(member))
-  prove shares_by_need(one, budget) == shares_by_need(other, budget)
+  prove shares_by_need(one, payable) == shares_by_need(other, payable)
   prove every i, member in other.members {
-    has_floor_shares(member, account.members[i], share_by_need(other, budget, i))
+    has_floor_shares(member, account.members[i], share_by_need(other, payable, i))
   } by {
     same_needs_give_same_shares(
       one.members[i],
       member,
       account.members[i],
-      share_by_need(one, budget, i),
+      share_by_need(one, payable, i),
     )
   }
 }
