@@ -11,8 +11,8 @@ import ./reach { only_gains }
 import ./rules { Fund, Recipient }
 
 // For each of the last two steps, the account that it starts from and its members' own steps.
-spec data Steps { second: Step, third: Step }
-spec data Step { start: Account, members: List<Steps> }
+spec data FloorSteps { second: FloorStep, third: FloorStep }
+spec data FloorStep { start: Account, members: List<FloorSteps> }
 
 pub spec fn is_floor_poured(
   recipient: Recipient,
@@ -21,14 +21,14 @@ pub spec fn is_floor_poured(
   offered: Int,
   owner: Text,
 ) -> Bool {
-  any steps: Steps {
+  any steps: FloorSteps {
     is_poured_in(steps, recipient, before, after, offered, owner)
   }
 }
 
 // The README's three steps, each of which shares what the one before it left.
 spec fn is_poured_in(
-  steps: Steps,
+  steps: FloorSteps,
   recipient: Recipient,
   before: Account,
   after: Account,
@@ -44,7 +44,7 @@ spec fn is_poured_in(
 // Each member gets its fair share of what the group lacks of its goal, and shares that by all three
 // steps.
 spec fn is_completed_in(
-  step: Step,
+  step: FloorStep,
   group: Recipient,
   after: Account,
   goal: Int,

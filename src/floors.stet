@@ -65,7 +65,7 @@ fn bounds(recipient: Recipient) -> Bounds {
 }
 
 // The states that an account passes through while its floors are paid.
-spec data Stages { with_members: Account, members: List<Stages> }
+spec data FloorStages { with_members: Account, members: List<FloorStages> }
 
 pub spec fn are_floors_paid(
   recipient: Recipient,
@@ -73,13 +73,13 @@ pub spec fn are_floors_paid(
   after: Account,
   offered: Int,
 ) -> Bool {
-  any stages: Stages { are_paid_in(stages, recipient, before, after, offered) }
+  any stages: FloorStages { are_paid_in(stages, recipient, before, after, offered) }
 }
 
 // The members' floors are paid first. The rest of the recipient's own is then poured into it under
 // its name.
 spec fn are_paid_in(
-  stages: Stages,
+  stages: FloorStages,
   recipient: Recipient,
   before: Account,
   after: Account,

@@ -8,7 +8,7 @@ import ./flow { allowance, is_poured, is_rest_poured, room_to_use, true_bids }
 import ./rules { Recipient }
 
 // `shared` is a group's account once its members have had their shares.
-pub spec data Pouring { shared: Account, members: List<Pouring> }
+pub spec data PoolStages { shared: Account, members: List<PoolStages> }
 
 pub spec fn is_pool_poured(
   recipient: Recipient,
@@ -16,13 +16,13 @@ pub spec fn is_pool_poured(
   after: Account,
   offered: Int,
 ) -> Bool {
-  any pouring: Pouring { is_poured_by(pouring, recipient, before, after, offered) }
+  any stages: PoolStages { is_poured_by(stages, recipient, before, after, offered) }
 }
 
 // A group pours each member's fair share into it. If it has a route, it then pours what it would
 // send into itself once more.
 pub spec fn is_poured_by(
-  pouring: Pouring,
+  stages: PoolStages,
   recipient: Recipient,
   before: Account,
   after: Account,
@@ -32,15 +32,15 @@ pub spec fn is_poured_by(
     return is_poured(recipient, before, after, offered, :pool)
   }
 
-  shared = pouring.shared
+  shared = stages.shared
   rest = unplaced(recipient, before, offered)
-  before.members.size == shared.members.size == pouring.members.size == recipient.members.size
+  before.members.size == shared.members.size == stages.members.size == recipient.members.size
     and shared.award == shared.members.sum(member => member.award)
     and is_shared_again(recipient, shared, after, rest)
     and every i in 0..recipient.members.size {
       share = pool_share(recipient, before, min(offered, allowance(recipient, before)), i)
       is_poured_by(
-        pouring.members[i],
+        stages.members[i],
         recipient.members[i],
         before.members[i],
         shared.members[i],

@@ -8,7 +8,7 @@ import ./flow {
 }
 import ./history { Bidder, Brim, Source }
 import ./pool_flow {
-  is_pool_poured, kept, kept_by_members, overflow_into, overflow_of_members, pouring_exists,
+  is_pool_poured, kept, kept_by_members, overflow_into, overflow_of_members, pool_stages_exist,
 }
 import ./reach {
   gains_add_up, no_true_room_is_no_room, only_gains, reaches_room, unchanged_only_gains,
@@ -80,7 +80,7 @@ pub fn pour(
   decreases (Int(source is :pool), tree_size(recipient), 1)
 
   proof unchanged_only_gains(recipient, account)
-  proof pouring_exists(recipient, account, account, account, 0)
+  proof pool_stages_exist(recipient, account, account, account, 0)
   if offered == 0 { return 0 }
   let_in = min(offered, headroom(recipient, account))
   var unused = offered - let_in
@@ -103,7 +103,7 @@ pub fn pour(
   }
 
   prove if source is :pool { is_pool_poured(recipient, old account, account, offered) } by {
-    pouring_exists(recipient, old account, shared, account, offered)
+    pool_stages_exist(recipient, old account, shared, account, offered)
   }
 
   fund = route else return unused

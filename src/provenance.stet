@@ -8,7 +8,7 @@ import ./flow { allowance, is_poured, true_bids }
 import ./fund_flow { is_delivered, stands_for }
 import ./history { Source }
 import ./levels { Claimant }
-import ./pool_flow { Pouring, is_pool_poured, is_poured_by, pool_share, unplaced }
+import ./pool_flow { PoolStages, is_pool_poured, is_poured_by, pool_share, unplaced }
 import ./portions { Portion, fits }
 import ./rules { Fund, Recipient, Rules }
 

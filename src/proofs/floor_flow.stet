@@ -43,17 +43,17 @@ pub proof fn steps_exist(
 
   step_exists(recipient, first, second, goal, owner, :by_weight)
   step_exists(recipient, second, after, goal, owner, :equally)
-  prove every one: Step {
+  prove every one: FloorStep {
     if one.start == first and is_completed_in(one, recipient, second, goal, owner, :by_weight) {
       is_floor_poured(recipient, before, after, offered, owner)
     }
   } by {
-    prove every other: Step {
+    prove every other: FloorStep {
       if other.start == second and is_completed_in(other, recipient, after, goal, owner, :equally) {
         is_floor_poured(recipient, before, after, offered, owner)
       }
     } by {
-      steps = Steps { second: one, third: other }
+      steps = FloorSteps { second: one, third: other }
       prove is_poured_in(steps, recipient, before, after, offered, owner)
     }
   }
@@ -68,14 +68,14 @@ proof fn step_exists(
   how: Completion,
 ) {
   require is_completed(group, before, after, goal - before.award, owner, how)
-  claim any step: Step {
+  claim any step: FloorStep {
     step.start == before and is_completed_in(step, group, after, goal, owner, how)
   }
 
   offered = goal - before.award
   bids = completing_bids(group, before, how)
   if offered <= 0 or total_room(bids) == 0 {
-    prove is_completed_in(Step { start: before, members: [] }, group, after, goal, owner, how)
+    prove is_completed_in(FloorStep { start: before, members: [] }, group, after, goal, owner, how)
     return
   }
 
@@ -83,7 +83,7 @@ proof fn step_exists(
 }
 
 spec fn covers_members(
-  step: Step,
+  step: FloorStep,
   group: Recipient,
   before: Account,
   after: Account,
@@ -130,12 +130,12 @@ proof fn members_steps_exist(
     )
   }
 
-  claim any step: Step {
+  claim any step: FloorStep {
     covers_members(step, group, before, after, offered, bids, owner, count)
   }
 
   if count == 0 {
-    empty = Step { start: before, members: [] }
+    empty = FloorStep { start: before, members: [] }
     prove covers_members(empty, group, before, after, offered, bids, owner, 0)
     return
   }
@@ -145,21 +145,21 @@ proof fn members_steps_exist(
   share = fair_share(offered, bids, last)
   members_steps_exist(group, before, after, offered, bids, owner, last)
   prove is_floor_poured(member, before.members[last], after.members[last], share, owner)
-  prove every earlier: Step {
+  prove every earlier: FloorStep {
     if covers_members(earlier, group, before, after, offered, bids, owner, last) {
-      any step: Step {
+      any step: FloorStep {
         covers_members(step, group, before, after, offered, bids, owner, count)
       }
     }
   } by {
-    prove every next: Steps {
+    prove every next: FloorSteps {
       if is_poured_in(next, member, before.members[last], after.members[last], share, owner) {
-        any step: Step {
+        any step: FloorStep {
           covers_members(step, group, before, after, offered, bids, owner, count)
         }
       }
     } by {
-      longer = Step { ..earlier, members: earlier.members + [next] }
+      longer = FloorStep { ..earlier, members: earlier.members + [next] }
       prove covers_members(longer, group, before, after, offered, bids, owner, count)
     }
   }
@@ -198,7 +198,7 @@ pub proof fn floor_keeps_to_paths(
   require source != :floor(owner) or from_above or enters_at(source, funds, recipient)
   claim still_keeps(source, funds, recipient, before, after, from_above)
 
-  prove every steps: Steps {
+  prove every steps: FloorSteps {
     if is_poured_in(steps, recipient, before, after, offered, owner) {
       still_keeps(source, funds, recipient, before, after, from_above)
     }
@@ -216,14 +216,14 @@ proof fn steps_keep_to_paths(
   from_above: Bool,
   offered: Int,
   owner: Text,
-  steps: Steps,
+  steps: FloorSteps,
 ) {
   require is_poured_in(steps, recipient, before, after, offered, owner)
   require source != :floor(owner) or from_above or enters_at(source, funds, recipient)
   claim still_keeps(source, funds, recipient, before, after, from_above)
 
   goal = before.award + offered
-  Steps { second, third } = steps
+  FloorSteps { second, third } = steps
   pour_keeps_to_paths(
     source,
     funds,
@@ -248,7 +248,7 @@ proof fn step_keeps_to_paths(
   from_above: Bool,
   goal: Int,
   owner: Text,
-  step: Step,
+  step: FloorStep,
   how: Completion,
 ) {
   require is_completed_in(step, group, after, goal, owner, how)

@@ -22,12 +22,12 @@ proof fn stages_exist(
 
   count = recipient.members.size
   members_stages_exist(recipient, before, with_members, payable, count)
-  prove every found: Stages {
+  prove every found: FloorStages {
     if covers_members(found, recipient, before, with_members, payable, count) {
       are_floors_paid(recipient, before, after, offered)
     }
   } by {
-    stages = Stages { with_members, members: found.members }
+    stages = FloorStages { with_members, members: found.members }
     prove are_paid_in(stages, recipient, before, after, offered)
   }
 }
@@ -45,7 +45,7 @@ spec fn each_member_is_paid(
 }
 
 spec fn covers_members(
-  stages: Stages,
+  stages: FloorStages,
   group: Recipient,
   before: Account,
   after: Account,
@@ -69,10 +69,10 @@ proof fn members_stages_exist(
   count: Int,
 ) {
   require each_member_is_paid(group, before, after, payable) and 0 <= count <= group.members.size
-  claim any stages: Stages { covers_members(stages, group, before, after, payable, count) }
+  claim any stages: FloorStages { covers_members(stages, group, before, after, payable, count) }
 
   if count == 0 {
-    empty = Stages { with_members: after, members: [] }
+    empty = FloorStages { with_members: after, members: [] }
     prove covers_members(empty, group, before, after, payable, count)
     return
   }
@@ -81,17 +81,17 @@ proof fn members_stages_exist(
   share = share_by_need(group, payable, last)
   members_stages_exist(group, before, after, payable, last)
   prove are_floors_paid(group.members[last], before.members[last], after.members[last], share)
-  prove every earlier: Stages {
+  prove every earlier: FloorStages {
     if covers_members(earlier, group, before, after, payable, last) {
-      any stages: Stages { covers_members(stages, group, before, after, payable, count) }
+      any stages: FloorStages { covers_members(stages, group, before, after, payable, count) }
     }
   } by {
-    prove every next: Stages {
+    prove every next: FloorStages {
       if are_paid_in(next, group.members[last], before.members[last], after.members[last], share) {
-        any stages: Stages { covers_members(stages, group, before, after, payable, count) }
+        any stages: FloorStages { covers_members(stages, group, before, after, payable, count) }
       }
     } by {
-      longer = Stages { ..earlier, members: earlier.members + [next] }
+      longer = FloorStages { ..earlier, members: earlier.members + [next] }
       prove covers_members(longer, group, before, after, payable, count)
     }
   }
@@ -109,7 +109,7 @@ pub proof fn floors_keep_to_paths(
   require are_floors_paid(top, before, after, offered)
   claim still_keeps(source, funds, top, before, after, from_above)
 
-  prove every stages: Stages {
+  prove every stages: FloorStages {
     if are_paid_in(stages, top, before, after, offered) {
       still_keeps(source, funds, top, before, after, from_above)
     }
@@ -126,7 +126,7 @@ proof fn stages_keep_to_paths(
   after: Account,
   from_above: Bool,
   offered: Int,
-  stages: Stages,
+  stages: FloorStages,
 ) {
   require are_paid_in(stages, recipient, before, after, offered)
   claim still_keeps(source, funds, recipient, before, after, from_above)

@@ -1,6 +1,6 @@
 part of pool_flow
 
-pub proof fn pouring_exists(
+pub proof fn pool_stages_exist(
   recipient: Recipient,
   before: Account,
   shared: Account,
@@ -20,18 +20,18 @@ pub proof fn pouring_exists(
   claim is_pool_poured(recipient, before, after, offered)
 
   if offered <= 0 or recipient.kind is :project(_) {
-    prove is_poured_by(Pouring { shared, members: [] }, recipient, before, after, offered)
+    prove is_poured_by(PoolStages { shared, members: [] }, recipient, before, after, offered)
     return
   }
 
   count = recipient.members.size
-  members_pourings_exist(recipient, before, shared, let_in, count)
-  prove every found: Pouring {
+  members_stages_exist(recipient, before, shared, let_in, count)
+  prove every found: PoolStages {
     if covers_members(found, recipient, before, shared, let_in, count) {
       is_pool_poured(recipient, before, after, offered)
     }
   } by {
-    prove is_poured_by(Pouring { ..found, shared }, recipient, before, after, offered)
+    prove is_poured_by(PoolStages { ..found, shared }, recipient, before, after, offered)
   }
 }
 
@@ -53,23 +53,23 @@ pub spec fn each_member_is_poured(
 }
 
 spec fn covers_members(
-  pouring: Pouring,
+  stages: PoolStages,
   group: Recipient,
   before: Account,
   after: Account,
   let_in: Int,
   count: Int,
 ) -> Bool {
-  pouring.members.size == count <= group.members.size
+  stages.members.size == count <= group.members.size
     and before.members.size == after.members.size == group.members.size
     and every i in 0..count {
       share = pool_share(group, before, let_in, i)
-      is_poured_by(pouring.members[i], group.members[i], before.members[i], after.members[i], share)
+      is_poured_by(stages.members[i], group.members[i], before.members[i], after.members[i], share)
     }
 }
 
-// Each member has its pouring, so there's a list of them.
-proof fn members_pourings_exist(
+// Each member has its stages, so there's a list of them.
+proof fn members_stages_exist(
   group: Recipient,
   before: Account,
   after: Account,
@@ -77,28 +77,28 @@ proof fn members_pourings_exist(
   count: Int,
 ) {
   require each_member_is_poured(group, before, after, let_in) and 0 <= count <= group.members.size
-  claim any pouring: Pouring { covers_members(pouring, group, before, after, let_in, count) }
+  claim any stages: PoolStages { covers_members(stages, group, before, after, let_in, count) }
 
   if count == 0 {
-    prove covers_members(Pouring { shared: after, members: [] }, group, before, after, let_in, 0)
+    prove covers_members(PoolStages { shared: after, members: [] }, group, before, after, let_in, 0)
     return
   }
 
   last = count - 1
   share = pool_share(group, before, let_in, last)
-  members_pourings_exist(group, before, after, let_in, last)
+  members_stages_exist(group, before, after, let_in, last)
   prove is_pool_poured(group.members[last], before.members[last], after.members[last], share)
-  prove every earlier: Pouring {
+  prove every earlier: PoolStages {
     if covers_members(earlier, group, before, after, let_in, last) {
-      any pouring: Pouring { covers_members(pouring, group, before, after, let_in, count) }
+      any stages: PoolStages { covers_members(stages, group, before, after, let_in, count) }
     }
   } by {
-    prove every next: Pouring {
+    prove every next: PoolStages {
       if is_poured_by(next, group.members[last], before.members[last], after.members[last], share) {
-        any pouring: Pouring { covers_members(pouring, group, before, after, let_in, count) }
+        any stages: PoolStages { covers_members(stages, group, before, after, let_in, count) }
       }
     } by {
-      longer = Pouring { ..earlier, members: earlier.members + [next] }
+      longer = PoolStages { ..earlier, members: earlier.members + [next] }
       prove covers_members(longer, group, before, after, let_in, count)
     }
   }

@@ -92,16 +92,16 @@ pub proof fn pool_keeps_to_paths(
   require is_pool_poured(top, before, after, offered) and (source is not :pool or from_above)
   claim still_keeps(source, funds, top, before, after, from_above)
 
-  prove every pouring: Pouring {
-    if is_poured_by(pouring, top, before, after, offered) {
+  prove every stages: PoolStages {
+    if is_poured_by(stages, top, before, after, offered) {
       still_keeps(source, funds, top, before, after, from_above)
     }
   } by {
-    pouring_keeps_to_paths(source, funds, top, before, after, from_above, offered, pouring)
+    pool_stages_keep_to_paths(source, funds, top, before, after, from_above, offered, stages)
   }
 }
 
-proof fn pouring_keeps_to_paths(
+proof fn pool_stages_keep_to_paths(
   source: Source,
   funds: [Fund],
   recipient: Recipient,
@@ -109,22 +109,22 @@ proof fn pouring_keeps_to_paths(
   after: Account,
   from_above: Bool,
   offered: Int,
-  pouring: Pouring,
+  stages: PoolStages,
 ) {
-  require is_poured_by(pouring, recipient, before, after, offered)
+  require is_poured_by(stages, recipient, before, after, offered)
   require offered <= 0 or source is not :pool or from_above
   claim still_keeps(source, funds, recipient, before, after, from_above)
 
   if offered <= 0 or recipient.kind is :project(_) { return }
 
-  shared = pouring.shared
+  shared = stages.shared
   prove every i, member in recipient.members {
     is_reached = reaches_member(source, funds, recipient, member, from_above)
     still_keeps(source, funds, member, before.members[i], shared.members[i], is_reached)
   } by {
     is_reached = reaches_member(source, funds, recipient, member, from_above)
     share = pool_share(recipient, before, min(offered, allowance(recipient, before)), i)
-    pouring_keeps_to_paths(
+    pool_stages_keep_to_paths(
       source,
       funds,
       member,
@@ -132,7 +132,7 @@ proof fn pouring_keeps_to_paths(
       shared.members[i],
       is_reached,
       share,
-      pouring.members[i],
+      stages.members[i],
     )
   }
 
