@@ -5,7 +5,7 @@ import ./account { Account, obeys }
 import ./divide { Credits }
 import ./floors { demand }
 import ./guarantees { most }
-import ./minimums {
+import ./minimums_spec {
   has_figures, has_project, has_unique_names, is_needed, is_needed_by, most_without,
 }
 import ./rules { Recipient }

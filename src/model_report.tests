@@ -81,7 +81,7 @@ fn against_minimum(term: Term, awards: [Int], project: Int) -> Text {
   "{awards[project].with_commas()} of its minimum of {minimum_of(term, project).with_commas()}"
 }
 
-fn route(term: Term, start: Int, project: Int) -> Text {
+fn path_text(term: Term, start: Int, project: Int) -> Text {
   term.path(project).filter(i => i >= start).reversed().map(name_of).join(" > ")
 }
 
@@ -89,11 +89,11 @@ fn origin(term: Term, payment: Payment) -> Text {
   project = payment.project
   match payment.stream {
     :floor(start) if start == project => "its own floor"
-    :floor(start) => "the floor of {route(term, start, project)}"
-    :pool => route(term, 0, project)
-    :fund(fund, start) => "f{fund} > {route(term, start, project)}"
-    :rest_of(start) => "the rest of {route(term, start, project)}"
-    :rest_of_pool => "the rest of {route(term, 0, project)}"
+    :floor(start) => "the floor of {path_text(term, start, project)}"
+    :pool => path_text(term, 0, project)
+    :fund(fund, start) => "f{fund} > {path_text(term, start, project)}"
+    :rest_of(start) => "the rest of {path_text(term, start, project)}"
+    :rest_of_pool => "the rest of {path_text(term, 0, project)}"
   }
 }
 

@@ -1,4 +1,5 @@
-// Reads a rules file, and refuses it at its first mistake.
+// Reads a rules file, or refuses it with one mistake. That isn't always the earliest, since some
+// checks cover the whole file first, and others wait for the end of a block or of the file.
 import ./divide { Credits, Weight, max_credits }
 import ./lines { Line, Mistake, Settings, appearance }
 import ./rules { Fund, Recipient, Rules, pool_name }

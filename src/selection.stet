@@ -6,7 +6,7 @@ import ./allocate { Allocation, allocate }
 import ./deficits { Deficit, deficits, furthest_short, has_minimums_except, is_accurate }
 import ./floors { floor_shares_decide_guarantees, has_same_needs, same_needs_give_same_shares }
 import ./guarantees { least, most, pay_guarantees_alike, unmet_guarantees }
-import ./minimums {
+import ./minimums_spec {
   floor_needs, has_figures, has_project, has_unique_names, is_needed, is_withdrawn, most_without,
 }
 import ./rules { Recipient, Rules }

@@ -41,24 +41,24 @@ fn origin(source: Source, path: [Text], funds: Map<Text, Fund>) -> Text {
   match source {
     :floor(owner) => {
       at = path.find(owner) else panic("a floor is only poured into its owner")
-      if at + 1 == path.size { "its own floor" } else { "the floor of {route(path[at..])}" }
+      if at + 1 == path.size { "its own floor" } else { "the floor of {path_text(path[at..])}" }
     }
-    :pool => route(path)
+    :pool => path_text(path)
     :rest_of(sender) => {
       at = path.find(sender) else panic("a sender only pours its rest into itself")
-      "the rest of {route(path[at..])}"
+      "the rest of {path_text(path[at..])}"
     }
-    :rest_of_pool => "the rest of {route(path)}"
+    :rest_of_pool => "the rest of {path_text(path)}"
     :fund(name) => {
       fund = funds.get(name) else panic("only the rules' funds are poured")
       at = path.find_where(step => fund.weights.has(step))
         else panic("a fund is only poured into its recipients")
-      "{name} > {route(path[at..])}"
+      "{name} > {path_text(path[at..])}"
     }
   }
 }
 
-fn route(path: [Text]) -> Text { path.join(" > ") }
+fn path_text(path: [Text]) -> Text { path.join(" > ") }
 
 fn add_funds(edit text: Text, funds: [Fund], history: History) {
   var inflows = Map<Text, List<(Int, Text)>>()
