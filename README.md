@@ -5,14 +5,19 @@ rules that a committee writes. It prints the awards, the limit that held each pr
 guarantee that can't be met, who's left out for want of their minimum, every round of redistribution,
 and where each project's credits came from.
 
-    stet release -o out/downhill
-    out/downhill examples/spring.rules
+From the top of the project, these commands build it and run it on the example below:
+
+    stet build -o tmp/downhill
+    tmp/downhill examples/spring.rules
 
 Give `-` in place of the file to read standard input. The exit code is 0 if every guarantee is met,
 1 if one isn't (the report is still complete), 2 if the rules or the command line are wrong, and 3
 if the report couldn't be written.
 
 ## An example
+
+These rules divide 10,000 credits. Each newcomer is guaranteed 500, science has twice the weight of
+arts or climate, and what arts can't use goes to a common fund for two other projects.
 
     # Spring term
     pool 10,000
@@ -54,6 +59,8 @@ The report begins like this, and the rest is in [examples/spring.txt](examples/s
     project climate        6,000      -      -  3,208  its share of pool and common
 
     10,000 awarded + 0 unspent = 10,000 in the pool
+
+Every rules file in [examples](examples) has its whole report beside it.
 
 ## The language
 
@@ -172,6 +179,8 @@ requests and the caps on or inside the floor's owner. So its own floor above 0 a
 
 A project that's left out is poured as if it requested 0. It has no room, even for a fund, and any
 route of its own still carries its share. Minimums aren't guarantees, so they never cause exit code 1.
+Guarantees still go by the requests as written, so leaving a project out never hides or shrinks one
+that's unmet.
 
 The report shows the final pouring, with the requests as written. If any minimum is above 0, Awards
 has a column of them, in credits. A project that's left out is held back by "its minimum of 60", and
@@ -190,7 +199,9 @@ it alone back would do: to that project if it would be short, and otherwise to w
 furthest short. [examples/minimums](examples/minimums) has whole reports.
 
 Each project that's left out costs at least two more pourings. A term of 2,000 projects that leaves
-out 200 usually takes under a second, and longer if its groups nest very deep.
+out 200 usually takes under a second, and longer if its groups nest very deep. Minimums are slow with
+hundreds of funds, or with thousands of projects left out. With 200 funds, a term of that size takes
+several seconds, and one that leaves out 3,600 of 10,000 projects takes 15 seconds or more.
 
 ## What "held back by" tells you
 
@@ -205,87 +216,87 @@ award:
   and also fills their group's cap, a project gets 0 under any cap.
 - What a cap turned away may have come back to the project through a fund, so raising it may not help.
 
+[examples/limits](examples/limits) shows the first two, as weight_before_cap and cap_before_pool.
+
 ## What's proved, and what's tested
 
-The proofs run from the rules as they were read to the figures that the report is given. Reading the
-file and writing the report are only tested. The proofs take as given that names are unique, that
-every route leads to a fund, and that a fund's route leads to a later one. That other rules are
-refused is only tested too.
+The proofs cover every term, from the rules as they were read to the figures that the report is given.
+They take as given that names are unique, that every route leads to a fund, and that a fund's route
+leads to a later one. Below, a project that's left out for its minimum has no room, and credits can
+**reach** a project if no full cap or weight of 0 is in the way.
 
-These are proved, with or without budgets and minimums. A project that's left out for its minimum
-counts as requesting 0, so it has no room. Guarantees still go by the requests as written.
+### Proved
+
+**No credit is lost or wasted.**
 
 - The awards and the unspent remainder add up to the pool exactly, in whole credits.
+- No credit stays in the pool or in a fund while a project that it could reach from there has room.
+  Nobody sends credits along a route while they could reach a project with room inside the sender.
+
+**Nobody gets too much.**
+
 - No project gets more than its request, and no project, group or faculty gets more than its cap,
   with all routes added together.
+
+**Guarantees come first.**
+
 - If there's any way to meet all the guarantees within the whole pool, the requests and the caps,
-  they're all met. Those listed as unmet are exactly those who got less than their guarantee.
+  they're all met, whatever the budgets. Those listed as unmet are exactly those who got less than
+  their guarantee.
+- Everyone gets exactly as much of their guarantee as if nobody were left out for a minimum, even when
+  the guarantees can't all be met.
+
+**The shares follow the rules.**
+
 - Each award, and what stays in the pool and in each fund, is exactly what the
   [four steps](#how-the-credits-are-poured) give, with a floor's [three](#the-rest-of-a-floor), down to
-  who gets each odd credit.
-- Each time the pool or a group shares credits by weight, its members get them in proportion to their
-  weights, to within a credit each. Only one that can't take any more falls further behind.
+  who gets each odd credit. The rounds always come to an end.
 - At every depth, the floors give a member of weight 0 no more than the floors at or inside it need,
   unless all its neighbors with weight are full.
+- Each fund gets its whole budget, or all that the floors and the earlier funds' budgets leave. That's
+  paid out by the fund or by one along its overflow route, or else stays unspent in one of them.
+- Each time the pool or a group shares credits by weight, its members get them in proportion to their
+  weights, to within a credit each. Only one that can't take any more falls further behind.
 - What a fund gives each recipient is less than one credit from its exact share, and a cap that the
   exact shares fill ends full.
-- No credit stays in the pool or in a fund while a project that it could reach from there has room.
-  It could reach one if no full cap or weight of 0 is in the way.
-- Nobody sends credits along a route while a project inside them has room for them, with no full cap
-  or weight of 0 in the way.
-- The amounts of a project's sources add up to its award, and each names the floor, the pool, the
-  sender's rest or the fund that paid it. None names a source that the rules don't let reach that
-  project.
-- The rounds come to an end, and so do leaving projects out and bringing them back.
 
-These are proved of budgets:
-
-- Each fund gets its whole budget, or all that the floors and the earlier funds' budgets leave.
-- What's set aside for a fund is paid out by that fund or by one along its overflow route, or else
-  stays unspent in one of them.
-
-These are proved of minimums:
+**Minimums are respected.**
 
 - Every project gets at least its minimum or nothing, unless it's listed as kept, with its true
   figures and a floor that needs it.
 - No project is left out if bringing it alone back would leave nobody short. The one that's listed as
   standing in its way would be short, with just those figures.
-- Everyone gets exactly as much of their guarantee as if nobody were left out, even when the
-  guarantees can't all be met.
+- Leaving projects out and bringing them back always comes to an end.
 
-Most of the claims are on `allocate`, in src/allocate.stet, which pours once, and on `select`, in
+**Every award is traced.**
+
+- The amounts of a project's sources add up to its award, and each names the floor, the pool, the
+  sender's rest or the fund that paid it. None names a source that the rules give no path to that
+  project.
+
+Most of these claims are on `allocate`, in src/allocate.stet, which pours once, and on `select`, in
 src/selection.stet, which picks the final pouring. The one about a single sharing is on `divide`, in
 src/divide.stet, the one about floors and weights of 0 is on `pay_floors`, in src/floors.stet, and the
-one about sending is on `send_along_route`, in src/pour.stet.
+one about sending is on `send_along_route`, in src/pour.stet. `stet prove --thorough` checks them all.
 
-These are only tested:
+### Only tested
 
-- Reading the rules, including comments, budgets, floors for tags, refusing a tag that has none, and
-  working out each project's minimum in credits.
-- Which projects are left out: that only one that was short ever is, and the order in which they're
-  left out and brought back.
-- That the floor named for a kept project is the nearest, and whose figures are given if several
-  would be short.
-- That budgets change no shortfall when the guarantees can't all be met.
-- That taking away a cap which a fund doesn't fill changes nothing in how it shares.
-- What the report names under "held back by" and "because of": that it's real, and which is named if
-  several apply. [NOTES.md](NOTES.md) has the order.
-- The report's text, including its totals, its rounds, who's shown as rounded down by a cap, its
-  routes, its lines for budgets, what each fund is said to collect and the figures of a shortfall.
-- The exit codes.
+- **Reading the rules** is only tested. That includes comments, budgets, floors for tags, working out
+  each minimum in credits, and refusing mistakes, even those that the proofs assume aren't there.
+- **Who is left out** is only tested, beyond what's said above. The tests check that only a project that
+  was short ever is, and the order in which projects are left out and brought back.
+- **The reasons in the report** are only tested. The tests check that what's named under "held back by"
+  and "because of" is real, and which is named if several apply. They also check that a kept project's
+  floor is the nearest, and whose figures are given if several would be short.
+- **The report's text and the exit codes** are only tested. The text includes the totals, the rounds,
+  who's shown as rounded down by a cap, the paths in Sources, the lines for budgets, what each fund is
+  said to collect and the figures of a shortfall.
+- **Two comparisons between terms** are only tested. Budgets change no shortfall when the guarantees
+  can't all be met, and taking away a cap that a fund doesn't fill changes nothing in how it shares.
 
-Besides examples, the tests compare every section of the report with a slow model's, on generated
-terms. Those have up to 13 recipients and five funds, tags and their floors, funds that go to the
-pool, and numbers up to 10^18. The layout of columns, the wording of a shortfall's cause and the
-messages for mistakes are only tested on examples. For projects with a single source, another test
-raises each cap that's blamed, to see that it isn't really the pool that's too small. Others see that
-no weight of 0 is blamed where the pool or a cap cut the project's floor, and no group's cap where the
-only sources are empty funds, or where it overflowed without keeping credits out.
-
-Funds are also compared on terms that crowd up to 24 recipients under small, nested caps, minimums on
-terms where many projects compete for a few credits, budgets on terms whose pool often can't cover
-them all, floors on terms that nest groups of weight 0, and limits on terms whose caps are within a
-credit of what their groups would let in anyway.
+`stet test --thorough --scripts` runs the tests. They compare every section of the report with that of
+a separate, slow model, on thousands of generated terms. The layout of columns, the wording of a
+shortfall's cause and the messages for mistakes are only tested on examples.
 
 Arithmetic and indexes that aren't proved safe are checked at run time, so a bug there would stop
 the program before it printed any award.
