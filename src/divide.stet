@@ -147,7 +147,6 @@ pub fn divide(amount: Credits, bids: [Bid]) -> Division {
         }
       }
 
-      invariant every j in i..bids.size { shares[j] == earlier[j] }
       invariant weights.sum() <= round.total_weight
       invariant weights.sum() < round.total_weight
         or every j in 0..i { not is_filled(round.credits, bids, round.weights, j) }

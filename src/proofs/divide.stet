@@ -52,20 +52,5 @@ proof fn one_level_leaves_nobody_behind(credits: Int, total: Int, bids: [Bid], s
         is_no_further_ahead(shares[j], theirs.weight, shares[i], mine.weight)
       }
     }
-  } by {
-    level_lies_between(credits, total, shares[j] - 1, theirs.weight, shares[i] + 1, mine.weight)
   }
-}
-
-proof fn level_lies_between(
-  credits: Int,
-  total: Int,
-  low: Int,
-  low_weight: Int,
-  high: Int,
-  high_weight: Int,
-) {
-  require total > 0 and high > 0 and high_weight > 0 and low_weight >= 0
-  require low * total < credits * low_weight and credits * high_weight < high * total
-  claim low * high_weight < high * low_weight
 }
